@@ -1,0 +1,130 @@
+// Finds the compliment in a line of the fox's. She listens for the words that she knows, and lets
+// the rest go by.
+import unicode
+import ./features { Feature }
+import ./things { Thing }
+
+pub data Compliment { feature: Feature, thing: Thing }
+
+// Why a line isn't a compliment.
+pub type Muddle = nothing_known | no_thing(Feature) | no_feature(Thing) | several_features | negated
+
+// The words that stand between what's praised and what it's compared to.
+const links: [Str] = ["is", "are", "like", "as", "than"]
+
+// "t" is what's left of "isn't" and its kind.
+const negations: [Str] = ["not", "t", "isnt", "arent", "no", "never", "nothing", "unlike"]
+
+const other_owners: [Str] = ["my", "his", "her", "its", "their"]
+
+const feature_words: Map<Text, Feature> = Map.of_pairs(
+  Feature.all.flat_map(
+    feature => spellings(feature.name, feature.synonyms).map(word => (word, feature))
+  )
+)
+
+const thing_words: Map<Text, Thing> = Map.of_pairs(
+  Thing.all.flat_map(thing => spellings(thing.name, thing.synonyms).map(word => (word, thing)))
+)
+
+fn spellings(name: Str, synonyms: [Str]) -> List<Text> {
+  var words: List<Text> = [name, plural(name)]
+  for synonym in synonyms {
+    words.push(synonym)
+    words.push(plural(synonym))
+  }
+
+  words
+}
+
+fn plural(noun: Str) -> Text {
+  if ["s", "x", "ch", "sh"].any(ending => noun.ends_with(ending)) { return "{noun}es" }
+  if noun.strip_suffix("y") is some(stem) { "{stem}ies" } else { "{noun}s" }
+}
+
+// Punctuation leaves an empty word behind, so that "ice, fire" isn't taken for one compound noun.
+fn split_words(line: Str) -> List<Text> {
+  var words = List<Text>()
+  lowered = unicode.lower(line)
+  for chunk in unicode.words(lowered) {
+    for word in unicode.split_where(chunk, c => not unicode.is_letter(c)) { words.push(word) }
+  }
+
+  words
+}
+
+// A feature, and the position of the word that names it.
+data Subject { feature: Feature, at: Size }
+
+// The first feature after each "your", as in "your lovely eyes".
+fn owned_subjects(words: [Text]) -> List<Subject> {
+  var subjects = List<Subject>(), follows_your = false
+  for at, word in words {
+    if word is "your" | "thy" | "thine" {
+      follows_your = true
+    } else if links.has(word) {
+      follows_your = false
+    } else if follows_your and feature_words.get(word) is some(feature) {
+      subjects.push(Subject { feature, at })
+      follows_your = false
+    }
+  }
+
+  subjects
+}
+
+// The subject of "you sing like a lark", or of "you are a queen", which praises her bearing.
+fn implied_subject(words: [Text]) -> Subject? {
+  for at, word in words {
+    if links.has(word) { return none }
+    if words[at..] is ["you", "are" | "re" | "look", ..] | ["thou", "art", ..] {
+      return Subject { feature: :bearing, at }
+    }
+
+    if at > 0 and other_owners.has(words[at - 1]) { continue }
+    if feature_words.get(word) is some(feature) { return Subject { feature, at } }
+  }
+
+  none
+}
+
+// A thing, and the position of the word that names it.
+data Image { thing: Thing, at: Size }
+
+// In "a silver bell", only the bell is an image.
+fn images_in(words: [Text]) -> List<Image> {
+  var images = List<Image>()
+  for at, word in words {
+    thing = thing_words.get(word) else continue
+    if words.get(at + 1) is some(next) and thing_words.has(next) { continue }
+    images.push(Image { thing, at })
+  }
+
+  images
+}
+
+// The images after the subject count, so that "Honey, your voice is like a kazoo" isn't about
+// honey. Those before it only count in a sentence that's turned around: "Like honey is your voice".
+fn images_for(subject: Subject, words: [Text]) -> List<Image> {
+  images = images_in(words)
+  later = images.filter(image => image.at > subject.at)
+  is_turned_around = later.is_empty() and not words[subject.at..].any(word => links.has(word))
+  if is_turned_around { images } else { later }
+}
+
+pub fn parse(line: Str) -> Compliment {
+  words = split_words(line)
+  owned = owned_subjects(words)
+  subject = owned.first() else implied_subject(words) else {
+    image = images_in(words).first() else fail Muddle.nothing_known
+    fail Muddle.no_feature(image.thing)
+  }
+
+  if owned.any(other => other.feature != subject.feature) { fail Muddle.several_features }
+
+  images = images_for(subject, words)
+  image = images.first() else fail Muddle.no_thing(subject.feature)
+  if words[..max(subject.at, image.at)].any(word => negations.has(word)) { fail Muddle.negated }
+
+  Compliment { feature: subject.feature, thing: image.thing }
+}
