@@ -1,0 +1,36 @@
+// What the crow says. The rules are elsewhere, and this only puts their results into words.
+import ./compliments { Compliment, Muddle }
+import ./features { Feature }
+import ./prose { capitalized, listed }
+import ./readings { Reading }
+import ./things { Thing }
+
+// "A river is flowing, cold and endless."
+fn definition(thing: Thing) -> Text {
+  verb = if thing is :fireworks { "are" } else { "is" }
+  "{capitalized(thing.phrase())} {verb} {listed(thing.qualities.map(quality => "{quality.name}"))}."
+}
+
+// "my voice is"
+fn my(feature: Feature) -> Text { "my {feature.name} {feature.verb}" }
+
+pub fn on_muddle(muddle: Muddle) -> Text {
+  features = listed(Feature.all.map(feature => "{feature.name}"), "or")
+  match muddle {
+    :nothing_known =>
+      "I don't hear myself in that. You might mention my {features}, and say what it is like."
+    :no_thing(feature) =>
+      "Yes? {capitalized(my(feature))} like what? It must be something that I have read about."
+    :no_feature(thing) => "{definition(thing)} But is that my {features}?"
+    :several_features => "One part of me at a time, fox. I like to savor."
+    :negated => "Shakespeare may say what a lady is not like. You will say what she is like."
+  }
+}
+
+pub fn on_misfit(compliment: Compliment) -> Text {
+  "{definition(compliment.thing)} None of that can be said of my {compliment.feature.name}. Is this modern poetry?"
+}
+
+pub fn on_reading(reading: Reading) -> Text {
+  "{definition(reading.thing)} So {my(reading.feature)} {reading.quality.name}."
+}
