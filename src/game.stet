@@ -1,23 +1,43 @@
 // The conversation: a line from the fox goes in, and paragraphs for the screen come out.
-import ./compliments
-import ./readings
+import ./compliments { Compliment }
+import ./crow { Crow, glory_to_sing }
+import ./prose { signed }
+import ./scenes
 import ./speech
+
+pub type Game { crow: Crow, pub readonly is_over: Bool = false }
+
+pub fn Game.new() -> Game { Game { crow: Crow() } }
 
 fn spoken(words: Str) -> Text { "Crow: {words}" }
 
-pub fn opening() -> List<Text> {
-  [
-    "COMPLIMENTS FOR A CROW",
-    "",
-    "You are a fox. On a branch above you sits a crow, with a cheese in her beak and a whole library in her head. "
-      + "She can talk around the cheese, but she could never sing around it.",
-    "",
-    "Flatter her with a comparison, such as: your voice is like a river",
+fn Game.flatter(edit self, compliment: Compliment) -> List<Text> {
+  glory_before = @crow.glory()
+  verdict = @crow.hear(compliment)
+  (words, summary) = match verdict {
+    :repeated => (speech.on_repeat(compliment), "repeated")
+    :misfit => (speech.on_misfit(compliment), "nothing carries over")
+    :received(reception) => (
+      speech.on_reception(reception),
+      "{reception.reading.feature.name}: {reception.reading.quality.name}",
+    )
+  }
+
+  glory = @crow.glory()
+  var paragraphs: List<Text> = [
+    spoken(words),
+    "[{summary} | {signed(glory - glory_before)} | glory {glory} of {glory_to_sing}]",
   ]
+
+  if @crow.will_sing() {
+    paragraphs += scenes.song(@crow)
+    @is_over = true
+  }
+
+  paragraphs
 }
 
-pub fn respond(line: Str) -> List<Text> {
+pub fn Game.respond(edit self, line: Str) -> List<Text> {
   compliment = compliments.parse(line) catch muddle { return [spoken(speech.on_muddle(muddle))] }
-  reading = readings.interpret(compliment) else return [spoken(speech.on_misfit(compliment))]
-  [spoken(speech.on_reading(reading))]
+  @flatter(compliment)
 }

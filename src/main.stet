@@ -2,7 +2,8 @@
 import cli
 import io
 import unicode/wrapping
-import ./game
+import ./game { Game }
+import ./scenes
 
 const columns = 78.0
 
@@ -22,9 +23,11 @@ fn show(paragraphs: [Text]) {
 }
 
 fn play() {
-  var input = io.stdin()
-  show(game.opening())
-  while input.read_line() is some(line) { show(game.respond(line.utf8_lossy())) }
+  var game = Game(), input = io.stdin()
+  show(scenes.opening())
+  while not game.is_over and input.read_line() is some(line) {
+    show(game.respond(line.utf8_lossy()))
+  }
 }
 
 fn main() -> u8 {

@@ -11,6 +11,10 @@ pub fn capitalized(text: Str) -> Text {
   initial.upper_ascii() + text.trim_prefix(initial)
 }
 
+pub fn signed(number: Int) -> Text {
+  if number < 0 { "{number}" } else { "+{number}" }
+}
+
 expect listed([]) == ""
 expect listed(["cold"]) == "cold"
 expect listed(["flowing", "cold", "endless"], "or") == "flowing, cold or endless"

@@ -1,5 +1,6 @@
 // What the crow says. The rules are elsewhere, and this only puts their results into words.
 import ./compliments { Compliment, Muddle }
+import ./crow { Reception }
 import ./features { Feature }
 import ./prose { capitalized, listed }
 import ./readings { Reading }
@@ -27,10 +28,25 @@ pub fn on_muddle(muddle: Muddle) -> Text {
   }
 }
 
-pub fn on_misfit(compliment: Compliment) -> Text {
-  "{definition(compliment.thing)} None of that can be said of my {compliment.feature.name}. Is this modern poetry?"
+pub fn on_repeat(compliment: Compliment) -> Text {
+  "My {compliment.feature.name}, {compliment.thing.phrase()}, yes. I was there the first time."
 }
 
-pub fn on_reading(reading: Reading) -> Text {
-  "{definition(reading.thing)} So {my(reading.feature)} {reading.quality.name}."
+pub fn on_misfit(compliment: Compliment) -> Text {
+  "{definition(compliment.thing)} None of that can be said of my {compliment.feature.name}. "
+    + "Is this modern poetry?"
+}
+
+fn conclusion(reading: Reading) -> Text { "So {my(reading.feature)} {reading.quality.name}." }
+
+fn reaction(reception: Reception) -> Text {
+  match reception.effect {
+    :painted(_) => if reception.reading.worth() > 0 { "How true." } else { "How dare you." }
+    :already_known => "But we had established that."
+  }
+}
+
+pub fn on_reception(reception: Reception) -> Text {
+  reading = reception.reading
+  "{definition(reading.thing)} {conclusion(reading)} {reaction(reception)}"
 }

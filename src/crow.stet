@@ -1,0 +1,76 @@
+// The crow's memory and self-portrait, and what each compliment does to them.
+import ./compliments { Compliment }
+import ./features { Feature }
+import ./qualities { Quality, Worth }
+import ./readings { Reading }
+
+pub const glory_to_sing = 24
+
+// One thing that she believes about herself.
+pub data Stroke { reading: Reading, glory: Worth }
+
+// What a reading does to the portrait.
+pub type Effect = painted(Worth) | already_known
+
+pub data Reception { reading: Reading, effect: Effect }
+
+pub type Verdict = repeated | misfit | received(Reception)
+
+pub type Crow { pub readonly heard: List<Reading> = [], pub readonly portrait: List<Stroke> = [] }
+  // All that she believes, a compliment told her.
+  claim every stroke in @portrait { @heard.has(stroke.reading) }
+
+pub fn Crow.new() -> Crow {
+  claim result.heard.is_empty() and result.portrait.is_empty()
+
+  Crow {}
+}
+
+pub fn Crow.glory(self) -> Int { @portrait.sum(stroke => Int(stroke.glory)) }
+
+pub fn Crow.will_sing(self) -> Bool { @glory() >= glory_to_sing }
+
+fn Crow.has_heard(self, compliment: Compliment) -> Bool {
+  @heard.any(reading => reading.feature == compliment.feature and reading.thing == compliment.thing)
+}
+
+fn Crow.find_stroke(self, feature: Feature, quality: Quality) -> Size? {
+  @portrait.find_where(
+    stroke => stroke.reading.feature == feature and stroke.reading.quality == quality
+  )
+}
+
+fn Crow.absorb(edit self, reading: Reading) -> Effect {
+  @heard.push(reading)
+  if @find_stroke(reading.feature, reading.quality) is not none { return :already_known }
+
+  @portrait.push(Stroke { reading, glory: reading.worth() })
+  :painted(reading.worth())
+}
+
+spec fn is_reading_of(reading: Reading, compliment: Compliment) -> Bool {
+  reading.feature == compliment.feature and reading.thing == compliment.thing
+}
+
+pub fn Crow.hear(edit self, compliment: Compliment) -> Verdict {
+  // She reads the compliment that was paid, by a quality that its thing has.
+  claim if result is :received(reception) {
+    is_reading_of(reception.reading, compliment)
+      and compliment.thing.qualities.has(reception.reading.quality)
+  }
+
+  // She remembers each reading, and nothing else. Without a reading, nothing changes.
+  claim if result is :received(reception) {
+    @heard == old @heard + [reception.reading]
+  } else {
+    identical(self, old self)
+  }
+
+  // A repeated comparison earns nothing, and a new one is never taken for a repeat.
+  claim (result is :repeated) == (old @heard).any(earlier => is_reading_of(earlier, compliment))
+  claim if result is :repeated { @glory() == (old self).glory() }
+
+  if @has_heard(compliment) { return :repeated }
+  reading = readings.interpret(compliment) else return :misfit
+  :received(Reception { reading, effect: @absorb(reading) })
+}

@@ -1,0 +1,31 @@
+import ./compliments
+
+fn Crow.tell(edit self, line: Str) -> Verdict { @hear(compliments.parse(line)) }
+
+fn Crow.receive(edit self, line: Str) -> Reception {
+  :received(reception) = @tell(line) else panic("she should have read it")
+  reception
+}
+
+test "flattery adds glory, and an insult takes it away" {
+  var crow = Crow()
+  expect crow.receive("your voice is like a river").effect == :painted(3)
+  expect crow.receive("your eyes are like ice").effect == :painted(-2)
+  expect crow.tell("your beak is like a brook") == :misfit
+  expect crow.glory() == 1
+}
+
+test "a comparison earns nothing the second time, however it's worded" {
+  var crow = Crow()
+  _ = crow.tell("your eyes are like the sea")
+  _ = crow.tell("your voice is like honey")
+  expect crow.tell("Thy gaze is an OCEAN!") == :repeated
+  expect crow.glory() == 6
+}
+
+test "a feature has each quality only once" {
+  var crow = Crow()
+  _ = crow.tell("your voice is like honey")
+  expect crow.receive("your voice is like sugar").effect == :already_known
+  expect crow.glory() == 3
+}

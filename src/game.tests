@@ -1,0 +1,24 @@
+fn Game.say(edit self, line: Str) -> Text { @respond(line).join("\n") }
+
+const eulogy: [Str] = [
+  "your voice is like honey",
+  "your eyes are like a star",
+  "your beak is like a sword",
+  "your feathers are like velvet",
+  "your feet are like a swan",
+  "your heart is like fire",
+  "your wings are like a cloud",
+  "your mind is like an owl",
+]
+
+test "she sings her portrait once it's glorious enough, and no sooner" {
+  var game = Game()
+  for line in eulogy[..7] {
+    expect not game.say(line).contains("CAW") and not game.is_over
+  }
+
+  ending = game.say(eulogy[7])
+  expect ending.contains("[mind: wise | +3 | glory 24 of 24]")
+  expect ending.contains("~ O my voice, sweet as honey!") and ending.contains("CAW")
+  expect game.is_over
+}
