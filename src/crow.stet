@@ -9,8 +9,8 @@ pub const glory_to_sing = 24
 // One thing that she believes about herself.
 pub data Stroke { reading: Reading, glory: Worth }
 
-// What a reading does to the portrait.
-pub type Effect = painted(Worth) | already_known
+// What a reading does to the portrait. A contradiction holds the earlier reading that it cancels.
+pub type Effect = painted(Worth) | already_known | contradicted(Reading)
 
 pub data Reception { reading: Reading, effect: Effect }
 
@@ -19,6 +19,14 @@ pub type Verdict = repeated | misfit | received(Reception)
 pub type Crow { pub readonly heard: List<Reading> = [], pub readonly portrait: List<Stroke> = [] }
   // All that she believes, a compliment told her.
   claim every stroke in @portrait { @heard.has(stroke.reading) }
+  // She never believes two opposite things of one feature.
+  claim every a in @portrait {
+    every b in @portrait { not are_opposed(a.reading, b.reading) }
+  }
+
+spec fn are_opposed(a: Reading, b: Reading) -> Bool {
+  a.feature == b.feature and a.quality == b.quality.opposite
+}
 
 pub fn Crow.new() -> Crow {
   claim result.heard.is_empty() and result.portrait.is_empty()
@@ -43,6 +51,9 @@ fn Crow.find_stroke(self, feature: Feature, quality: Quality) -> Size? {
 fn Crow.absorb(edit self, reading: Reading) -> Effect {
   @heard.push(reading)
   if @find_stroke(reading.feature, reading.quality) is not none { return :already_known }
+  if @find_stroke(reading.feature, reading.quality.opposite) is some(at) {
+    return :contradicted(@portrait.remove(at).reading)
+  }
 
   @portrait.push(Stroke { reading, glory: reading.worth() })
   :painted(reading.worth())
@@ -69,6 +80,17 @@ pub fn Crow.hear(edit self, compliment: Compliment) -> Verdict {
   // A repeated comparison earns nothing, and a new one is never taken for a repeat.
   claim (result is :repeated) == (old @heard).any(earlier => is_reading_of(earlier, compliment))
   claim if result is :repeated { @glory() == (old self).glory() }
+
+  // She complains only of an earlier compliment that gave this feature the opposite quality.
+  claim if result is :received(reception) and reception.effect is :contradicted(earlier) {
+    (old @heard).has(earlier) and are_opposed(earlier, reception.reading)
+  }
+
+  // She misses no contradiction of what she still believes.
+  claim if result is :received(reception) {
+    (reception.effect is :contradicted(_))
+      == (old @portrait).any(stroke => are_opposed(stroke.reading, reception.reading))
+  }
 
   if @has_heard(compliment) { return :repeated }
   reading = readings.interpret(compliment) else return :misfit

@@ -29,3 +29,20 @@ test "a feature has each quality only once" {
   expect crow.receive("your voice is like sugar").effect == :already_known
   expect crow.glory() == 3
 }
+
+test "opposite qualities for one feature cancel each other" {
+  var crow = Crow()
+  bright = crow.receive("your eyes are like stars").reading
+  expect crow.receive("your eyes are like the night").effect == :contradicted(bright)
+  expect crow.portrait.is_empty()
+
+  // What was canceled is still a repeat, but a fresh comparison can say it again.
+  expect crow.tell("your eyes are like stars") == :repeated
+  expect crow.receive("your eyes are like the sun").effect == :painted(3)
+}
+
+test "opposite qualities for different features are no contradiction" {
+  var crow = Crow()
+  _ = crow.tell("your eyes are like stars")
+  expect crow.receive("your feathers are like the night").effect == :painted(3)
+}

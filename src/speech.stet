@@ -43,6 +43,9 @@ fn reaction(reception: Reception) -> Text {
   match reception.effect {
     :painted(_) => if reception.reading.worth() > 0 { "How true." } else { "How dare you." }
     :already_known => "But we had established that."
+    :contradicted(earlier) =>
+      "But you likened my {earlier.feature.name} to {earlier.thing.phrase()}, and that meant "
+        + "{earlier.quality.name}. A contradiction, fox! I shall believe neither."
   }
 }
 
