@@ -2,9 +2,10 @@
 import ./compliments { Compliment }
 import ./features { Feature }
 import ./qualities { Quality, Worth }
-import ./readings { Reading }
+import ./readings { Leanings, Mood, Reading }
 
 pub const glory_to_sing = 24
+const compliments_to_bask = 3
 
 // One thing that she believes about herself.
 pub data Stroke { reading: Reading, glory: Worth }
@@ -37,6 +38,13 @@ pub fn Crow.new() -> Crow {
 pub fn Crow.glory(self) -> Int { @portrait.sum(stroke => Int(stroke.glory)) }
 
 pub fn Crow.will_sing(self) -> Bool { @glory() >= glory_to_sing }
+
+fn Crow.mood(self) -> Mood {
+  if @heard.last() is some(last) and last.worth() < 0 { return :stung }
+
+  pleasing = @heard.last_items(compliments_to_bask).count(reading => reading.worth() > 0)
+  if pleasing == compliments_to_bask { :basking } else { :composed }
+}
 
 fn Crow.has_heard(self, compliment: Compliment) -> Bool {
   @heard.any(reading => reading.feature == compliment.feature and reading.thing == compliment.thing)
@@ -93,6 +101,7 @@ pub fn Crow.hear(edit self, compliment: Compliment) -> Verdict {
   }
 
   if @has_heard(compliment) { return :repeated }
-  reading = readings.interpret(compliment) else return :misfit
+  leanings = Leanings { mood: @mood(), last_thing: @heard.last()?.thing }
+  reading = readings.interpret(compliment, leanings) else return :misfit
   :received(Reception { reading, effect: @absorb(reading) })
 }

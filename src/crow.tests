@@ -46,3 +46,20 @@ test "opposite qualities for different features are no contradiction" {
   _ = crow.tell("your eyes are like stars")
   expect crow.receive("your feathers are like the night").effect == :painted(3)
 }
+
+test "the last thing that she heard echoes in the next" {
+  var crow = Crow()
+  _ = crow.tell("your feathers are like snow")
+  expect crow.receive("your voice is like a river").reading.quality == :cold
+}
+
+test "an insult stings for one compliment, and three good ones make her bask" {
+  var crow = Crow()
+  _ = crow.tell("your feet are like a toad")
+  expect crow.mood() == :stung
+  _ = crow.tell("your eyes are like the sun")
+  _ = crow.tell("your wings are like a swan")
+  expect crow.mood() == :composed
+  _ = crow.tell("your feathers are like ink")
+  expect crow.mood() == :basking
+}

@@ -1,9 +1,9 @@
 fn Game.say(edit self, line: Str) -> Text { @respond(line).join("\n") }
 
 const eulogy: [Str] = [
+  "your beak is like a sword",
   "your voice is like honey",
   "your eyes are like a star",
-  "your beak is like a sword",
   "your feathers are like velvet",
   "your feet are like a swan",
   "your heart is like fire",

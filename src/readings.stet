@@ -4,11 +4,20 @@ import ./features { Feature }
 import ./qualities { Quality, Worth }
 import ./things { Thing }
 
+pub type Mood = composed | stung | basking
+
+// What's on her mind as she listens.
+pub data Leanings { mood: Mood = :composed, last_thing: Thing? = none }
+
+// What led her away from a thing's most obvious quality.
+pub type Tilt = grudge | echo(Thing) | vanity
+
 // Only this module can make one.
 pub type Reading {
   pub readonly feature: Feature,
   pub readonly thing: Thing,
   pub readonly quality: Quality,
+  pub readonly tilt: Tilt?,
 }
   // The thing really has the quality, and it can be said of the feature.
   claim @thing.qualities.has(@quality)
@@ -16,8 +25,36 @@ pub type Reading {
 
 pub fn Reading.worth(self) -> Worth { @quality.worth(@feature) }
 
+data Pull { quality: Quality, tilt: Tilt }
+
+fn worst_insult(qualities: [Quality], feature: Feature) -> Quality? {
+  worst = try qualities.min_by(quality => quality.worth(feature))
+  if worst.worth(feature) < 0 { worst } else { none }
+}
+
+// Tries her leanings from the strongest to the weakest.
+fn strongest_pull(compliment: Compliment, fitting: [Quality], leanings: Leanings) -> Pull? {
+  claim if result is some(pull) { fitting.has(pull.quality) }
+
+  feature = compliment.feature
+  if leanings.mood is :stung and worst_insult(fitting, feature) is some(quality) {
+    return Pull { quality, tilt: :grudge }
+  }
+
+  if leanings.last_thing is some(last)
+      and fitting.first_where(each => last.qualities.has(each)) is some(quality) {
+    return Pull { quality, tilt: :echo(last) }
+  }
+
+  if leanings.mood is :basking and fitting.max_by(each => each.worth(feature)) is some(quality) {
+    return Pull { quality, tilt: :vanity }
+  }
+
+  none
+}
+
 // Returns none if no quality of the thing can be said of the feature.
-pub fn interpret(compliment: Compliment) -> Reading? {
+pub fn interpret(compliment: Compliment, leanings: Leanings) -> Reading? {
   claim (result is none)
     == compliment.thing.qualities.all(quality => quality.worth(compliment.feature) == 0)
   claim if result is some(reading) {
@@ -26,5 +63,10 @@ pub fn interpret(compliment: Compliment) -> Reading? {
 
   Compliment { feature, thing } = compliment
   fitting = thing.qualities.filter(quality => quality.fits(feature))
-  Reading { feature, thing, quality: try fitting.first() }
+  obvious = try fitting.first()
+  if strongest_pull(compliment, fitting, leanings) is some(pull) and pull.quality != obvious {
+    return Reading { feature, thing, quality: pull.quality, tilt: pull.tilt }
+  }
+
+  Reading { feature, thing, quality: obvious, tilt: none }
 }

@@ -1,10 +1,26 @@
 import ./compliments
 
-fn plainly(line: Str) -> Quality? { interpret(compliments.parse(line))?.quality }
+fn plainly(line: Str) -> Quality? { interpret(compliments.parse(line), Leanings {})?.quality }
+
+fn tilted(line: Str, leanings: Leanings) -> (Quality, Tilt?) {
+  reading = interpret(compliments.parse(line), leanings) else panic("something should fit")
+  (reading.quality, reading.tilt)
+}
 
 test plainly {
   "your voice is like a river" => :flowing
   "your eyes are like a river" => :cold
   "your beak is like a river"  => :endless
   "your beak is like a brook"  => none
+}
+
+const river = "your voice is like a river"
+
+test tilted {
+  river, Leanings { last_thing: :snow }                     => (:cold, :echo(:snow))
+  river, Leanings { last_thing: :sky }                      => (:endless, :echo(:sky))
+  river, Leanings { last_thing: :ink }                      => (:flowing, none)
+  river, Leanings { mood: :stung, last_thing: :ink }        => (:cold, :grudge)
+  "your eyes are like a river", Leanings { mood: :basking } => (:endless, :vanity)
+  "your eyes are like a lake", Leanings { mood: :stung }    => (:quiet, none)
 }

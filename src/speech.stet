@@ -37,7 +37,16 @@ pub fn on_misfit(compliment: Compliment) -> Text {
     + "Is this modern poetry?"
 }
 
-fn conclusion(reading: Reading) -> Text { "So {my(reading.feature)} {reading.quality.name}." }
+// Says which quality she took, and why if it wasn't the obvious one.
+fn conclusion(reading: Reading) -> Text {
+  meaning = "{my(reading.feature)} {reading.quality.name}"
+  tilt = reading.tilt else return "So {meaning}."
+  match tilt {
+    :grudge => "After your last remark, I know very well which you mean: {meaning}."
+    :echo(last) => "And with {last.phrase()} still in my ears, I take it that {meaning}."
+    :vanity => "You have been so right so far that I shall take the best of it: {meaning}."
+  }
+}
 
 fn reaction(reception: Reception) -> Text {
   match reception.effect {
