@@ -1,23 +1,34 @@
 // The crow's memory and self-portrait, and what each compliment does to them.
 import ./compliments { Compliment }
 import ./features { Feature }
-import ./qualities { Quality, Worth }
+import ./insecurities { Insecurity }
+import ./qualities { Quality }
 import ./readings { Leanings, Mood, Reading }
 
 pub const glory_to_sing = 24
 const compliments_to_bask = 3
+const reassurance_bonus = 2
+
+pub type Gain = Int where -3 <= it <= 3 + reassurance_bonus
 
 // One thing that she believes about herself.
-pub data Stroke { reading: Reading, glory: Worth }
+pub data Stroke { reading: Reading, glory: Gain }
 
 // What a reading does to the portrait. A contradiction holds the earlier reading that it cancels.
-pub type Effect = painted(Worth) | already_known | contradicted(Reading)
+pub type Effect = painted(Gain) | already_known | contradicted(Reading)
 
-pub data Reception { reading: Reading, effect: Effect }
+// How a reading touched one of her insecurities. She confides it the first time that it's touched.
+pub type Nerve = confided(Insecurity) | lingering(Insecurity) | reassured(Insecurity)
+
+pub data Reception { reading: Reading, effect: Effect, nerve: Nerve? }
 
 pub type Verdict = repeated | misfit | received(Reception)
 
-pub type Crow { pub readonly heard: List<Reading> = [], pub readonly portrait: List<Stroke> = [] }
+pub type Crow {
+  pub readonly insecurities: List<Insecurity>,
+  pub readonly heard: List<Reading> = [],
+  pub readonly portrait: List<Stroke> = [],
+}
   // All that she believes, a compliment told her.
   claim every stroke in @portrait { @heard.has(stroke.reading) }
   // She never believes two opposite things of one feature.
@@ -29,10 +40,10 @@ spec fn are_opposed(a: Reading, b: Reading) -> Bool {
   a.feature == b.feature and a.quality == b.quality.opposite
 }
 
-pub fn Crow.new() -> Crow {
+pub fn Crow.new(take insecurities: List<Insecurity>) -> Crow {
   claim result.heard.is_empty() and result.portrait.is_empty()
 
-  Crow {}
+  Crow { insecurities }
 }
 
 pub fn Crow.glory(self) -> Int { @portrait.sum(stroke => Int(stroke.glory)) }
@@ -56,15 +67,41 @@ fn Crow.find_stroke(self, feature: Feature, quality: Quality) -> Size? {
   )
 }
 
-fn Crow.absorb(edit self, reading: Reading) -> Effect {
+// An insecurity troubles her for as long as its cure isn't in her portrait.
+fn Crow.worry(self, feature: Feature) -> Insecurity? {
+  @insecurities.first_where(
+    insecurity => insecurity.feature == feature and @find_stroke(feature, insecurity.cure()) is none
+  )
+}
+
+fn Crow.last_reading(self, feature: Feature) -> Reading? {
+  @heard.last_where(reading => reading.feature == feature)
+}
+
+fn Crow.nerve_touched(self, reading: Reading) -> Nerve? {
+  worry = try @worry(reading.feature)
+
+  // If she has been told what she dreads, the cure only contradicts that.
+  if reading.quality == worry.cure() and @find_stroke(reading.feature, worry.dread) is none {
+    return :reassured(worry)
+  }
+
+  if @last_reading(reading.feature) is none { :confided(worry) } else { :lingering(worry) }
+}
+
+fn gain(reading: Reading, nerve: Nerve?) -> Gain {
+  if nerve is some(:reassured(_)) { reading.worth() + reassurance_bonus } else { reading.worth() }
+}
+
+fn Crow.absorb(edit self, reading: Reading, glory: Gain) -> Effect {
   @heard.push(reading)
   if @find_stroke(reading.feature, reading.quality) is not none { return :already_known }
   if @find_stroke(reading.feature, reading.quality.opposite) is some(at) {
     return :contradicted(@portrait.remove(at).reading)
   }
 
-  @portrait.push(Stroke { reading, glory: reading.worth() })
-  :painted(reading.worth())
+  @portrait.push(Stroke { reading, glory })
+  :painted(glory)
 }
 
 spec fn is_reading_of(reading: Reading, compliment: Compliment) -> Bool {
@@ -101,7 +138,14 @@ pub fn Crow.hear(edit self, compliment: Compliment) -> Verdict {
   }
 
   if @has_heard(compliment) { return :repeated }
-  leanings = Leanings { mood: @mood(), last_thing: @heard.last()?.thing }
+  leanings = Leanings {
+    worry: @worry(compliment.feature),
+    mood: @mood(),
+    last_thing: @heard.last()?.thing,
+  }
+
   reading = readings.interpret(compliment, leanings) else return :misfit
-  :received(Reception { reading, effect: @absorb(reading) })
+  nerve = @nerve_touched(reading)
+  effect = @absorb(reading, gain(reading, nerve))
+  :received(Reception { reading, effect, nerve })
 }

@@ -8,7 +8,7 @@ fn Crow.receive(edit self, line: Str) -> Reception {
 }
 
 test "flattery adds glory, and an insult takes it away" {
-  var crow = Crow()
+  var crow = Crow([])
   expect crow.receive("your voice is like a river").effect == :painted(3)
   expect crow.receive("your eyes are like ice").effect == :painted(-2)
   expect crow.tell("your beak is like a brook") == :misfit
@@ -16,7 +16,7 @@ test "flattery adds glory, and an insult takes it away" {
 }
 
 test "a comparison earns nothing the second time, however it's worded" {
-  var crow = Crow()
+  var crow = Crow([])
   _ = crow.tell("your eyes are like the sea")
   _ = crow.tell("your voice is like honey")
   expect crow.tell("Thy gaze is an OCEAN!") == :repeated
@@ -24,14 +24,14 @@ test "a comparison earns nothing the second time, however it's worded" {
 }
 
 test "a feature has each quality only once" {
-  var crow = Crow()
+  var crow = Crow([])
   _ = crow.tell("your voice is like honey")
   expect crow.receive("your voice is like sugar").effect == :already_known
   expect crow.glory() == 3
 }
 
 test "opposite qualities for one feature cancel each other" {
-  var crow = Crow()
+  var crow = Crow([])
   bright = crow.receive("your eyes are like stars").reading
   expect crow.receive("your eyes are like the night").effect == :contradicted(bright)
   expect crow.portrait.is_empty()
@@ -42,19 +42,19 @@ test "opposite qualities for one feature cancel each other" {
 }
 
 test "opposite qualities for different features are no contradiction" {
-  var crow = Crow()
+  var crow = Crow([])
   _ = crow.tell("your eyes are like stars")
   expect crow.receive("your feathers are like the night").effect == :painted(3)
 }
 
 test "the last thing that she heard echoes in the next" {
-  var crow = Crow()
+  var crow = Crow([])
   _ = crow.tell("your feathers are like snow")
   expect crow.receive("your voice is like a river").reading.quality == :cold
 }
 
 test "an insult stings for one compliment, and three good ones make her bask" {
-  var crow = Crow()
+  var crow = Crow([])
   _ = crow.tell("your feet are like a toad")
   expect crow.mood() == :stung
   _ = crow.tell("your eyes are like the sun")
@@ -62,4 +62,25 @@ test "an insult stings for one compliment, and three good ones make her bask" {
   expect crow.mood() == :composed
   _ = crow.tell("your feathers are like ink")
   expect crow.mood() == :basking
+}
+
+test "she hears the worst about a sore feature until she's reassured" {
+  var crow = Crow([:hoarse])
+  first = crow.receive("your voice is like a river")
+  expect first.reading.quality == :cold and first.nerve == :confided(:hoarse)
+  expect crow.receive("your voice is like a wave").nerve == :lingering(:hoarse)
+
+  cure = crow.receive("your voice is like a lake")
+  expect cure.nerve == :reassured(:hoarse) and cure.effect == :painted(4)
+
+  after = crow.receive("your voice is like a brook")
+  expect after.reading.quality == :clear and after.nerve is none
+}
+
+test "a cure that contradicts an earlier compliment doesn't reassure her" {
+  var crow = Crow([:hoarse])
+  rough = crow.receive("your voice is like gravel").reading
+  smooth = crow.receive("your voice is like marble")
+  expect smooth.effect == :contradicted(rough) and smooth.nerve == :lingering(:hoarse)
+  expect crow.receive("your voice is like a pearl").nerve == :reassured(:hoarse)
 }

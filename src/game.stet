@@ -1,13 +1,16 @@
 // The conversation: a line from the fox goes in, and paragraphs for the screen come out.
 import ./compliments { Compliment }
 import ./crow { Crow, glory_to_sing }
+import ./insecurities { Insecurity }
 import ./prose { signed }
 import ./scenes
 import ./speech
 
 pub type Game { crow: Crow, pub readonly is_over: Bool = false }
 
-pub fn Game.new() -> Game { Game { crow: Crow() } }
+pub fn Game.new(take insecurities: List<Insecurity>) -> Game { Game { crow: Crow(insecurities) } }
+
+pub fn Game.opening(self) -> List<Text> { scenes.opening(@crow) }
 
 fn spoken(words: Str) -> Text { "Crow: {words}" }
 

@@ -3,12 +3,14 @@ import cli
 import io
 import unicode/wrapping
 import ./game { Game }
-import ./scenes
+import ./insecurities
 
 const columns = 78.0
 
 // Flatter a well-read crow until she sings.
-data Options {}
+data Options {
+  seed: u64?,  // meet the same crow each time, instead of a random one
+}
 
 Options is cli.Cli
 
@@ -22,16 +24,17 @@ fn show(paragraphs: [Text]) {
   Console.print("")
 }
 
-fn play() {
-  var game = Game(), input = io.stdin()
-  show(scenes.opening())
+fn play(seed: u64) {
+  var game = Game(insecurities.draw(seed)), input = io.stdin()
+  show(game.opening())
   while not game.is_over and input.read_line() is some(line) {
     show(game.respond(line.utf8_lossy()))
   }
 }
 
 fn main() -> u8 {
-  _ = cli.read<Options>("crow") catch e { return cli.report(e) }
-  play() catch e { return io.report(1, "crow: {e}") }
+  options = cli.read<Options>("crow") catch e { return cli.report(e) }
+  seed = options.seed else Random.bytes(8).load_le64(0)
+  play(seed) catch e { return io.report(1, "crow: {e}") }
   0
 }

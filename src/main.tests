@@ -17,3 +17,11 @@ test "any bytes at all can be typed" (input: List<u8>) with scenarios {
     expect ended.exit_code == 0 and ended.stderr == ""
   })
 }
+
+test "a seed chooses the crow" with scenarios {
+  scenarios.run(main, autostart: false, () => {
+    expect run_command("--seed 1") == run_command("--seed 1")
+    expect run_command("--seed 1") != run_command("--seed 2")
+    expect run_command("--seed crow").exit_code == 2
+  })
+}

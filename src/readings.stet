@@ -1,16 +1,17 @@
 // How the crow decides which of a thing's qualities carries over to the feature being praised.
 import ./compliments { Compliment }
 import ./features { Feature }
+import ./insecurities { Insecurity }
 import ./qualities { Quality, Worth }
 import ./things { Thing }
 
 pub type Mood = composed | stung | basking
 
-// What's on her mind as she listens.
-pub data Leanings { mood: Mood = :composed, last_thing: Thing? = none }
+// What's on her mind as she listens. `worry` is her insecurity about the feature being praised.
+pub data Leanings { worry: Insecurity? = none, mood: Mood = :composed, last_thing: Thing? = none }
 
 // What led her away from a thing's most obvious quality.
-pub type Tilt = grudge | echo(Thing) | vanity
+pub type Tilt = longing | dread | grudge | echo(Thing) | vanity
 
 // Only this module can make one.
 pub type Reading {
@@ -37,6 +38,11 @@ fn strongest_pull(compliment: Compliment, fitting: [Quality], leanings: Leanings
   claim if result is some(pull) { fitting.has(pull.quality) }
 
   feature = compliment.feature
+  if leanings.worry is some(worry) {
+    if fitting.has(worry.cure()) { return Pull { quality: worry.cure(), tilt: :longing } }
+    if worst_insult(fitting, feature) is some(quality) { return Pull { quality, tilt: :dread } }
+  }
+
   if leanings.mood is :stung and worst_insult(fitting, feature) is some(quality) {
     return Pull { quality, tilt: :grudge }
   }

@@ -17,10 +17,12 @@ test plainly {
 const river = "your voice is like a river"
 
 test tilted {
-  river, Leanings { last_thing: :snow }                     => (:cold, :echo(:snow))
-  river, Leanings { last_thing: :sky }                      => (:endless, :echo(:sky))
-  river, Leanings { last_thing: :ink }                      => (:flowing, none)
-  river, Leanings { mood: :stung, last_thing: :ink }        => (:cold, :grudge)
-  "your eyes are like a river", Leanings { mood: :basking } => (:endless, :vanity)
-  "your eyes are like a lake", Leanings { mood: :stung }    => (:quiet, none)
+  river, Leanings { worry: :hoarse, last_thing: :ink }                  => (:cold, :dread)
+  "your voice is like honey", Leanings { worry: :hoarse, mood: :stung } => (:smooth, :longing)
+  river, Leanings { last_thing: :snow }                                 => (:cold, :echo(:snow))
+  river, Leanings { last_thing: :sky }                                  => (:endless, :echo(:sky))
+  river, Leanings { last_thing: :ink }                                  => (:flowing, none)
+  river, Leanings { mood: :stung, last_thing: :ink }                    => (:cold, :grudge)
+  "your eyes are like a river", Leanings { mood: :basking }             => (:endless, :vanity)
+  "your eyes are like a lake", Leanings { mood: :stung }                => (:quiet, none)
 }

@@ -3,12 +3,14 @@ import ./crow { Crow, glory_to_sing }
 import ./features { Feature }
 import ./prose { listed }
 
-pub fn opening() -> List<Text> {
+pub fn opening(crow: Crow) -> List<Text> {
+  tells = listed(crow.insecurities.map(insecurity => "{insecurity.tell}"))
   [
     "COMPLIMENTS FOR A CROW",
     "",
     "You are a fox. On a branch above you sits a crow, with a cheese in her beak and a whole "
-      + "library in her head. She can talk around the cheese, but she could never sing around it.",
+      + "library in her head. She can talk around the cheese, but she could never sing around it. "
+      + "You notice that she {tells}.",
     "",
     "Flatter her with comparisons, such as \"your voice is like a river\". She will decide what "
       + "you meant. When her self-portrait has {glory_to_sing} glory, she will sing.",

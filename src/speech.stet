@@ -1,6 +1,6 @@
 // What the crow says. The rules are elsewhere, and this only puts their results into words.
 import ./compliments { Compliment, Muddle }
-import ./crow { Reception }
+import ./crow { Nerve, Reception }
 import ./features { Feature }
 import ./prose { capitalized, listed }
 import ./readings { Reading }
@@ -42,6 +42,8 @@ fn conclusion(reading: Reading) -> Text {
   meaning = "{my(reading.feature)} {reading.quality.name}"
   tilt = reading.tilt else return "So {meaning}."
   match tilt {
+    :longing => "Can you mean... you do mean that {meaning}."
+    :dread => "Oh, don't spare me. I have heard the whispers. You mean that {meaning}."
     :grudge => "After your last remark, I know very well which you mean: {meaning}."
     :echo(last) => "And with {last.phrase()} still in my ears, I take it that {meaning}."
     :vanity => "You have been so right so far that I shall take the best of it: {meaning}."
@@ -58,7 +60,20 @@ fn reaction(reception: Reception) -> Text {
   }
 }
 
+fn confession(nerve: Nerve) -> Text {
+  match nerve {
+    :confided(worry) => "{capitalized(worry.critic)} once called my {worry.feature.name} {worry.dread.name}, you know. "
+      + "Nobody ever says {worry.cure().name}. Not that I think about it."
+    :lingering(worry) => "I am still waiting to be convinced about {worry.cure().name}."
+    :reassured(worry) =>
+      "And to think that I lay awake because {worry.critic} said {worry.dread.name}! "
+        + "Excuse me. There is something in my eye."
+  }
+}
+
 pub fn on_reception(reception: Reception) -> Text {
   reading = reception.reading
-  "{definition(reading.thing)} {conclusion(reading)} {reaction(reception)}"
+  var sentences: List<Text> = [definition(reading.thing), conclusion(reading), reaction(reception)]
+  if reception.nerve is some(nerve) { sentences.push(confession(nerve)) }
+  sentences.join(" ")
 }
