@@ -2,9 +2,14 @@
 // the rest go by.
 import unicode
 import ./features { Feature }
+import ./qualities { Quality }
 import ./things { Thing }
 
-pub data Compliment { feature: Feature, thing: Thing }
+pub data Compliment {
+  feature: Feature,
+  thing: Thing,
+  meant: Quality? = none,  // The fox may spell it out, as in "as smooth as honey".
+}
 
 // Why a line isn't a compliment.
 pub type Muddle = nothing_known | no_thing(Feature) | no_feature(Thing) | several_features | negated
@@ -112,6 +117,16 @@ fn images_for(subject: Subject, words: [Text]) -> List<Image> {
   if is_turned_around { images } else { later }
 }
 
+fn quality_spelled_out(words: [Text]) -> Quality? {
+  for at in 1..words.size {
+    if words[at] is "as" | "like" and Quality.from_name(words[at - 1]) is some(quality) {
+      return quality
+    }
+  }
+
+  none
+}
+
 pub fn parse(line: Str) -> Compliment {
   words = split_words(line)
   owned = owned_subjects(words)
@@ -126,5 +141,9 @@ pub fn parse(line: Str) -> Compliment {
   image = images.first() else fail Muddle.no_thing(subject.feature)
   if words[..max(subject.at, image.at)].any(word => negations.has(word)) { fail Muddle.negated }
 
-  Compliment { feature: subject.feature, thing: image.thing }
+  Compliment {
+    feature: subject.feature,
+    thing: image.thing,
+    meant: quality_spelled_out(words[..image.at]),
+  }
 }

@@ -11,7 +11,7 @@ pub type Mood = composed | stung | basking
 pub data Leanings { worry: Insecurity? = none, mood: Mood = :composed, last_thing: Thing? = none }
 
 // What led her away from a thing's most obvious quality.
-pub type Tilt = longing | dread | grudge | echo(Thing) | vanity
+pub type Tilt = longing | dread | grudge | echo(Thing) | suggestion | vanity
 
 // Only this module can make one.
 pub type Reading {
@@ -52,6 +52,10 @@ fn strongest_pull(compliment: Compliment, fitting: [Quality], leanings: Leanings
     return Pull { quality, tilt: :echo(last) }
   }
 
+  if compliment.meant is some(quality) and fitting.has(quality) {
+    return Pull { quality, tilt: :suggestion }
+  }
+
   if leanings.mood is :basking and fitting.max_by(each => each.worth(feature)) is some(quality) {
     return Pull { quality, tilt: :vanity }
   }
@@ -67,7 +71,7 @@ pub fn interpret(compliment: Compliment, leanings: Leanings) -> Reading? {
     reading.feature == compliment.feature and reading.thing == compliment.thing
   }
 
-  Compliment { feature, thing } = compliment
+  Compliment { feature, thing, .. } = compliment
   fitting = thing.qualities.filter(quality => quality.fits(feature))
   obvious = try fitting.first()
   if strongest_pull(compliment, fitting, leanings) is some(pull) and pull.quality != obvious {

@@ -26,3 +26,9 @@ test tilted {
   "your eyes are like a river", Leanings { mood: :basking }             => (:endless, :vanity)
   "your eyes are like a lake", Leanings { mood: :stung }                => (:quiet, none)
 }
+
+test "the fox's own word counts if it's true of the thing, and nothing else sways her" {
+  expect tilted("your voice is as smooth as honey", Leanings {}) == (:smooth, :suggestion)
+  expect tilted("your voice is as clear as honey", Leanings {}) == (:sweet, none)
+  expect tilted("your voice is as smooth as honey", Leanings { mood: :stung }) == (:slow, :grudge)
+}

@@ -46,6 +46,7 @@ fn conclusion(reading: Reading) -> Text {
     :dread => "Oh, don't spare me. I have heard the whispers. You mean that {meaning}."
     :grudge => "After your last remark, I know very well which you mean: {meaning}."
     :echo(last) => "And with {last.phrase()} still in my ears, I take it that {meaning}."
+    :suggestion => "I shall take your word for it, this once: {meaning}."
     :vanity => "You have been so right so far that I shall take the best of it: {meaning}."
   }
 }
@@ -71,9 +72,14 @@ fn confession(nerve: Nerve) -> Text {
   }
 }
 
-pub fn on_reception(reception: Reception) -> Text {
+pub fn on_reception(compliment: Compliment, reception: Reception) -> Text {
   reading = reception.reading
-  var sentences: List<Text> = [definition(reading.thing), conclusion(reading), reaction(reception)]
+  var sentences: List<Text> = [definition(reading.thing)]
+  if compliment.meant is some(meant) and meant != reading.quality {
+    sentences.push("You say {meant.name}, but the author is dead, fox.")
+  }
+
+  sentences += [conclusion(reading), reaction(reception)]
   if reception.nerve is some(nerve) { sentences.push(confession(nerve)) }
   sentences.join(" ")
 }
