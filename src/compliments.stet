@@ -8,7 +8,8 @@ import ./things { Thing }
 pub data Compliment {
   feature: Feature,
   thing: Thing,
-  meant: Quality? = none,  // The fox may spell it out, as in "as smooth as honey".
+  meant: Quality? = none,       // The fox may spell it out, as in "as smooth as honey".
+  trimmings: List<Thing> = [],  // Any further things, such as the fire in "a river of fire".
 }
 
 // Why a line isn't a compliment.
@@ -145,5 +146,6 @@ pub fn parse(line: Str) -> Compliment {
     feature: subject.feature,
     thing: image.thing,
     meant: quality_spelled_out(words[..image.at]),
+    trimmings: images[1..].map(other => other.thing),
   }
 }

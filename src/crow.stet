@@ -4,6 +4,7 @@ import ./features { Feature }
 import ./insecurities { Insecurity }
 import ./qualities { Quality }
 import ./readings { Leanings, Mood, Reading }
+import ./things { Thing }
 
 pub const glory_to_sing = 24
 const compliments_to_bask = 3
@@ -20,7 +21,10 @@ pub type Effect = painted(Gain) | already_known | contradicted(Reading)
 // How a reading touched one of her insecurities. She confides it the first time that it's touched.
 pub type Nerve = confided(Insecurity) | lingering(Insecurity) | reassured(Insecurity)
 
-pub data Reception { reading: Reading, effect: Effect, nerve: Nerve? }
+// A fault of style. It holds the thing that clashes, or the feature that had this image first.
+pub type Flaw = mixed_metaphor(Thing) | secondhand(Feature)
+
+pub data Reception { reading: Reading, effect: Effect, nerve: Nerve?, flaw: Flaw? }
 
 pub type Verdict = repeated | misfit | received(Reception)
 
@@ -89,8 +93,27 @@ fn Crow.nerve_touched(self, reading: Reading) -> Nerve? {
   if @last_reading(reading.feature) is none { :confided(worry) } else { :lingering(worry) }
 }
 
-fn gain(reading: Reading, nerve: Nerve?) -> Gain {
-  if nerve is some(:reassured(_)) { reading.worth() + reassurance_bonus } else { reading.worth() }
+// A metaphor is mixed if it strays from one realm to another, either within the compliment or
+// since the feature was last praised.
+fn Crow.flaw_in(self, compliment: Compliment) -> Flaw? {
+  realm = compliment.thing.realm
+  if compliment.trimmings.first_where(other => other.realm != realm) is some(other) {
+    return :mixed_metaphor(other)
+  }
+
+  if @last_reading(compliment.feature) is some(last) and last.thing.realm != realm {
+    return :mixed_metaphor(last.thing)
+  }
+
+  first_use = try @heard.first_where(reading => reading.thing == compliment.thing)
+  :secondhand(first_use.feature)
+}
+
+// Bad style halves flattery, but doesn't soften an insult.
+fn gain(reading: Reading, nerve: Nerve?, flaw: Flaw?) -> Gain {
+  worth = reading.worth()
+  earned = if flaw is not none and worth > 0 { worth / 2 } else { worth }
+  if nerve is some(:reassured(_)) { earned + reassurance_bonus } else { earned }
 }
 
 fn Crow.absorb(edit self, reading: Reading, glory: Gain) -> Effect {
@@ -146,6 +169,7 @@ pub fn Crow.hear(edit self, compliment: Compliment) -> Verdict {
 
   reading = readings.interpret(compliment, leanings) else return :misfit
   nerve = @nerve_touched(reading)
-  effect = @absorb(reading, gain(reading, nerve))
-  :received(Reception { reading, effect, nerve })
+  flaw = @flaw_in(compliment)
+  effect = @absorb(reading, gain(reading, nerve, flaw))
+  :received(Reception { reading, effect, nerve, flaw })
 }

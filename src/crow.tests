@@ -84,3 +84,30 @@ test "a cure that contradicts an earlier compliment doesn't reassure her" {
   expect smooth.effect == :contradicted(rough) and smooth.nerve == :lingering(:hoarse)
   expect crow.receive("your voice is like a pearl").nerve == :reassured(:hoarse)
 }
+
+test "changing a feature's realm mixes the metaphor, and halves the flattery" {
+  var crow = Crow([])
+  _ = crow.tell("your voice is like a river")
+  expect crow.receive("your eyes are like stars").flaw is none
+  expect crow.receive("your voice is like a brook").flaw is none
+
+  mixed = crow.receive("your voice is like honey")
+  expect mixed.flaw == :mixed_metaphor(:brook) and mixed.effect == :painted(1)
+
+  // By now she is basking, and takes the mildest insult, which still costs its full worth.
+  insult = crow.receive("your voice is like gravel")
+  expect insult.reading.quality == :hard and insult.effect == :painted(-1)
+}
+
+test "a metaphor can be mixed within one compliment" {
+  var crow = Crow([])
+  expect crow.receive("your voice is a river of fire").flaw == :mixed_metaphor(:fire)
+  expect crow.receive("your eyes are stars in the night").flaw is none
+}
+
+test "an image that another feature has had is worth half" {
+  var crow = Crow([])
+  _ = crow.tell("your eyes are like stars")
+  again = crow.receive("your mind is like a star")
+  expect again.flaw == :secondhand(:eyes) and again.effect == :painted(1)
+}

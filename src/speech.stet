@@ -1,6 +1,6 @@
 // What the crow says. The rules are elsewhere, and this only puts their results into words.
 import ./compliments { Compliment, Muddle }
-import ./crow { Nerve, Reception }
+import ./crow { Flaw, Nerve, Reception }
 import ./features { Feature }
 import ./prose { capitalized, listed }
 import ./readings { Reading }
@@ -61,6 +61,15 @@ fn reaction(reception: Reception) -> Text {
   }
 }
 
+fn criticism(flaw: Flaw, thing: Thing) -> Text {
+  match flaw {
+    :mixed_metaphor(other) =>
+      "Also, {other.phrase()} and {thing.phrase()}? One from {other.realm.phrase} and one from "
+        + "{thing.realm.phrase}? That is a mixed metaphor."
+    :secondhand(feature) => "I do notice that my {feature.name} had that image first."
+  }
+}
+
 fn confession(nerve: Nerve) -> Text {
   match nerve {
     :confided(worry) => "{capitalized(worry.critic)} once called my {worry.feature.name} {worry.dread.name}, you know. "
@@ -81,5 +90,6 @@ pub fn on_reception(compliment: Compliment, reception: Reception) -> Text {
 
   sentences += [conclusion(reading), reaction(reception)]
   if reception.nerve is some(nerve) { sentences.push(confession(nerve)) }
+  if reception.flaw is some(flaw) { sentences.push(criticism(flaw, reading.thing)) }
   sentences.join(" ")
 }
