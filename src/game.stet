@@ -3,12 +3,15 @@ import ./compliments { Compliment }
 import ./crow { Crow, glory_to_sing }
 import ./insecurities { Insecurity }
 import ./prose { signed }
+import ./retorts { Repertoire }
 import ./scenes
 import ./speech
 
-pub type Game { crow: Crow, pub readonly is_over: Bool = false }
+pub type Game { crow: Crow, repertoire: Repertoire, pub readonly is_over: Bool = false }
 
-pub fn Game.new(take insecurities: List<Insecurity>) -> Game { Game { crow: Crow(insecurities) } }
+pub fn Game.new(take insecurities: List<Insecurity>, seed: u64) -> Game {
+  Game { crow: Crow(insecurities), repertoire: Repertoire(seed) }
+}
 
 pub fn Game.opening(self) -> List<Text> { scenes.opening(@crow) }
 
@@ -29,6 +32,7 @@ fn Game.flatter(edit self, compliment: Compliment) -> List<Text> {
   glory = @crow.glory()
   var paragraphs: List<Text> = [
     spoken(words),
+    spoken(speech.on_fox(@repertoire.answer(verdict, compliment.thing))),
     "[{summary} | {signed(glory - glory_before)} | glory {glory} of {glory_to_sing}]",
   ]
 

@@ -12,7 +12,7 @@ const eulogy: [Str] = [
 ]
 
 test "she sings her portrait once it's glorious enough, and no sooner" {
-  var game = Game([])
+  var game = Game([], 0)
   for line in eulogy[..7] {
     expect not game.say(line).contains("CAW") and not game.is_over
   }

@@ -25,7 +25,7 @@ fn show(paragraphs: [Text]) {
 }
 
 fn play(seed: u64) {
-  var game = Game(insecurities.draw(seed)), input = io.stdin()
+  var game = Game(insecurities.draw(seed), seed), input = io.stdin()
   show(game.opening())
   while not game.is_over and input.read_line() is some(line) {
     show(game.respond(line.utf8_lossy()))

@@ -4,6 +4,7 @@ import ./crow { Flaw, Nerve, Reception }
 import ./features { Feature }
 import ./prose { capitalized, listed }
 import ./readings { Reading }
+import ./retorts { Retort }
 import ./things { Thing }
 
 // "A river is flowing, cold and endless."
@@ -92,4 +93,11 @@ pub fn on_reception(compliment: Compliment, reception: Reception) -> Text {
   if reception.nerve is some(nerve) { sentences.push(confession(nerve)) }
   if reception.flaw is some(flaw) { sentences.push(criticism(flaw, reading.thing)) }
   sentences.join(" ")
+}
+
+pub fn on_fox(retort: Retort) -> Text {
+  remark = retort.remark
+  denial = if remark.tone is :pleased { "of course, not" } else { "and certainly not" }
+  "Your {remark.subject} like {retort.thing.phrase()}, fox: {remark.quality.name}, "
+    + "{denial} {retort.disowned().name}."
 }
