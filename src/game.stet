@@ -24,7 +24,7 @@ fn Game.flatter(edit self, compliment: Compliment) -> List<Text> {
     :repeated => (speech.on_repeat(compliment), "repeated")
     :misfit => (speech.on_misfit(compliment), "nothing carries over")
     :received(reception) => (
-      speech.on_reception(compliment, reception),
+      speech.on_reception(compliment, reception, @crow.heard.size),
       "{reception.reading.feature.name}: {reception.reading.quality.name}",
     )
   }

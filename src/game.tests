@@ -22,3 +22,11 @@ test "she sings her portrait once it's glorious enough, and no sooner" {
   expect ending.contains("~ O my voice, sweet as honey!") and ending.contains("CAW")
   expect game.is_over
 }
+
+test "she muses on the thing, reads it, and answers with a comparison of her own" {
+  var game = Game([], 0)
+  answer = game.respond("your voice is like a river")
+  expect answer[0].starts_with("Crow: A river! Heraclitus")
+  expect answer[0].contains("A river is flowing, cold and endless. So my voice is flowing.")
+  expect answer[1].starts_with("Crow: Your ") and answer[1].contains(" like ")
+}

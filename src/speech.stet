@@ -1,4 +1,5 @@
 // What the crow says. The rules are elsewhere, and this only puts their results into words.
+import ./asides { aside }
 import ./compliments { Compliment, Muddle }
 import ./crow { Flaw, Nerve, Reception }
 import ./features { Feature }
@@ -7,11 +8,38 @@ import ./readings { Reading }
 import ./retorts { Retort }
 import ./things { Thing }
 
+const raptures: [Str] = [
+  "Oh! Oh, that is going on my tombstone.",
+  "At last, a critic.",
+  "I must sit down. I am sitting down.",
+  "Petrarch never did as much for Laura.",
+  "Say it louder, there's a magpie in that elm.",
+  "How lonely it has been, being the only one who knew.",
+  "I would blush, if it showed.",
+]
+
+const approvals: [Str] = [
+  "I have often thought so.",
+  "One tries.",
+  "It will do for a footnote.",
+  "Accurate, if understated.",
+  "You may continue.",
+]
+
+const affronts: [Str] = [
+  "Well. I did ask.",
+  "I have had kinder notices from scarecrows.",
+  "I shall remember that in my memoirs.",
+  "Et tu, fox?",
+]
+
 // "A river is flowing, cold and endless."
 fn definition(thing: Thing) -> Text {
   verb = if thing is :fireworks { "are" } else { "is" }
   "{capitalized(thing.phrase())} {verb} {listed(thing.qualities.map(quality => "{quality.name}"))}."
 }
+
+fn musing(thing: Thing) -> Text { "{capitalized(thing.phrase())}! {aside(thing)}" }
 
 // "my voice is"
 fn my(feature: Feature) -> Text { "my {feature.name} {feature.verb}" }
@@ -23,7 +51,7 @@ pub fn on_muddle(muddle: Muddle) -> Text {
       "I don't hear myself in that. You might mention my {features}, and say what it is like."
     :no_thing(feature) =>
       "Yes? {capitalized(my(feature))} like what? It must be something that I have read about."
-    :no_feature(thing) => "{definition(thing)} But is that my {features}?"
+    :no_feature(thing) => "{musing(thing)} {definition(thing)} But is that my {features}?"
     :several_features => "One part of me at a time, fox. I like to savor."
     :negated => "Shakespeare may say what a lady is not like. You will say what she is like."
   }
@@ -52,9 +80,13 @@ fn conclusion(reading: Reading) -> Text {
   }
 }
 
-fn reaction(reception: Reception) -> Text {
+// She goes through her exclamations by turns.
+fn reaction(reception: Reception, turn: Size) -> Text {
   match reception.effect {
-    :painted(_) => if reception.reading.worth() > 0 { "How true." } else { "How dare you." }
+    :painted(gain) => {
+      exclamations = if gain >= 3 { raptures } else if gain >= 0 { approvals } else { affronts }
+      exclamations[turn % exclamations.size]
+    }
     :already_known => "But we had established that."
     :contradicted(earlier) =>
       "But you likened my {earlier.feature.name} to {earlier.thing.phrase()}, and that meant "
@@ -82,14 +114,17 @@ fn confession(nerve: Nerve) -> Text {
   }
 }
 
-pub fn on_reception(compliment: Compliment, reception: Reception) -> Text {
+pub fn on_reception(compliment: Compliment, reception: Reception, turn: Size) -> Text {
   reading = reception.reading
   var sentences: List<Text> = [definition(reading.thing)]
+
+  // She only shows off her learning if there's no fault of style to point out.
+  if reception.flaw is none { sentences.insert(0, musing(reading.thing)) }
   if compliment.meant is some(meant) and meant != reading.quality {
     sentences.push("You say {meant.name}, but the author is dead, fox.")
   }
 
-  sentences += [conclusion(reading), reaction(reception)]
+  sentences += [conclusion(reading), reaction(reception, turn)]
   if reception.nerve is some(nerve) { sentences.push(confession(nerve)) }
   if reception.flaw is some(flaw) { sentences.push(criticism(flaw, reading.thing)) }
   sentences.join(" ")
