@@ -15,6 +15,8 @@ pub fn Game.new(take insecurities: List<Insecurity>, seed: u64) -> Game {
 
 pub fn Game.opening(self) -> List<Text> { scenes.opening(@crow) }
 
+const punctuation = ascii_set(" \t.!\"")
+
 fn spoken(words: Str) -> Text { "Crow: {words}" }
 
 fn Game.flatter(edit self, compliment: Compliment) -> List<Text> {
@@ -44,7 +46,21 @@ fn Game.flatter(edit self, compliment: Compliment) -> List<Text> {
   paragraphs
 }
 
-pub fn Game.respond(edit self, line: Str) -> List<Text> {
+fn Game.converse(edit self, line: Str) -> List<Text> {
   compliment = compliments.parse(line) catch muddle { return [spoken(speech.on_muddle(muddle))] }
   @flatter(compliment)
+}
+
+pub fn Game.respond(edit self, line: Str) -> List<Text> {
+  match line.trim_chars(punctuation).lower_ascii() {
+    "" => ["She waits, with her best side toward you."]
+    "help" | "?" => scenes.help()
+    "things" | "vocabulary" => scenes.vocabulary()
+    "mirror" | "portrait" => scenes.mirror(@crow)
+    "quit" | "exit" => {
+      @is_over = true
+      scenes.retreat()
+    }
+    else => @converse(line)
+  }
 }

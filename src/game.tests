@@ -30,3 +30,16 @@ test "she muses on the thing, reads it, and answers with a comparison of her own
   expect answer[0].contains("A river is flowing, cold and endless. So my voice is flowing.")
   expect answer[1].starts_with("Crow: Your ") and answer[1].contains(" like ")
 }
+
+test "commands and questions cost nothing" {
+  var game = Game([], 0)
+  _ = game.say("your voice is like a river")
+  before = game.crow
+  expect game.say("help").contains("quit - slink away")
+  expect game.say("Things.").contains("The water: river, sea,")
+  expect game.say("mirror").contains("- voice: flowing as a river (+3)\n- feathers: unsung")
+  expect game.say("honey?").contains("Honey is sweet, slow and smooth.")
+  expect game.say("  ").starts_with("She waits")
+  expect game.crow == before and not game.is_over
+  expect game.say("quit").starts_with("You slink away.") and game.is_over
+}

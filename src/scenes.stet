@@ -1,7 +1,9 @@
 // The narrator's part: the set pieces that open and close the fable.
 import ./crow { Crow, glory_to_sing }
 import ./features { Feature }
-import ./prose { listed }
+import ./prose { capitalized, listed, signed }
+import ./readings { Reading }
+import ./things { Realm, Thing }
 
 pub fn opening(crow: Crow) -> List<Text> {
   tells = listed(crow.insecurities.map(insecurity => "{insecurity.tell}"))
@@ -13,9 +15,50 @@ pub fn opening(crow: Crow) -> List<Text> {
       + "You notice that she {tells}.",
     "",
     "Flatter her with comparisons, such as \"your voice is like a river\". She will decide what "
-      + "you meant. When her self-portrait has {glory_to_sing} glory, she will sing.",
+      + "you meant. When her self-portrait has {glory_to_sing} glory, she will sing. "
+      + "You can also type: things, mirror, help, quit.",
   ]
 }
+
+pub fn help() -> List<Text> {
+  features = listed(Feature.all.map(feature => "{feature.name}"), "or")
+  [
+    "Compare her {features} to something, as in \"your eyes are like stars\" or "
+      + "\"your voice is as smooth as honey\".",
+    "",
+    "Mind her sore spots, and what you said last. Don't repeat or contradict yourself, and keep "
+      + "each feature's images to one realm, such as the water or the heavens.",
+    "",
+    "things - list her vocabulary, realm by realm",
+    "river - name any thing by itself, to ask what she knows of it",
+    "mirror - see her self-portrait",
+    "quit - slink away",
+  ]
+}
+
+pub fn vocabulary() -> List<Text> {
+  Realm.all.map(realm => {
+    names = Thing.all.filter(thing => thing.realm == realm).map(thing => "{thing.name}")
+    "{capitalized(realm.phrase)}: {names.join(", ")}."
+  })
+}
+
+pub fn mirror(crow: Crow) -> List<Text> {
+  var paragraphs: List<Text> = ["Her self-portrait, with {crow.glory()} glory of {glory_to_sing}:"]
+  for feature in Feature.all {
+    strokes = crow.portrait.filter(stroke => stroke.reading.feature == feature)
+    beliefs = strokes.map(stroke => "{simile(stroke.reading)} ({signed(stroke.glory)})")
+    paragraphs.push(
+      "- {feature.name}: {if beliefs.is_empty() { "unsung" } else { beliefs.join(", ") }}"
+    )
+  }
+
+  paragraphs
+}
+
+pub fn retreat() -> List<Text> { ["You slink away. The cheese was probably sour."] }
+
+fn simile(reading: Reading) -> Text { "{reading.quality.name} as {reading.thing.phrase()}" }
 
 // A line for each feature that has something to boast of.
 fn verses(crow: Crow) -> List<Text> {
@@ -23,7 +66,7 @@ fn verses(crow: Crow) -> List<Text> {
     boasts = crow.portrait
       .map(stroke => stroke.reading)
       .filter(reading => reading.feature == feature and reading.worth() > 0)
-      .map(reading => "{reading.quality.name} as {reading.thing.phrase()}")
+      .map(simile)
     if boasts.is_empty() { none } else { some("~ O my {feature.name}, {listed(boasts)}!") }
   })
 }
