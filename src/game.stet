@@ -1,4 +1,5 @@
 // The conversation: a line from the fox goes in, and paragraphs for the screen come out.
+import ./cheese
 import ./compliments { Compliment }
 import ./crow { Crow, glory_to_sing }
 import ./insecurities { Insecurity }
@@ -7,7 +8,12 @@ import ./retorts { Repertoire }
 import ./scenes
 import ./speech
 
-pub type Game { crow: Crow, repertoire: Repertoire, pub readonly is_over: Bool = false }
+pub type Game {
+  crow: Crow,
+  repertoire: Repertoire,
+  bites: Int = 0,
+  pub readonly is_over: Bool = false,
+}
 
 pub fn Game.new(take insecurities: List<Insecurity>, seed: u64) -> Game {
   Game { crow: Crow(insecurities), repertoire: Repertoire(seed) }
@@ -38,8 +44,13 @@ fn Game.flatter(edit self, compliment: Compliment) -> List<Text> {
     "[{summary} | {signed(glory - glory_before)} | glory {glory} of {glory_to_sing}]",
   ]
 
+  if cheese.provokes_bite(verdict) {
+    @bites += 1
+    paragraphs.push(scenes.bite(@bites))
+  }
+
   if @crow.will_sing() {
-    paragraphs += scenes.song(@crow)
+    paragraphs += scenes.song(@crow, @bites)
     @is_over = true
   }
 

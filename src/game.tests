@@ -43,3 +43,11 @@ test "commands and questions cost nothing" {
   expect game.crow == before and not game.is_over
   expect game.say("quit").starts_with("You slink away.") and game.is_over
 }
+
+test "an insult and a contradiction each cost half of the cheese, and a repeat costs none" {
+  var game = Game([], 0)
+  expect game.say("your bearing is like ice").contains("exactly half of the cheese")
+  expect not game.say("your bearing is like ice").contains("She eats")
+  expect game.say("your bearing is like fire").contains("A contradiction")
+  expect game.bites == 2
+}

@@ -1,4 +1,5 @@
 // The narrator's part: the set pieces that open and close the fable.
+import ./cheese
 import ./crow { Crow, glory_to_sing }
 import ./features { Feature }
 import ./prose { capitalized, listed, signed }
@@ -56,6 +57,14 @@ pub fn mirror(crow: Crow) -> List<Text> {
   paragraphs
 }
 
+pub fn bite(bites: Int) -> Text {
+  if bites == 1 {
+    "She consoles herself with exactly half of the cheese. She has read Zeno."
+  } else {
+    "She eats half of what's left, and leaves {cheese.remnant(bites)}."
+  }
+}
+
 pub fn retreat() -> List<Text> { ["You slink away. The cheese was probably sour."] }
 
 fn simile(reading: Reading) -> Text { "{reading.quality.name} as {reading.thing.phrase()}" }
@@ -71,7 +80,7 @@ fn verses(crow: Crow) -> List<Text> {
   })
 }
 
-pub fn song(crow: Crow) -> List<Text> {
+pub fn song(crow: Crow, bites: Int) -> List<Text> {
   // She sings only when her self-portrait is glorious enough.
   proved require crow.portrait.sum(stroke => Int(stroke.glory)) >= 24
 
@@ -82,5 +91,11 @@ pub fn song(crow: Crow) -> List<Text> {
     "",
   ]
   paragraphs += verses(crow)
-  paragraphs + ["~ CAW!", "", "The cheese falls."]
+  paragraphs + [
+    "~ CAW!",
+    "",
+    "Down falls {cheese.remnant(bites)}, and you are under it.",
+    "",
+    "Moral: {cheese.moral(bites)}",
+  ]
 }
