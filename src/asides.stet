@@ -45,7 +45,7 @@ pub table aside(thing: Thing) -> Str {
   :winter      => "Of our discontent, traditionally."
   :gold        => "Midas thought that he wanted it too."
   :silver      => "Speech is that, and silence is golden. Note who has the cheese."
-  :diamond     => "Coal that has been to a good school."
+  :diamond     => "Forever, they say, which is longer than most compliments."
   :pearl       => "Cleopatra drank one to win a bet."
   :ruby        => "Wisdom is priced above it, so you are economizing."
   :sapphire    => "Milton paved a throne with it, sparing no expense."

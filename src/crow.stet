@@ -55,7 +55,8 @@ pub fn Crow.glory(self) -> Int { @portrait.sum(stroke => Int(stroke.glory)) }
 pub fn Crow.will_sing(self) -> Bool { @glory() >= glory_to_sing }
 
 fn Crow.mood(self) -> Mood {
-  if @heard.last() is some(last) and last.worth() < 0 { return :stung }
+  // An insult that she found out of spite doesn't sting, or one slip would spoil all that follows.
+  if @heard.last() is some(last) and last.worth() < 0 and last.tilt != :grudge { return :stung }
 
   pleasing = @heard.last_items(compliments_to_bask).count(reading => reading.worth() > 0)
   if pleasing == compliments_to_bask { :basking } else { :composed }

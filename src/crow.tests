@@ -111,3 +111,10 @@ test "an image that another feature has had is worth half" {
   again = crow.receive("your mind is like a star")
   expect again.flaw == :secondhand(:eyes) and again.effect == :painted(1)
 }
+
+test "a grudge doesn't feed on itself" {
+  var crow = Crow([])
+  _ = crow.tell("your voice is like ice")
+  expect crow.receive("your eyes are like stars").reading.tilt == :grudge
+  expect crow.receive("your eyes are like the night").reading.quality == :dark
+}

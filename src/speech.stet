@@ -73,7 +73,7 @@ fn conclusion(reading: Reading) -> Text {
   match tilt {
     :longing => "Can you mean... you do mean that {meaning}."
     :dread => "Oh, don't spare me. I have heard the whispers. You mean that {meaning}."
-    :grudge => "After your last remark, I know very well which you mean: {meaning}."
+    :grudge => "After that insult, I know very well which you mean: {meaning}."
     :echo(last) => "And with {last.phrase()} still in my ears, I take it that {meaning}."
     :suggestion => "I shall take your word for it, this once: {meaning}."
     :vanity => "You have been so right so far that I shall take the best of it: {meaning}."

@@ -63,7 +63,7 @@ pub table Thing | article: Article | realm: Realm | qualities: [Quality]        
   winter        | :bare            | :sky         | [:cold, :drab, :endless]
   gold          | :bare            | :earth       | [:precious, :heavy, :bright]    | ["treasure"]
   silver        | :bare            | :earth       | [:bright, :precious, :cold]
-  diamond       | :a               | :earth       | [:hard, :clear, :precious]      | ["jewel", "gem"]
+  diamond       | :a               | :earth       | [:precious, :clear, :hard]      | ["jewel", "gem"]
   pearl         | :a               | :earth       | [:smooth, :precious, :tiny]
   ruby          | :a               | :earth       | [:precious, :warm, :hard]
   sapphire      | :a               | :earth       | [:deep, :precious, :cold]
