@@ -1,4 +1,5 @@
-fn Game.say(edit self, line: Str) -> Text { @respond(line).join("\n") }
+// The whole answer, with its wrapping undone.
+fn Game.say(edit self, line: Str) -> Text { @respond(line).map(row => "{row.trim()}").join(" ") }
 
 const eulogy: [Str] = [
   "your beak is like a sword",
@@ -27,8 +28,8 @@ test "she muses on the thing, reads it, and answers with a comparison of her own
   var game = Game([], 0)
   answer = game.respond("your voice is like a river")
   expect answer[0].starts_with("Crow: A river! Heraclitus")
-  expect answer[0].contains("A river is flowing, cold and endless. So my voice is flowing.")
-  expect answer[1].starts_with("Crow: Your ") and answer[1].contains(" like ")
+  expect answer[2] == "      A river is flowing, cold and endless. So my voice is flowing."
+  expect answer[4].starts_with("      Your ") and answer[4].contains(" like ")
 }
 
 test "commands and questions cost nothing" {
@@ -37,7 +38,7 @@ test "commands and questions cost nothing" {
   before = game.crow
   expect game.say("help").contains("quit - slink away")
   expect game.say("Things.").contains("The water: river, sea,")
-  expect game.say("mirror").contains("- voice: flowing as a river (+3)\n- feathers: unsung")
+  expect game.say("mirror").contains("- voice: flowing as a river (+3) - feathers: unsung")
   expect game.say("honey?").contains("Honey is sweet, slow and smooth.")
   expect game.say("  ").starts_with("She waits")
   expect game.crow == before and not game.is_over

@@ -1,11 +1,8 @@
 // Reads the fox's lines from standard input, and prints the crow's answers.
 import cli
 import io
-import unicode/wrapping
 import ./game { Game }
 import ./insecurities
-
-const columns = 78.0
 
 // Flatter a well-read crow until she sings.
 data Options {
@@ -15,12 +12,8 @@ data Options {
 Options is cli.Cli
 
 // A blank line ends each turn.
-fn show(paragraphs: [Text]) {
-  for paragraph in paragraphs {
-    rows = wrapping.at_spaces(paragraph, columns, word => F64(word.char_count()))
-    Console.print(rows.join("\n"))
-  }
-
+fn show(lines: [Text]) {
+  for line in lines { Console.print(line) }
   Console.print("")
 }
 

@@ -50,7 +50,8 @@ pub fn on_muddle(muddle: Muddle) -> Text {
     :nothing_known =>
       "I don't hear myself in that. You might mention my {features}, and say what it is like."
     :no_thing(feature) =>
-      "Yes? {capitalized(my(feature))} like what? It must be something that I have read about."
+      "Yes? {capitalized(my(feature))} like what? It must be something that I have read about. "
+        + "Say \"things\", and I shall be delighted to list them."
     :no_feature(thing) => "{musing(thing)} {definition(thing)} But is that my {features}?"
     :several_features => "One part of me at a time, fox. I like to savor."
     :negated => "Shakespeare may say what a lady is not like. You will say what she is like."
@@ -97,9 +98,10 @@ fn reaction(reception: Reception, turn: Size) -> Text {
 fn criticism(flaw: Flaw, thing: Thing) -> Text {
   match flaw {
     :mixed_metaphor(other) =>
-      "Also, {other.phrase()} and {thing.phrase()}? One from {other.realm.phrase} and one from "
+      "Both {other.phrase()} and {thing.phrase()}? One from {other.realm.phrase} and one from "
         + "{thing.realm.phrase}? That is a mixed metaphor."
-    :secondhand(feature) => "I do notice that my {feature.name} had that image first."
+    :secondhand(feature) =>
+      "{capitalized(thing.phrase())} again? A hand-me-down from my {feature.name}."
   }
 }
 
@@ -114,20 +116,26 @@ fn confession(nerve: Nerve) -> Text {
   }
 }
 
-pub fn on_reception(compliment: Compliment, reception: Reception, turn: Size) -> Text {
+// Returns a paragraph for each thought.
+pub fn on_reception(compliment: Compliment, reception: Reception, turn: Size) -> List<Text> {
   reading = reception.reading
-  var sentences: List<Text> = [definition(reading.thing)]
 
   // She only shows off her learning if there's no fault of style to point out.
-  if reception.flaw is none { sentences.insert(0, musing(reading.thing)) }
-  if compliment.meant is some(meant) and meant != reading.quality {
-    sentences.push("You say {meant.name}, but the author is dead, fox.")
+  opener = if reception.flaw is some(flaw) {
+    criticism(flaw, reading.thing)
+  } else {
+    musing(reading.thing)
   }
 
-  sentences += [conclusion(reading), reaction(reception, turn)]
-  if reception.nerve is some(nerve) { sentences.push(confession(nerve)) }
-  if reception.flaw is some(flaw) { sentences.push(criticism(flaw, reading.thing)) }
-  sentences.join(" ")
+  var reasoning = definition(reading.thing)
+  if compliment.meant is some(meant) and meant != reading.quality {
+    reasoning += " You say {meant.name}, but the author is dead."
+  }
+
+  var feelings = reaction(reception, turn)
+  if reception.nerve is some(nerve) { feelings += " {confession(nerve)}" }
+
+  [opener, "{reasoning} {conclusion(reading)}", feelings]
 }
 
 pub fn on_fox(retort: Retort) -> Text {

@@ -1,0 +1,35 @@
+// Turns paragraphs into the lines that are printed.
+import unicode/wrapping
+
+const columns = 78
+const speaker = "Crow: "
+
+// An empty paragraph is a blank line.
+fn wrapped(paragraphs: [Text], width: Int) -> List<Text> {
+  var lines = List<Text>()
+  for paragraph in paragraphs {
+    if paragraph.is_empty() {
+      lines.push("")
+    } else {
+      lines += wrapping.at_spaces(paragraph, F64(width), word => F64(word.char_count()))
+    }
+  }
+
+  lines
+}
+
+pub fn narrated(paragraphs: [Text]) -> List<Text> { wrapped(paragraphs, columns) }
+
+pub fn spoken(paragraphs: [Text]) -> List<Text> {
+  var lines = List<Text>()
+  for at, line in wrapped(paragraphs, columns - speaker.size) {
+    margin = if at == 0 { speaker } else { "" }
+    lines.push(margin.pad_end(speaker.size) + line)
+  }
+
+  lines
+}
+
+expect narrated(["One.", "", "Two."]) == ["One.", "", "Two."]
+expect spoken(["One.", "Two."]) == ["Crow: One.", "      Two."]
+expect spoken(["caw ".repeat(19)]).map(line => line.size) == [77, 9]
