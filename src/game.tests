@@ -1,3 +1,8 @@
+import random
+import ./features { Feature }
+import ./qualities { Quality }
+import ./things { Thing }
+
 // The whole answer, with its wrapping undone.
 fn Game.say(edit self, line: Str) -> Text { @respond(line).map(row => "{row.trim()}").join(" ") }
 
@@ -51,4 +56,101 @@ test "an insult and a contradiction each cost half of the cheese, and a repeat c
   expect not game.say("your bearing is like ice").contains("She eats")
   expect game.say("your bearing is like fire").contains("A contradiction")
   expect game.bites == 2
+}
+
+fn simile(feature: Feature, thing: Thing) -> Text {
+  "your {feature.name} {feature.verb} like {thing.phrase()}"
+}
+
+// A referee, who judges the rules by nothing but her vocabulary and the words on the screen.
+type Referee {
+  compared: Set<(Feature, Thing)> = Set(),
+  given: Set<(Feature, Quality)> = Set(),
+  glory: Int = 0,
+  contradictions: Int = 0,
+}
+
+fn Referee.judge(edit self, feature: Feature, thing: Thing, answer: Str) {
+  (_, some(score)) = answer.cut_text("| glory ") else panic("there should be a score")
+  glory = score.cut(' ').0.to_int() else panic("the score should be a number")
+  expect answer.contains("CAW") == (glory >= 24)
+
+  named = Quality.all.filter(
+    quality => answer.contains("my {feature.name} {feature.verb} {quality.name}.")
+  )
+  complains = answer.contains("contradiction")
+  if @compared.has((feature, thing))
+      or thing.qualities.all(quality => quality.worth(feature) == 0) {
+    expect glory == @glory and named.is_empty() and not complains
+  } else {
+    expect named.size == 1 and thing.qualities.has(named[0])
+    if complains {
+      expect @given.has((feature, named[0].opposite))
+      @contradictions += 1
+    }
+
+    @given.add((feature, named[0]))
+  }
+
+  @compared.add((feature, thing))
+  @glory = glory
+}
+
+test "what she prints keeps the rules" (seed: u64, flattery: List<(Feature, Thing)>) {
+  var game = Game(insecurities.draw(seed), seed), referee = Referee {}
+  for (feature, thing) in flattery + flattery {
+    if game.is_over { break }
+    referee.judge(feature, thing, game.say(simile(feature, thing)))
+  }
+}
+
+test "a long, careless game keeps the rules, and can still be won" {
+  var contradictions = 0
+  for seed in 0..10 {
+    var rng = random.new(seed)
+    var game = Game(insecurities.draw(rng.next()), rng.next()), referee = Referee {}
+    for _ in 0..200 {
+      feature = Feature.all[rng.below(Feature.all.size)]
+      thing = Thing.all[rng.below(Thing.all.size)]
+      referee.judge(feature, thing, game.say(simile(feature, thing)))
+      if game.is_over { break }
+    }
+
+    for turn in 0..200 {
+      if game.is_over { break }
+      feature = Feature.all[turn % Feature.all.size]
+      thing = best_thing(game.crow, feature)
+      referee.judge(feature, thing, game.say(simile(feature, thing)))
+    }
+
+    expect game.is_over
+    contradictions += referee.contradictions
+  }
+
+  expect contradictions > 0
+}
+
+fn best_thing(crow: Crow, feature: Feature) -> Thing {
+  Thing.all.max_by(thing => {
+    var imagined = copy crow
+    _ = imagined.hear(Compliment { feature, thing })
+    imagined.glory()
+  }) else panic("she knows some things")
+}
+
+test "every crow sings for one well chosen compliment on each feature" {
+  for at, first in Insecurity.all {
+    for next, second in Insecurity.all[..at] {
+      for third in Insecurity.all[..next] {
+        var game = Game([first, second, third], 0), referee = Referee {}
+        for feature in Feature.all {
+          if game.is_over { break }
+          thing = best_thing(game.crow, feature)
+          referee.judge(feature, thing, game.say(simile(feature, thing)))
+        }
+
+        expect game.is_over and game.bites == 0
+      }
+    }
+  }
 }

@@ -11,5 +11,25 @@ expect_text() {
 echo 'your voice is like a river' | "$PROGRAM" --seed 1 > out
 expect_text 'my voice is cold'
 
+# A whole game, after which nothing more is read.
+"$PROGRAM" --seed 1 > out <<'END'
+your voice is as smooth as silk
+your mind is like the sea
+your feet are like clouds
+your feathers are like midnight
+your heart is like a hearth
+your beak is like a sword
+your eyes are like stars
+quit
+END
+expect_text 'Down falls the whole cheese'
+if grep -q 'You slink away' out; then echo 'the game went on after her song'; exit 1; fi
+
+# A very tedious fox, and then a very long-winded one.
+yes 'your eyes are like stars' | head -n 20000 | "$PROGRAM" --seed 1 | tail -n 2 > out
+expect_text '[repeated | +0 | glory 3 of 24]'
+yes 'your eyes are like stars,' | head -n 200000 | tr '\n' ' ' | "$PROGRAM" --seed 1 > out
+expect_text '[eyes: bright | +3 | glory 3 of 24]'
+
 "$PROGRAM" --help > out
 expect_text usage
