@@ -27,6 +27,7 @@ pub table aside(thing: Thing) -> Str {
   :ash         => "I know a phoenix who swears by it."
   :hearth      => "Hestia's department. She never got out much."
   :fireworks   => "Handel wrote them some music, and the pavilion burned down."
+  :volcano     => "Pliny went for a closer look."
   :sun         => "Juliet got that one too, and look how she ended."
   :moon        => "O, swear not by it. But you have."
   :star        => "Keats wished to be as steadfast, and coughed."
@@ -43,6 +44,10 @@ pub table aside(thing: Thing) -> Str {
   :rainbow     => "Ask Noah which bird he sent out first. It wasn't the dove."
   :summer      => "Shall you compare me to it? It seems that you shall."
   :winter      => "Of our discontent, traditionally."
+  :spring      => "The cruellest month is in it."
+  :autumn      => "Season of mists, and of mellow things falling out of trees."
+  :comet       => "When beggars die there are none seen. I expect several."
+  :shadow      => "A dog I knew dropped his dinner for one. Imagine."
   :gold        => "Midas thought that he wanted it too."
   :silver      => "Speech is that, and silence is golden. Note who has the cheese."
   :diamond     => "Forever, they say, which is longer than most compliments."
@@ -57,6 +62,8 @@ pub table aside(thing: Thing) -> Str {
   :cave        => "Plato kept people in one, to make a point."
   :gravel      => "Demosthenes spoke through a mouthful. I manage with cheese."
   :mud         => "Your betters were made of it, by their own account."
+  :emerald     => "Nero watched the games through one."
+  :desert      => "The lone and level sands. Look on my works, fox."
   :rose        => "By any other name it would be less obvious."
   :lily        => "It toils not, neither does it spin. We have that in common."
   :violet      => "Ophelia's all withered."
@@ -84,6 +91,10 @@ pub table aside(thing: Thing) -> Str {
   :toad        => "Wears yet a precious jewel in his head. I've checked, and no."
   :tortoise    => "Won a single race, by default."
   :fox         => "I wondered when we'd come round to you."
+  :tiger       => "Blake rhymed its symmetry with eye, and got away with it."
+  :wolf        => "A relation of yours? I'd thought he was a sheep."
+  :snake       => "Another who talked a lady into something over lunch."
+  :gazelle     => "Solomon said it first, and to several hundred wives."
   :bell        => "Never send to know for whom."
   :flute       => "Athena gave it up because of what it did to her cheeks."
   :harp        => "David played one, and had a spear thrown at him."
@@ -94,6 +105,7 @@ pub table aside(thing: Thing) -> Str {
   :lullaby     => "The bough breaks in that one. I am on a bough."
   :symphony    => "Schubert had the tact to leave one unfinished."
   :music       => "The food of love. I prefer the food I have."
+  :dancer      => "How can we know her from the dance? She's the one with blisters."
   :honey       => "Bees left it on the infant Plato's lips. Unhygienic."
   :wine        => "There's truth in it, which may be why you seem so sober."
   :butter      => "It wouldn't melt in your mouth, I'm sure."
@@ -104,6 +116,7 @@ pub table aside(thing: Thing) -> Str {
   :peach       => "Do I dare?"
   :bread       => "One can't live by it alone. One needs cheese."
   :cheese      => "Now, what can have put that into your head?"
+  :oil         => "You would know."
   :silk        => "When Julia went in it, Herrick had to lie down."
   :velvet      => "There is generally an iron hand in it somewhere."
   :satin       => "Silk, trying harder."

@@ -45,6 +45,7 @@ pub table Thing | article: Article | realm: Realm | qualities: [Quality]        
   ash           | :bare            | :fire        | [:drab, :soft, :cold]           | ["cinder"]
   hearth        | :a               | :fire        | [:warm, :tame, :steady]         | ["fireplace"]
   fireworks     | :bare            | :fire        | [:bright, :loud, :fleeting]     | ["firework"]
+  volcano       | :a               | :fire        | [:wild, :loud, :vast]
   sun           | :the             | :sky         | [:bright, :warm, :vast]         | ["sunshine", "sunlight", "sunbeam"]
   moon          | :the             | :sky         | [:bright, :fickle, :cold]       | ["moonlight", "moonbeam"]
   star          | :a               | :sky         | [:bright, :tiny, :steady]       | ["starlight"]
@@ -61,6 +62,10 @@ pub table Thing | article: Article | realm: Realm | qualities: [Quality]        
   rainbow       | :a               | :sky         | [:graceful, :bright, :fleeting]
   summer        | :bare            | :sky         | [:warm, :sweet, :fleeting]
   winter        | :bare            | :sky         | [:cold, :drab, :endless]
+  spring        | :bare            | :sky         | [:young, :sweet, :fickle]
+  autumn        | :bare            | :sky         | [:quiet, :warm, :ancient]
+  comet         | :a               | :sky         | [:swift, :bright, :cold]
+  shadow        | :a               | :sky         | [:dark, :quiet, :fleeting]
   gold          | :bare            | :earth       | [:precious, :heavy, :bright]    | ["treasure"]
   silver        | :bare            | :earth       | [:bright, :precious, :cold]
   diamond       | :a               | :earth       | [:precious, :clear, :hard]      | ["jewel", "gem"]
@@ -75,6 +80,8 @@ pub table Thing | article: Article | realm: Realm | qualities: [Quality]        
   cave          | :a               | :earth       | [:deep, :dark, :cold]           | ["cavern"]
   gravel        | :bare            | :earth       | [:rough, :common, :hard]        | ["sand"]
   mud           | :bare            | :earth       | [:murky, :lowly, :soft]         | ["dirt", "clay"]
+  emerald       | :an              | :earth       | [:precious, :glossy, :hard]
+  desert        | :a               | :earth       | [:vast, :warm, :drab]
   rose          | :a               | :garden      | [:sweet, :sharp, :fleeting]
   lily          | :a               | :garden      | [:graceful, :frail, :regal]
   violet        | :a               | :garden      | [:sweet, :tiny, :lowly]
@@ -102,6 +109,10 @@ pub table Thing | article: Article | realm: Realm | qualities: [Quality]        
   toad          | :a               | :beasts      | [:rough, :lowly, :slow]         | ["frog"]
   tortoise      | :a               | :beasts      | [:slow, :steady, :ancient]      | ["turtle"]
   fox           | :a               | :beasts      | [:sharp, :swift, :fickle]
+  tiger         | :a               | :beasts      | [:wild, :bright, :strong]
+  wolf          | :a               | :beasts      | [:wild, :sharp, :rough]
+  snake         | :a               | :beasts      | [:smooth, :cold, :lowly]
+  gazelle       | :a               | :beasts      | [:graceful, :swift, :frail]
   bell          | :a               | :music       | [:clear, :loud, :heavy]         | ["chime"]
   flute         | :a               | :music       | [:airy, :clear, :sharp]         | ["pipe"]
   harp          | :a               | :music       | [:flowing, :graceful, :ancient] | ["lyre"]
@@ -112,6 +123,7 @@ pub table Thing | article: Article | realm: Realm | qualities: [Quality]        
   lullaby       | :a               | :music       | [:soft, :slow, :sweet]
   symphony      | :a               | :music       | [:vast, :endless, :regal]       | ["orchestra", "opera", "choir"]
   music         | :bare            | :music       | [:flowing, :sweet, :fleeting]   | ["melody", "tune"]
+  dancer        | :a               | :music       | [:graceful, :airy, :foolish]
   honey         | :bare            | :larder      | [:sweet, :slow, :smooth]        | ["nectar", "syrup"]
   wine          | :bare            | :larder      | [:deep, :sour, :ancient]
   butter        | :bare            | :larder      | [:smooth, :soft, :common]
@@ -122,6 +134,7 @@ pub table Thing | article: Article | realm: Realm | qualities: [Quality]        
   peach         | :a               | :larder      | [:soft, :sweet, :young]
   bread         | :bare            | :larder      | [:warm, :common, :soft]
   cheese        | :bare            | :larder      | [:precious, :sour, :ancient]    | ["cheddar", "brie"]
+  oil           | :bare            | :larder      | [:glossy, :smooth, :murky]
   silk          | :bare            | :wardrobe    | [:smooth, :glossy, :frail]
   velvet        | :bare            | :wardrobe    | [:soft, :dark, :heavy]
   satin         | :bare            | :wardrobe    | [:glossy, :smooth, :shallow]
