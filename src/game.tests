@@ -154,3 +154,10 @@ test "every crow sings for one well chosen compliment on each feature" {
     }
   }
 }
+
+test "she says which quality she took when the fox has named one" {
+  var game = Game([], 0)
+  expect game.say("your voice is as smooth as honey").contains("this once: my voice is smooth.")
+  expect game.say("your eyes are as deep as stars")
+    .contains("You say deep, but the author is dead. So my eyes are bright.")
+}
