@@ -2,7 +2,7 @@
 
 ## Open questions
 - Is an old thing, used for a new feature, "a repeated comparison"? Taken as no: a comparison is
-  a feature and a thing together, however it's worded.
+  a feature and a thing together, however it's worded. The reuse is only bad style (see below).
 - Can one compliment carry several qualities over? Taken as no: several may fit the feature, and
   she settles on one.
 
@@ -13,3 +13,24 @@
 4. She complains of contradiction only when two compliments gave the same feature opposite qualities.
 5. She sings only when her self-portrait is glorious enough.
 6. Whatever her insecurities, she can be made to sing.
+
+## Other rules
+- Only a quality that can be said of the feature carries over. If there's none, nothing changes.
+- Among those, she takes the first of these that applies, and says why if it isn't the obvious one:
+  1. For a feature that she's insecure about, the quality that she longs for, or else the worst insult.
+  2. Just after an insult, the worst insult. One that she only found this way doesn't sting again.
+  3. A quality shared with the thing in her last reading.
+  4. The quality that the fox named, as in "as smooth as honey".
+  5. After three flattering readings in a row, the most flattering.
+  6. The most obvious, which is the first that she lists.
+- Each crow has three insecurities. One is quiet while her portrait holds the quality that she longs for.
+- A reading is worth -3 to 3 glory, and 2 more if it quiets an insecurity. She sings at 24.
+- A quality that the feature already has in her portrait scores nothing.
+- A contradiction strikes out both qualities, so it can also take back an insult.
+- A metaphor is mixed if it draws on two realms, in one line or in a feature's last two readings.
+- Bad style is a mixed metaphor, or a thing that another feature has had. It halves flattery,
+  rounding down, and doesn't soften an insult.
+- In a line with several things, she reads the first. In "a silver bell", that's the bell.
+- An insult or a contradiction makes her eat half of the cheese that's left. It never runs out.
+- A line that's negated, praises two features or lacks a word that she knows costs nothing.
+- The game ends with her song, `quit` or the end of input, and exits with 0.
