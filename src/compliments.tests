@@ -17,6 +17,29 @@ test gist {
   "your beak is like ice, fire and silk"          => (:beak, :ice)
 }
 
+// The thing that she reads, and then those that can only mix the metaphor.
+fn imagery(line: Str) -> List<Thing> {
+  compliment = parse(line)
+  [compliment.thing] + compliment.trimmings
+}
+
+test imagery {
+  "your voice rose like a lark"                        => [:lark]
+  "your eyes blaze like the sun"                       => [:sun]
+  "your wings dart a little like a swan"               => [:swan]
+  "the way your wings dart is like a swan"             => [:swan]
+  "your voice rose like a river of fire"               => [:river, :fire]
+  "your feathers are as jet black as the night"        => [:night]
+  "your voice rose as crystal clear as can be"         => [:crystal]
+  "your voice rose like honey, as clear as a bell"     => [:honey, :bell]
+  "your voice is sweet as honey smooth as silk"        => [:honey, :silk]
+  "your eyes are black as coal yet as bright as stars" => [:coal, :star]
+  "your voice is a deep river that burns like fire"    => [:river, :fire]
+  "your voice is silk and an ember, like wine"         => [:silk, :ember, :wine]
+  "your wings dart through the air like a swan"        => [:arrow, :breeze, :swan]
+  "your voice rose like a kazoo"                       => [:rose]
+}
+
 test "lines that aren't compliments" {
   expect parse("") fails Muddle.nothing_known
   expect parse("nice weather") fails Muddle.nothing_known
@@ -27,6 +50,7 @@ test "lines that aren't compliments" {
   expect parse("your voice is honey and your eyes are stars") fails Muddle.several_features
   expect parse("your voice isn't like a river") fails Muddle.negated
   expect parse("your eyes are nothing like the sun") fails Muddle.negated
+  expect parse("your eyes blaze nothing like the sun") fails Muddle.negated
 }
 
 test "she understands every feature compared to every thing" {

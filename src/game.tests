@@ -161,3 +161,71 @@ test "she says which quality she took when the fox has named one" {
   expect game.say("your eyes are as deep as stars")
     .contains("You say deep, but the author is dead. So my eyes are bright.")
 }
+
+// The whole answer, as it stands on the screen.
+fn Game.show(edit self, line: Str) -> Text { @respond(line).join("\n") }
+
+test "a verb that's also a thing isn't the image" {
+  var game = Game(insecurities.draw(4), 4)
+  expect game.show("your wings dart like a swan") == """
+    Crow: A swan! They sing only once, and you know what happens next.
+          A swan is graceful, regal and quiet. So my wings are graceful.
+          At last, a critic.
+          Your nature is like spring, fox: sweet, of course, not fickle.
+    [wings: graceful | +3 | glory 3 of 24]
+    """
+}
+
+test "a comparison is the same one, whatever its verb" {
+  var game = Game(insecurities.draw(4), 4)
+  expect game.show("your voice rose as clear as a lark") == """
+    Crow: A lark! Bird thou never wert, said Shelley. I've often told her so.
+          A lark is airy, clear and common. I shall take your word for it, this
+          once: my voice is clear.
+          At last, a critic.
+          Your nature is like spring, fox: sweet, of course, not fickle.
+    [voice: clear | +3 | glory 3 of 24]
+    """
+  expect game.show("your voice is like a lark") == """
+    Crow: My voice, a lark, yes. I was there the first time.
+          Your repertoire is like a star, fox: tiny, and certainly not bright.
+    [repeated | +0 | glory 3 of 24]
+    """
+}
+
+test "a word for a thing before the comparison doesn't mix the metaphor" {
+  var game = Game(insecurities.draw(4), 4)
+  expect game.show("your voice is crystal clear, like a bell") == """
+    Crow: A bell! Never send to know for whom.
+          A bell is clear, loud and heavy. So my voice is clear.
+          At last, a critic.
+          Your nature is like spring, fox: sweet, of course, not fickle.
+    [voice: clear | +3 | glory 3 of 24]
+    """
+  expect game.show("your heart blazes brighter than the sun") == """
+    Crow: The sun! Juliet got that one too, and look how she ended.
+          The sun is bright, warm and vast. So my heart is bright.
+          It will do for a footnote.
+          Your prose is like a willow, fox: flowing, of course, not frail.
+    [heart: bright | +1 | glory 4 of 24]
+    """
+}
+
+test "a metaphor is still read if it has an article, or if no comparison follows it" {
+  var game = Game(insecurities.draw(4), 4)
+  expect game.show("your voice is a river that burns like fire") == """
+    Crow: Both fire and a river? One from the fireside and one from the water?
+          That is a mixed metaphor.
+          A river is flowing, cold and endless. So my voice is flowing.
+          One tries.
+          Your meaning is like a puddle, fox: murky, and certainly not glossy.
+    [voice: flowing | +1 | glory 1 of 24]
+    """
+  expect game.show("your heart is honey, as you know") == """
+    Crow: Honey! Bees left it on the infant Plato's lips. Unhygienic.
+          Honey is sweet, slow and smooth. So my heart is sweet.
+          It will do for a footnote.
+          Your nature is like spring, fox: sweet, of course, not fickle.
+    [heart: sweet | +2 | glory 3 of 24]
+    """
+}
