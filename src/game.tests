@@ -1,4 +1,5 @@
 import random
+import sim
 import ./features { Feature }
 import ./qualities { Quality }
 import ./things { Thing }
@@ -228,4 +229,47 @@ test "a metaphor is still read if it has an article, or if no comparison follows
           Your nature is like spring, fox: sweet, of course, not fickle.
     [heart: sweet | +2 | glory 3 of 24]
     """
+}
+
+fn game_after(seed: u64, flattery: [(Feature, Thing)]) -> Game {
+  var game = Game(insecurities.draw(seed), seed)
+  for (feature, thing) in flattery { _ = game.say(simile(feature, thing)) }
+  game
+}
+
+// Any of the words that she knows for a thing or a feature.
+fn any_word(name: Str, synonyms: [Str]) -> Text {
+  synonyms.get(Sim.below(synonyms.size + 1)) else name
+}
+
+// Ways to lead from a feature to what it's like, through a word that could be a thing itself.
+fn lively_links(word: Str) -> List<Text> {
+  [
+    "{word} like",
+    "{word}s like",
+    "{word} and {word} a little like",
+    "{word} as lovely as",
+    "{word}s brighter than",
+    "is {word} clear, like",
+    "is as {word} black as",
+  ]
+}
+
+test "whatever the verb, she answers as she would the plain comparison" (
+  seed: u64,
+  earlier: List<(Feature, Thing)>,
+  feature: Feature,
+  verb: Thing,
+  thing: Thing,
+) {
+  start = game_after(seed, earlier.first_items(5))
+  var plain = copy start
+  answer = plain.say(simile(feature, thing))
+
+  subject = any_word(feature.name, feature.synonyms)
+  for link in lively_links(any_word(verb.name, verb.synonyms)) {
+    var lively = copy start
+    expect lively.say("your {subject} {link} {thing.phrase()}") == answer
+    expect lively.crow == plain.crow and lively.bites == plain.bites
+  }
 }
