@@ -5,6 +5,11 @@
   a feature and a thing together, however it's worded. The reuse is only bad style (see below).
 - Can one compliment carry several qualities over? Taken as no: several may fit the feature, and
   she settles on one.
+- Should the verb still be read as a thing in "your wings dart through the air like a swan"? Taken
+  as yes: "the" stands before "air", so the exception for articles applies, and she reads an arrow.
+  She does in "like a swan your wings dart" too, where no "like" follows the feature.
+- Which "like", "as" or "than" counts, if there are several? Taken as the first, so that "like
+  honey, as clear as a bell" is honey. In "as crystal clear as a bell", it's the second "as".
 
 ## Rules that must always hold
 1. She only reads into a compliment a quality that the thing really has in her vocabulary.
@@ -13,6 +18,8 @@
 4. She complains of contradiction only when two compliments gave the same feature opposite qualities.
 5. She sings only when her self-portrait is glorious enough.
 6. Whatever her insecurities, she can be made to sing.
+7. When the fox says that a feature is like something, the quality that she takes belongs to that
+   thing, whatever the verb.
 
 ## Other rules
 - Only a quality that can be said of the feature carries over. If there's none, nothing changes.
@@ -31,6 +38,9 @@
 - Bad style is a mixed metaphor, or a thing that another feature has had. It halves flattery,
   rounding down, and doesn't soften an insult.
 - In a line with several things, she reads the first. In "a silver bell", that's the bell.
+- If "like", "as" or "than" follows the feature, and a thing follows that, words for things between
+  the feature and that word aren't images: she doesn't read them, and they don't mix the metaphor.
+  But if "a", "an" or "the" stands between the feature and one of them, they all are.
 - An insult or a contradiction makes her eat half of the cheese that's left. It never runs out.
 - A line that's negated, praises two features or lacks a word that she knows costs nothing.
 - The game ends with her song, `quit` or the end of input, and exits with 0.

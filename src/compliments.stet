@@ -18,6 +18,8 @@ pub type Muddle = nothing_known | no_thing(Feature) | no_feature(Thing) | severa
 // The words that stand between what's praised and what it's compared to.
 const links: [Str] = ["is", "are", "like", "as", "than"]
 
+const articles: [Str] = ["a", "an", "the"]
+
 // "t" is what's left of "isn't" and its kind.
 const negations: [Str] = ["not", "t", "isnt", "arent", "no", "never", "nothing", "unlike"]
 
@@ -109,13 +111,41 @@ fn images_in(words: [Text]) -> List<Image> {
   images
 }
 
+// Whether the words begin as "shine as jet black as" does, whose first "as" compares nothing.
+// In "sweet as honey smooth as silk" and "black as coal yet as bright", it does compare.
+fn opens_as_pair(words: [Text]) -> Bool {
+  [before, "as", modifier, adjective, "as", ..] = words else return false
+  thing_words.has(modifier)
+    and Quality.from_name(before) is none
+    and adjective is not "" | "and" | "or" | "but" | "yet"
+}
+
+// The position of the first "like", "as" or "than" that compares the subject to something.
+fn comparing_word(subject: Subject, words: [Text]) -> Size? {
+  for at in subject.at + 1..words.size {
+    if words[at] is "like" | "as" | "than" and not opens_as_pair(words[at - 1..]) { return at }
+  }
+
+  none
+}
+
+// Takes the images after the subject, and leaves out those that only lead up to a comparison, as
+// in "your wings dart like a swan". An article marks a real one: "is a river that burns like fire".
+fn without_lead_in(images: [Image], subject: Subject, words: [Text]) -> List<Image> {
+  last = images.last() else return []
+  link_at = comparing_word(subject, words[..last.at]) else return copy images
+  lead_in = images.last_where(image => image.at < link_at) else return copy images
+  if words[subject.at..lead_in.at].any(word => articles.has(word)) { return copy images }
+  images.filter(image => image.at > link_at)
+}
+
 // The images after the subject count, so that "Honey, your voice is like a kazoo" isn't about
 // honey. Those before it only count in a sentence that's turned around: "Like honey is your voice".
 fn images_for(subject: Subject, words: [Text]) -> List<Image> {
   images = images_in(words)
   later = images.filter(image => image.at > subject.at)
   is_turned_around = later.is_empty() and not words[subject.at..].any(word => links.has(word))
-  if is_turned_around { images } else { later }
+  if is_turned_around { images } else { without_lead_in(later, subject, words) }
 }
 
 fn quality_spelled_out(words: [Text]) -> Quality? {
