@@ -273,3 +273,42 @@ test "whatever the verb, she answers as she would the plain comparison" (
     expect lively.crow == plain.crow and lively.bites == plain.bites
   }
 }
+
+const one_at_a_time = "Crow: One part of me at a time, fox. I like to savor."
+
+test "praising two features at once costs nothing" {
+  var game = Game(insecurities.draw(4), 4)
+  expect game.show("your voice and feathers are like gravel") == one_at_a_time
+  expect game.show("your voice is like honey") == """
+    Crow: Honey! Bees left it on the infant Plato's lips. Unhygienic.
+          Honey is sweet, slow and smooth. So my voice is sweet.
+          At last, a critic.
+          Your nature is like spring, fox: sweet, of course, not fickle.
+    [voice: sweet | +3 | glory 3 of 24]
+    """
+}
+
+test "two features can be joined in a list, as verbs, or by an or" {
+  var game = Game(insecurities.draw(4), 4)
+  expect game.show("your voice, eyes and beak are like ice") == one_at_a_time
+  expect game.show("you sing and fly like a lark") == one_at_a_time
+  expect game.show("your voice or bright eyes are like stars") == one_at_a_time
+}
+
+test "two words for one feature, or a feature of the thing, aren't two features" {
+  var game = Game(insecurities.draw(4), 4)
+  expect game.show("your feathers and tail are like silk") == """
+    Crow: Silk! When Julia went in it, Herrick had to lie down.
+          Silk is smooth, glossy and frail. So my feathers are smooth.
+          One tries.
+          Your nature is like spring, fox: sweet, of course, not fickle.
+    [feathers: smooth | +2 | glory 2 of 24]
+    """
+  expect game.show("your voice is like the wings of a dove") == """
+    Crow: A dove! A pigeon with connections.
+          A dove is soft, tame and foolish. So my voice is soft.
+          It will do for a footnote.
+          Your prose is like a willow, fox: flowing, of course, not frail.
+    [voice: soft | +2 | glory 4 of 24]
+    """
+}
