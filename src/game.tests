@@ -312,3 +312,31 @@ test "two words for one feature, or a feature of the thing, aren't two features"
     [voice: soft | +2 | glory 4 of 24]
     """
 }
+
+type FeatureList = List<Feature> where 2 <= it.size <= 4
+
+test "a list of features is refused, and changes nothing, unless they're all the same one" (
+  seed: u64,
+  earlier: List<(Feature, Thing)>,
+  praised: FeatureList,
+  thing: Thing,
+) {
+  start = game_after(seed, earlier.first_items(5))
+  words = praised.map(feature => {
+    sim.one_of(["", "bright ", "your "]) + any_word(feature.name, feature.synonyms)
+  })
+
+  subjects = prose.listed(words, sim.one_of(["and", "or"]))
+  link = sim.one_of(["are like", "are", "shine like", "are as lovely as", "are finer than"])
+
+  var game = copy start, plain = copy start
+  answer = game.say("your {subjects} {link} {thing.phrase()}")
+  if praised.all(feature => feature == praised[0]) {
+    expect answer == plain.say(simile(praised[0], thing))
+  } else {
+    expect answer == one_at_a_time
+  }
+
+  expect game.crow == plain.crow and game.bites == plain.bites
+  expect game.say(simile(praised[1], thing)) == plain.say(simile(praised[1], thing))
+}
