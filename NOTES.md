@@ -10,6 +10,9 @@
   She does in "like a swan your wings dart" too, where no "like" follows the feature.
 - Which "like", "as" or "than" counts, if there are several? Taken as the first, so that "like
   honey, as clear as a bell" is honey. In "as crystal clear as a bell", it's the second "as".
+- Should she refuse two features that no "and" or "or" joins before the first one's "is" or "like",
+  as in "your voice, eyes are like ice" or "your voice is honey and eyes are stars"? Taken as no,
+  unless each has a "your": she can't tell them from "your voice, my beauty, is like honey".
 
 ## Rules that must always hold
 1. She only reads into a compliment a quality that the thing really has in her vocabulary.
@@ -20,6 +23,7 @@
 6. Whatever her insecurities, she can be made to sing.
 7. When the fox says that a feature is like something, the quality that she takes belongs to that
    thing, whatever the verb.
+8. A line that praises two features changes nothing: not her glory, memory or mood, or the cheese.
 
 ## Other rules
 - Only a quality that can be said of the feature carries over. If there's none, nothing changes.
@@ -42,5 +46,8 @@
   the feature and that word aren't images: she doesn't read them, and they don't mix the metaphor.
   But if "a", "an" or "the" stands between the feature and one of them, they all are.
 - An insult or a contradiction makes her eat half of the cheese that's left. It never runs out.
-- A line that's negated, praises two features or lacks a word that she knows costs nothing.
+- A line praises two features if each has a "your", or if "and" or "or", and then a word for a
+  different feature, follow the first before any "is", "are", "like", "as" or "than". So does a list
+  such as "your feathers, wings and tail". Two words for the same feature are one feature.
+- A line that's negated or lacks a word that she knows costs nothing.
 - The game ends with her song, `quit` or the end of input, and exits with 0.

@@ -96,6 +96,34 @@ fn implied_subject(words: [Text]) -> Subject? {
   none
 }
 
+// Whether "and" or "or" joins the subject to a different feature, before its link. In "your
+// feathers, wings and tail", that's the one after the comma.
+fn is_joined_to_another(subject: Subject, words: [Text]) -> Bool {
+  // Here the link is the next word, in disguise.
+  if words[subject.at..] is ["you", "re", ..] | ["thou", "art", ..] { return false }
+
+  var is_list = false, is_joined = false, has_another = false
+  for word in words[subject.at..] {
+    if links.has(word) { break }
+    if word is "" | "and" | "or" { is_list = true }
+    if word is "and" | "or" { is_joined = true }
+    feature = feature_words.get(word) else continue
+    if is_list and feature != subject.feature { has_another = true }
+    if is_joined and has_another { return true }
+  }
+
+  false
+}
+
+fn praises_several(subject: Subject, owned: [Subject], words: [Text]) -> Bool {
+  if owned.any(other => other.feature != subject.feature) { return true }
+  if is_joined_to_another(subject, words) { return true }
+
+  // In "you sing and your eyes shine", the first feature comes before the one that has "your".
+  first = implied_subject(words) else return false
+  words[..first.at] is [.., "you"] and is_joined_to_another(first, words)
+}
+
 // A thing, and the position of the word that names it.
 data Image { thing: Thing, at: Size }
 
@@ -166,7 +194,7 @@ pub fn parse(line: Str) -> Compliment {
     fail Muddle.no_feature(image.thing)
   }
 
-  if owned.any(other => other.feature != subject.feature) { fail Muddle.several_features }
+  if praises_several(subject, owned, words) { fail Muddle.several_features }
 
   images = images_for(subject, words)
   image = images.first() else fail Muddle.no_thing(subject.feature)
