@@ -1,10 +1,6 @@
 # Notes
 
 ## Open questions
-- Is an old thing, used for a new feature, "a repeated comparison"? Taken as no: a comparison is
-  a feature and a thing together, however it's worded. The reuse is only bad style (see below).
-- Can one compliment carry several qualities over? Taken as no: several may fit the feature, and
-  she settles on one.
 - Should the verb still be read as a thing in "your wings dart through the air like a swan"? Taken
   as yes: "the" stands before "air", so the exception for articles applies, and she reads an arrow.
   She does in "like a swan your wings dart" too, where no "like" follows the feature.
@@ -26,6 +22,8 @@
 8. A line that praises two features changes nothing: not her glory, memory or mood, or the cheese.
 
 ## Other rules
+- A repeated comparison is the same feature with the same thing, however it's worded.
+- One compliment carries one quality over.
 - Only a quality that can be said of the feature carries over. If there's none, nothing changes.
 - Among those, she takes the first of these that applies, and says why if it isn't the obvious one:
   1. For a feature that she's insecure about, the quality that she longs for, or else the worst insult.

@@ -30,6 +30,10 @@ Praise her voice, feathers, eyes, beak, wings, feet, mind, heart or bearing. Nam
 to ask what she knows of it. `things` lists her vocabulary, `mirror` shows her self-portrait, and
 there are `help` and `quit`. NOTES.md has the scoring, which spoils the game a little.
 
+She has no real grammar: she takes the first feature that she hears after "your" (or else one such
+as "you sing"), and the first thing that she knows after its "like", "as" or "than", or simply after
+the feature, as in "your voice is a river". So an unusual sentence can be misread.
+
 ## What's proved
 - Every reading uses a quality that the compared thing has in her vocabulary. So does each of her
   own comparisons.
@@ -39,7 +43,9 @@ there are `help` and `quit`. NOTES.md has the scoring, which spoils the game a l
 - She sings only when her self-portrait has at least 24 glory.
 
 ## What's only tested
-- Finding the feature and the thing in a typed line.
+- Finding the feature and the thing in a typed line. What's proved above is about the ones that she
+  found. Generated games check that a verb doesn't change which thing she reads, and that a line
+  that lists two features changes nothing.
 - Her words, including that she says which quality she took. A referee in src/game.tests checks
   this and the spec's other rules against the printed text of generated games.
 - How insecurities and earlier compliments tilt a reading, mixed metaphors, what a compliment
