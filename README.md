@@ -30,9 +30,10 @@ Praise her voice, feathers, eyes, beak, wings, feet, mind, heart or bearing. Nam
 to ask what she knows of it. `things` lists her vocabulary, `mirror` shows her self-portrait, and
 there are `help` and `quit`. NOTES.md has the scoring, which spoils the game a little.
 
-She has no real grammar: she takes the first feature that she hears after "your" (or else one such
-as "you sing"), and the first thing that she knows after its "like", "as" or "than", or simply after
-the feature, as in "your voice is a river". So an unusual sentence can be misread.
+She has no real grammar, so an unusual sentence can be misread. She takes the first feature after
+"your" (or one such as "you sing") and the first thing that she knows after that, skipping ahead to
+a "like", "as" or "than" that has a thing after it, unless she has already heard a thing with "a",
+"an" or "the", as in "your voice is a river that burns like fire".
 
 ## What's proved
 - Every reading uses a quality that the compared thing has in her vocabulary. So does each of her
@@ -44,8 +45,8 @@ the feature, as in "your voice is a river". So an unusual sentence can be misrea
 
 ## What's only tested
 - Finding the feature and the thing in a typed line. What's proved above is about the ones that she
-  found. Generated games check that a verb doesn't change which thing she reads, and that a line
-  that lists two features changes nothing.
+  found. Generated games check that a verb doesn't change which thing she reads, and that joining
+  two features by "and" or "or" changes nothing in the game.
 - Her words, including that she says which quality she took. A referee in src/game.tests checks
   this and the spec's other rules against the printed text of generated games.
 - How insecurities and earlier compliments tilt a reading, mixed metaphors, what a compliment
