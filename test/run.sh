@@ -30,6 +30,9 @@ yes 'your eyes are like stars' | head -n 20000 | "$PROGRAM" --seed 1 | tail -n 2
 expect_text '[repeated | +0 | glory 3 of 24]'
 yes 'your eyes are like stars,' | head -n 200000 | tr '\n' ' ' | "$PROGRAM" --seed 1 > out
 expect_text '[eyes: bright | +3 | glory 3 of 24]'
+{ echo 'your eyes'; yes 'blaze and gaze,' | head -n 200000; echo 'like stars'; } | tr '\n' ' ' |
+  "$PROGRAM" --seed 1 > out
+expect_text '[eyes: bright | +3 | glory 3 of 24]'
 
 "$PROGRAM" --help > out
 expect_text usage
