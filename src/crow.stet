@@ -2,7 +2,7 @@
 import ./compliments { Compliment }
 import ./features { Feature }
 import ./insecurities { Insecurity }
-import ./qualities { Quality }
+import ./qualities { Quality, are_antonyms }
 import ./readings { Leanings, Mood, Reading }
 import ./things { Thing }
 
@@ -41,7 +41,7 @@ pub type Crow {
   }
 
 spec fn are_opposed(a: Reading, b: Reading) -> Bool {
-  a.feature == b.feature and a.quality == b.quality.opposite
+  a.feature == b.feature and are_antonyms(a.quality, b.quality)
 }
 
 pub fn Crow.new(take insecurities: List<Insecurity>) -> Crow {

@@ -63,6 +63,27 @@ fn simile(feature: Feature, thing: Thing) -> Text {
   "your {feature.name} {feature.verb} like {thing.phrase()}"
 }
 
+// The referee's own idea of opposites, which owes nothing to the table of qualities.
+const antonyms = """
+  warm/cold bright/dark glossy/drab clear/murky deep/shallow smooth/rough soft/hard sharp/blunt
+  sweet/sour quiet/loud swift/slow strong/frail airy/heavy precious/common regal/lowly young/ancient
+  wild/tame graceful/clumsy wise/foolish vast/tiny steady/fickle flowing/stiff endless/fleeting
+  """
+
+fn antonym(quality: Quality) -> Quality {
+  for pair in antonyms.words() {
+    [a, b] = pair.split('/').filter_map(Quality.from_name) else panic("a pair is two qualities")
+    if quality == a { return b }
+    if quality == b { return a }
+  }
+
+  panic("the referee should know every quality")
+}
+
+test "she and the referee agree on opposites" {
+  for quality in Quality.all { expect quality.opposite == antonym(quality) }
+}
+
 // A referee, who judges the rules by nothing but her vocabulary and the words on the screen.
 type Referee {
   compared: Set<(Feature, Thing)> = Set(),
@@ -86,7 +107,7 @@ fn Referee.judge(edit self, feature: Feature, thing: Thing, answer: Str) {
   } else {
     expect named.size == 1 and thing.qualities.has(named[0])
     if complains {
-      expect @given.has((feature, named[0].opposite))
+      expect @given.has((feature, antonym(named[0])))
       @contradictions += 1
     }
 

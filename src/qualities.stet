@@ -71,6 +71,41 @@ pub fn Quality.worth(self, feature: Feature) -> Worth {
 
 pub fn Quality.fits(self, feature: Feature) -> Bool { @worth(feature) != 0 }
 
+// What the words mean in English. This is kept apart from the table, so that a slip there can't
+// change what the claims call a contradiction.
+pub spec fn are_antonyms(a: Quality, b: Quality) -> Bool { is_pair(a, b) or is_pair(b, a) }
+
+spec fn is_pair(a: Quality, b: Quality) -> Bool {
+  (a, b) is (:airy, :heavy)
+    | (:ancient, :young)
+    | (:blunt, :sharp)
+    | (:bright, :dark)
+    | (:clear, :murky)
+    | (:clumsy, :graceful)
+    | (:cold, :warm)
+    | (:common, :precious)
+    | (:deep, :shallow)
+    | (:drab, :glossy)
+    | (:endless, :fleeting)
+    | (:fickle, :steady)
+    | (:flowing, :stiff)
+    | (:foolish, :wise)
+    | (:frail, :strong)
+    | (:hard, :soft)
+    | (:loud, :quiet)
+    | (:lowly, :regal)
+    | (:rough, :smooth)
+    | (:slow, :swift)
+    | (:sour, :sweet)
+    | (:tame, :wild)
+    | (:tiny, :vast)
+}
+
+// The table pairs each quality with its antonym, and with nothing else.
+claim every a: Quality {
+  every b: Quality { (a.opposite == b) == are_antonyms(a, b) }
+}
+
 // Opposites come in pairs.
 claim every quality: Quality {
   quality.opposite != quality and quality.opposite.opposite == quality
