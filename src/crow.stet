@@ -39,6 +39,16 @@ pub type Crow {
   claim every a in @portrait {
     every b in @portrait { not are_opposed(a.reading, b.reading) }
   }
+  // An insult never adds to her glory, and flattery never counts against it.
+  claim every stroke in @portrait { (stroke.glory < 0) == (stroke.reading.worth() < 0) }
+  // No comparison is counted twice, and nor is a quality of one feature.
+  claim every at, a in @portrait {
+    every b in @portrait[..at] {
+      if a.reading.feature == b.reading.feature {
+        a.reading.thing != b.reading.thing and a.reading.quality != b.reading.quality
+      }
+    }
+  }
 
 spec fn are_opposed(a: Reading, b: Reading) -> Bool {
   a.feature == b.feature and are_antonyms(a.quality, b.quality)
@@ -118,6 +128,11 @@ fn gain(reading: Reading, nerve: Nerve?, flaw: Flaw?) -> Gain {
 }
 
 fn Crow.absorb(edit self, reading: Reading, glory: Gain) -> Effect {
+  proved require (glory < 0) == (reading.worth() < 0)
+  proved require every earlier in @heard {
+    earlier.feature != reading.feature or earlier.thing != reading.thing
+  }
+
   @heard.push(reading)
   if @find_stroke(reading.feature, reading.quality) is not none { return :already_known }
   if @find_stroke(reading.feature, reading.quality.opposite) is some(at) {
@@ -130,6 +145,63 @@ fn Crow.absorb(edit self, reading: Reading, glory: Gain) -> Effect {
 
 spec fn is_reading_of(reading: Reading, compliment: Compliment) -> Bool {
   reading.feature == compliment.feature and reading.thing == compliment.thing
+}
+
+spec fn Crow.believes(self, feature: Feature, quality: Quality) -> Bool {
+  any stroke in @portrait {
+    stroke.reading.feature == feature and stroke.reading.quality == quality
+  }
+}
+
+spec fn Crow.believes_opposite(self, reading: Reading) -> Bool {
+  any stroke in @portrait { are_opposed(stroke.reading, reading) }
+}
+
+spec fn Crow.dreads_opposite(self, reading: Reading) -> Bool {
+  any insecurity in @insecurities {
+    insecurity.feature == reading.feature and are_antonyms(insecurity.dread, reading.quality)
+  }
+}
+
+spec fn Crow.finds_mixed(self, compliment: Compliment) -> Bool {
+  realm = compliment.thing.realm
+  previous = @heard.last_where(reading => reading.feature == compliment.feature)
+  compliment.trimmings.any(other => other.realm != realm)
+    or (previous is some(reading) and reading.thing.realm != realm)
+}
+
+spec fn Crow.finds_secondhand(self, compliment: Compliment) -> Bool {
+  any earlier in @heard {
+    earlier.thing == compliment.thing and earlier.feature != compliment.feature
+  }
+}
+
+// What a new belief scores. The numbers are those of NOTES.md, and not the code's constants.
+spec fn Crow.glory_due(self, compliment: Compliment, reading: Reading) -> Int {
+  worth = Int(reading.quality.worth(compliment.feature))
+  if worth < 0 { return worth }
+  is_bad_style = @finds_mixed(compliment) or @finds_secondhand(compliment)
+  bonus = if @dreads_opposite(reading) { 2 } else { 0 }
+  if is_bad_style { worth / 2 + bonus } else { worth + bonus }
+}
+
+// Whether her portrait and her glory went from `before` to `after` as this reading deserves.
+spec fn is_scored(before: Crow, after: Crow, compliment: Compliment, reading: Reading) -> Bool {
+  if before.believes(reading.feature, reading.quality) { return after.portrait == before.portrait }
+
+  if before.believes_opposite(reading) {
+    return any at, struck in before.portrait {
+      are_opposed(struck.reading, reading)
+        and after.portrait == before.portrait.without(at)
+        and after.glory() == before.glory() - struck.glory
+    }
+  }
+
+  stroke = after.portrait.last() else return false
+  after.portrait == before.portrait + [stroke]
+    and stroke.reading == reading
+    and stroke.glory == before.glory_due(compliment, reading)
+    and after.glory() == before.glory() + stroke.glory
 }
 
 pub fn Crow.hear(edit self, compliment: Compliment) -> Verdict {
@@ -150,6 +222,11 @@ pub fn Crow.hear(edit self, compliment: Compliment) -> Verdict {
   claim (result is :repeated) == (old @heard).any(earlier => is_reading_of(earlier, compliment))
   claim if result is :repeated { @glory() == (old self).glory() }
 
+  // She reads every new comparison, unless none of its qualities can be said of the feature.
+  claim if result is :misfit {
+    compliment.thing.qualities.all(quality => quality.worth(compliment.feature) == 0)
+  }
+
   // She complains only of an earlier compliment that gave this feature the opposite quality.
   claim if result is :received(reception) and reception.effect is :contradicted(earlier) {
     (old @heard).has(earlier) and are_opposed(earlier, reception.reading)
@@ -157,9 +234,30 @@ pub fn Crow.hear(edit self, compliment: Compliment) -> Verdict {
 
   // She misses no contradiction of what she still believes.
   claim if result is :received(reception) {
-    (reception.effect is :contradicted(_))
-      == (old @portrait).any(stroke => are_opposed(stroke.reading, reception.reading))
+    (reception.effect is :contradicted(_)) == (old self).believes_opposite(reception.reading)
   }
+
+  // A reading scores what it's worth, and the gain that she reacts to is the real one.
+  claim if result is :received(reception) {
+    is_scored(old self, self, compliment, reception.reading)
+  }
+
+  claim if result is :received(reception) and reception.effect is :painted(gained) {
+    @glory() == (old self).glory() + gained
+  }
+
+  // She notices every fault of style, and invents none.
+  claim if result is :received(reception) {
+    match reception.flaw {
+      some(:mixed_metaphor(other)) =>
+        (old self).finds_mixed(compliment) and other.realm != compliment.thing.realm
+      some(:secondhand(_)) =>
+        (old self).finds_secondhand(compliment) and not (old self).finds_mixed(compliment)
+      none => not (old self).finds_secondhand(compliment) and not (old self).finds_mixed(compliment)
+    }
+  }
+
+  claim @insecurities == old @insecurities
 
   if @has_heard(compliment) { return :repeated }
   leanings = Leanings {

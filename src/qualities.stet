@@ -116,3 +116,9 @@ test "one quality can flatter, insult or mean nothing" {
   expect Quality.sharp.worth(:voice) == -2
   expect not Quality.sharp.fits(:heart)
 }
+
+// The claims about glory rely on `worth`. No two columns are alike in both of these rows.
+test "each feature has its own column" {
+  expect Feature.all.map(feature => Quality.dark.worth(feature)) == [1, 3, 2, 1, 2, 1, -1, -2, 1]
+  expect Feature.all.map(feature => Quality.soft.worth(feature)) == [2, 3, 2, -2, 1, 1, -2, 2, 0]
+}
