@@ -143,7 +143,7 @@ fn Crow.absorb(edit self, reading: Reading, glory: Gain) -> Effect {
   :painted(glory)
 }
 
-spec fn is_reading_of(reading: Reading, compliment: Compliment) -> Bool {
+pub spec fn is_reading_of(reading: Reading, compliment: Compliment) -> Bool {
   reading.feature == compliment.feature and reading.thing == compliment.thing
 }
 

@@ -1,7 +1,7 @@
 // The conversation: a line from the fox goes in, and lines for the screen come out.
 import ./cheese
 import ./compliments { Compliment }
-import ./crow { Crow, Verdict, glory_to_sing }
+import ./crow { Crow, Verdict, glory_to_sing, is_reading_of }
 import ./insecurities { Insecurity }
 import ./layout { narrated, spoken }
 import ./prose { signed }
@@ -11,12 +11,27 @@ import ./speech
 
 const punctuation = ascii_set(" \t.!\"")
 
+type Command = wait | help | things | mirror | quit
+
+fn command_in(line: Str) -> Command? {
+  match line.trim_chars(punctuation).lower_ascii() {
+    "" => :wait
+    "help" | "?" => :help
+    "things" | "vocabulary" => :things
+    "mirror" | "portrait" => :mirror
+    "quit" | "exit" => :quit
+    else => none
+  }
+}
+
 pub type Game {
   crow: Crow,
   repertoire: Repertoire,
   bites: Int = 0,
   pub readonly is_over: Bool = false,
 }
+  // The game never goes on once her portrait is glorious enough.
+  claim @is_over or @crow.glory() < 24
 
 pub fn Game.new(take insecurities: List<Insecurity>, seed: u64) -> Game {
   Game { crow: Crow(insecurities), repertoire: Repertoire(seed) }
@@ -65,16 +80,38 @@ fn Game.converse(edit self, line: Str) -> List<Text> {
   @flatter(compliment)
 }
 
+// Whether the comparison is new, and has a quality that can be said of the feature.
+spec fn Game.owes_reading(self, compliment: Compliment) -> Bool {
+  not @crow.heard.any(earlier => is_reading_of(earlier, compliment))
+    and compliment.thing.qualities.any(quality => quality.worth(compliment.feature) != 0)
+}
+
 pub fn Game.respond(edit self, line: Str) -> List<Text> {
-  match line.trim_chars(punctuation).lower_ascii() {
-    "" => narrated(["She waits, with her best side toward you."])
-    "help" | "?" => narrated(scenes.help())
-    "things" | "vocabulary" => narrated(scenes.vocabulary())
-    "mirror" | "portrait" => narrated(scenes.mirror(@crow))
-    "quit" | "exit" => {
+  // A command changes nothing, except that "quit" ends the game.
+  claim if command_in(line) is some(command) {
+    identical(self, Game { ..old self, is_over: old @is_over or command is :quit })
+  }
+
+  // A line that she refuses changes nothing.
+  claim if command_in(line) is none and compliments.parse(line) fails _ {
+    identical(self, old self)
+  }
+
+  // A repeat, or a comparison in which nothing carries over, only uses up one of her retorts.
+  claim if command_in(line) is none and compliments.parse(line) returns compliment {
+    (old self).owes_reading(compliment)
+      or identical(self, Game { ..old self, repertoire: @repertoire })
+  }
+
+  command = command_in(line) else return @converse(line)
+  match command {
+    :wait => narrated(["She waits, with her best side toward you."])
+    :help => narrated(scenes.help())
+    :things => narrated(scenes.vocabulary())
+    :mirror => narrated(scenes.mirror(@crow))
+    :quit => {
       @is_over = true
       narrated(scenes.retreat())
     }
-    else => @converse(line)
   }
 }

@@ -38,6 +38,21 @@ test "she muses on the thing, reads it, and answers with a comparison of her own
   expect answer[4].starts_with("      Your ") and answer[4].contains(" like ")
 }
 
+test command_in {
+  ""                               => :wait
+  " ... "                          => :wait
+  "HELP!"                          => :help
+  "?"                              => :help
+  "things"                         => :things
+  "\"vocabulary\""                 => :things
+  "\tmirror"                       => :mirror
+  "Portrait."                      => :mirror
+  "quit"                           => :quit
+  "exit"                           => :quit
+  "quite"                          => none
+  "help, your eyes are like stars" => none
+}
+
 test "commands and questions cost nothing" {
   var game = Game([], 0)
   _ = game.say("your voice is like a river")
