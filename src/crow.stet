@@ -60,7 +60,12 @@ pub fn Crow.new(take insecurities: List<Insecurity>) -> Crow {
   Crow { insecurities }
 }
 
-pub fn Crow.glory(self) -> Int { @portrait.sum(stroke => Int(stroke.glory)) }
+pub fn Crow.glory(self) -> Int {
+  // The other claims about her glory rest on this one.
+  claim result == @portrait.sum(stroke => stroke.glory)
+
+  @portrait.sum(stroke => Int(stroke.glory))
+}
 
 pub fn Crow.will_sing(self) -> Bool { @glory() >= glory_to_sing }
 
@@ -153,7 +158,7 @@ spec fn Crow.believes(self, feature: Feature, quality: Quality) -> Bool {
   }
 }
 
-spec fn Crow.believes_opposite(self, reading: Reading) -> Bool {
+pub spec fn Crow.believes_opposite(self, reading: Reading) -> Bool {
   any stroke in @portrait { are_opposed(stroke.reading, reading) }
 }
 
@@ -186,7 +191,7 @@ spec fn Crow.glory_due(self, compliment: Compliment, reading: Reading) -> Int {
 }
 
 // Whether her portrait and her glory went from `before` to `after` as this reading deserves.
-spec fn is_scored(before: Crow, after: Crow, compliment: Compliment, reading: Reading) -> Bool {
+pub spec fn is_scored(before: Crow, after: Crow, compliment: Compliment, reading: Reading) -> Bool {
   if before.believes(reading.feature, reading.quality) { return after.portrait == before.portrait }
 
   if before.believes_opposite(reading) {

@@ -1,7 +1,7 @@
 // The conversation: a line from the fox goes in, and lines for the screen come out.
 import ./cheese
 import ./compliments { Compliment }
-import ./crow { Crow, Verdict, glory_to_sing, is_reading_of }
+import ./crow { Crow, Verdict, glory_to_sing, is_reading_of, is_scored }
 import ./insecurities { Insecurity }
 import ./layout { narrated, spoken }
 import ./prose { signed }
@@ -34,6 +34,8 @@ pub type Game {
   claim @is_over or @crow.glory() < 24
 
 pub fn Game.new(take insecurities: List<Insecurity>, seed: u64) -> Game {
+  claim result.crow.heard.is_empty() and result.bites == 0 and not result.is_over
+
   Game { crow: Crow(insecurities), repertoire: Repertoire(seed) }
 }
 
@@ -86,6 +88,17 @@ spec fn Game.owes_reading(self, compliment: Compliment) -> Bool {
     and compliment.thing.qualities.any(quality => quality.worth(compliment.feature) != 0)
 }
 
+// Whether she took one reading of the compliment, and all that should follow from it did.
+spec fn is_played(before: Game, after: Game, compliment: Compliment) -> Bool {
+  reading = after.crow.heard.last() else return false
+  is_upset = reading.quality.worth(compliment.feature) < 0 or before.crow.believes_opposite(reading)
+  after.crow.heard == before.crow.heard + [reading]
+    and is_reading_of(reading, compliment)
+    and is_scored(before.crow, after.crow, compliment, reading)
+    and after.bites == before.bites + (if is_upset { 1 } else { 0 })
+    and after.is_over == (before.is_over or after.crow.glory() >= 24)
+}
+
 pub fn Game.respond(edit self, line: Str) -> List<Text> {
   // A command changes nothing, except that "quit" ends the game.
   claim if command_in(line) is some(command) {
@@ -102,6 +115,14 @@ pub fn Game.respond(edit self, line: Str) -> List<Text> {
     (old self).owes_reading(compliment)
       or identical(self, Game { ..old self, repertoire: @repertoire })
   }
+
+  // Any other comparison is read and scored, and only an insult or a contradiction costs cheese.
+  claim if command_in(line) is none and compliments.parse(line) returns compliment {
+    if (old self).owes_reading(compliment) { is_played(old self, self, compliment) }
+  }
+
+  // She sings on the very turn that her portrait becomes glorious enough.
+  claim if not old @is_over { (scenes.song called) == (@crow.glory() >= 24) }
 
   command = command_in(line) else return @converse(line)
   match command {

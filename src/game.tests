@@ -74,6 +74,21 @@ test "an insult and a contradiction each cost half of the cheese, and a repeat c
   expect game.bites == 2
 }
 
+test "the cheese that falls is what she has left" {
+  (bites, remnant, moral) = each(
+    (0, "the whole cheese", "No one is so well read"),
+    (1, "half of the cheese", "A flatterer lives"),
+    (2, "a quarter of the cheese", "A flatterer lives"),
+    (3, "an eighth of the cheese", "A flatterer lives"),
+    (4, "a crumb of cheese", "Comparisons are odious"),
+    (8, "little more than the idea of a cheese", "Comparisons are odious"),
+  )
+  var game = Game { ..Game([], 0), bites }
+  for line in eulogy[..7] { _ = game.say(line) }
+  ending = game.say(eulogy[7])
+  expect ending.contains("Down falls {remnant},") and ending.contains("Moral: {moral}")
+}
+
 fn simile(feature: Feature, thing: Thing) -> Text {
   "your {feature.name} {feature.verb} like {thing.phrase()}"
 }
