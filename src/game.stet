@@ -121,6 +121,14 @@ pub fn Game.respond(edit self, line: Str) -> List<Text> {
     if (old self).owes_reading(compliment) { is_played(old self, self, compliment) }
   }
 
+  // Whenever she takes a reading, the answer begins with a speech that says which.
+  claim if @crow.heard.size > (old @crow).heard.size and @crow.heard.last() is some(reading) {
+    any spoken(paragraphs) returned lines {
+      lines.is_prefix_of(result)
+        and any paragraph in paragraphs { speech.states(paragraph, reading) }
+    }
+  }
+
   // She sings on the very turn that her portrait becomes glorious enough.
   claim if not old @is_over { (scenes.song called) == (@crow.glory() >= 24) }
 

@@ -33,3 +33,10 @@ pub fn spoken(paragraphs: [Text]) -> List<Text> {
 expect narrated(["One.", "", "Two."]) == ["One.", "", "Two."]
 expect spoken(["One.", "Two."]) == ["Crow: One.", "      Two."]
 expect spoken(["caw ".repeat(19)]).map(line => line.size) == [77, 9]
+
+test "wrapping keeps every word, in order" (paragraphs: List<List<u8>>) {
+  texts = paragraphs.map(sizes => sizes.map(size => "c{"a".repeat(size % 90)}w").join(" "))
+  said = texts.join(" ")
+  expect narrated(texts).join(" ").words().list() == said.words().list()
+  expect spoken(texts).join(" ").trim_prefix("Crow:").words().list() == said.words().list()
+}

@@ -67,8 +67,15 @@ pub fn on_misfit(compliment: Compliment) -> Text {
     + "Is this modern poetry?"
 }
 
+// Whether the paragraph ends on the reading, as in "my voice is cold."
+pub spec fn states(paragraph: Str, reading: Reading) -> Bool {
+  paragraph.ends_with("my {reading.feature.name} {reading.feature.verb} {reading.quality.name}.")
+}
+
 // Says which quality she took, and why if it wasn't the obvious one.
 fn conclusion(reading: Reading) -> Text {
+  claim states(result, reading)
+
   meaning = "{my(reading.feature)} {reading.quality.name}"
   tilt = reading.tilt else return "So {meaning}."
   match tilt {
@@ -118,6 +125,8 @@ fn confession(nerve: Nerve) -> Text {
 
 // Returns a paragraph for each thought.
 pub fn on_reception(compliment: Compliment, reception: Reception, turn: Size) -> List<Text> {
+  claim any paragraph in result { states(paragraph, reception.reading) }
+
   reading = reception.reading
 
   // She only shows off her learning if there's no fault of style to point out.
