@@ -2,6 +2,7 @@ import random
 import sim
 import ./features { Feature }
 import ./qualities { Quality }
+import ./referee { Referee }
 import ./things { Thing }
 
 // The whole answer, with its wrapping undone.
@@ -93,66 +94,42 @@ fn simile(feature: Feature, thing: Thing) -> Text {
   "your {feature.name} {feature.verb} like {thing.phrase()}"
 }
 
-// The referee's own idea of opposites, which owes nothing to the table of qualities.
-const antonyms = """
-  warm/cold bright/dark glossy/drab clear/murky deep/shallow smooth/rough soft/hard sharp/blunt
-  sweet/sour quiet/loud swift/slow strong/frail airy/heavy precious/common regal/lowly young/ancient
-  wild/tame graceful/clumsy wise/foolish vast/tiny steady/fickle flowing/stiff endless/fleeting
-  """
+// Words a compliment as "your voice is as smooth as honey and silk".
+fn worded(compliment: Compliment) -> Text {
+  feature = compliment.feature
+  link: Text = if compliment.meant is some(quality) { "as {quality.name} as" } else { "like" }
+  images = ([compliment.thing] + compliment.trimmings).map(thing => thing.phrase())
+  "your {feature.name} {feature.verb} {link} {images.join(" and ")}"
+}
 
-fn antonym(quality: Quality) -> Quality {
-  for pair in antonyms.words() {
-    [a, b] = pair.split('/').filter_map(Quality.from_name) else panic("a pair is two qualities")
-    if quality == a { return b }
-    if quality == b { return a }
+fn Game.play(edit self, compliment: Compliment, edit referee: Referee) {
+  referee.judge(compliment, @say(worded(compliment)))
+  expect @bites == referee.bites
+}
+
+// The fox may name a quality, which the thing needn't have, and may add further things.
+fn embellished(feature: Feature, thing: Thing, edit rng: random.Rng) -> Compliment {
+  meant = match rng.below(3) {
+    0 => rng.choice(thing.qualities)
+    1 => rng.choice(Quality.all)
+    else => none
   }
 
-  panic("the referee should know every quality")
-}
-
-test "she and the referee agree on opposites" {
-  for quality in Quality.all { expect quality.opposite == antonym(quality) }
-}
-
-// A referee, who judges the rules by nothing but her vocabulary and the words on the screen.
-type Referee {
-  compared: Set<(Feature, Thing)> = Set(),
-  given: Set<(Feature, Quality)> = Set(),
-  glory: Int = 0,
-  contradictions: Int = 0,
-}
-
-fn Referee.judge(edit self, feature: Feature, thing: Thing, answer: Str) {
-  (_, some(score)) = answer.cut_text("| glory ") else panic("there should be a score")
-  glory = score.cut(' ').0.to_int() else panic("the score should be a number")
-  expect answer.contains("CAW") == (glory >= 24)
-
-  named = Quality.all.filter(
-    quality => answer.contains("my {feature.name} {feature.verb} {quality.name}.")
-  )
-  complains = answer.contains("contradiction")
-  if @compared.has((feature, thing))
-      or thing.qualities.all(quality => quality.worth(feature) == 0) {
-    expect glory == @glory and named.is_empty() and not complains
+  others = if rng.below(2) == 0 {
+    copy Thing.all[..]
   } else {
-    expect named.size == 1 and thing.qualities.has(named[0])
-    if complains {
-      expect @given.has((feature, antonym(named[0])))
-      @contradictions += 1
-    }
-
-    @given.add((feature, named[0]))
+    Thing.all.filter(other => other.realm == thing.realm)
   }
 
-  @compared.add((feature, thing))
-  @glory = glory
+  Compliment { feature, thing, meant, trimmings: rng.sample(others, rng.below(3)) }
 }
 
 test "what she prints keeps the rules" (seed: u64, flattery: List<(Feature, Thing)>) {
-  var game = Game(insecurities.draw(seed), seed), referee = Referee {}
+  var game = Game(insecurities.draw(seed), seed), referee = Referee(insecurities.draw(seed))
+  var rng = random.new(seed)
   for (feature, thing) in flattery + flattery {
     if game.is_over { break }
-    referee.judge(feature, thing, game.say(simile(feature, thing)))
+    game.play(embellished(feature, thing, edit rng), edit referee)
   }
 }
 
@@ -160,11 +137,12 @@ test "a long, careless game keeps the rules, and can still be won" {
   var contradictions = 0
   for seed in 0..10 {
     var rng = random.new(seed)
-    var game = Game(insecurities.draw(rng.next()), rng.next()), referee = Referee {}
+    fears = insecurities.draw(rng.next())
+    var game = Game(fears, rng.next()), referee = Referee(fears)
     for _ in 0..200 {
       feature = Feature.all[rng.below(Feature.all.size)]
       thing = Thing.all[rng.below(Thing.all.size)]
-      referee.judge(feature, thing, game.say(simile(feature, thing)))
+      game.play(embellished(feature, thing, edit rng), edit referee)
       if game.is_over { break }
     }
 
@@ -172,7 +150,7 @@ test "a long, careless game keeps the rules, and can still be won" {
       if game.is_over { break }
       feature = Feature.all[turn % Feature.all.size]
       thing = best_thing(game.crow, feature)
-      referee.judge(feature, thing, game.say(simile(feature, thing)))
+      game.play(Compliment { feature, thing }, edit referee)
     }
 
     expect game.is_over
@@ -194,11 +172,11 @@ test "every crow sings for one well chosen compliment on each feature" {
   for at, first in Insecurity.all {
     for next, second in Insecurity.all[..at] {
       for third in Insecurity.all[..next] {
-        var game = Game([first, second, third], 0), referee = Referee {}
+        var game = Game([first, second, third], 0), referee = Referee([first, second, third])
         for feature in Feature.all {
           if game.is_over { break }
           thing = best_thing(game.crow, feature)
-          referee.judge(feature, thing, game.say(simile(feature, thing)))
+          game.play(Compliment { feature, thing }, edit referee)
         }
 
         expect game.is_over and game.bites == 0

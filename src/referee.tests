@@ -1,0 +1,121 @@
+// A referee, who judges the rules by nothing but her vocabulary and the words on the screen. He
+// keeps his own score, from NOTES.md, and must never call the code that plays the game.
+import ./compliments { Compliment }
+import ./features { Feature }
+import ./insecurities { Insecurity }
+import ./qualities { Quality }
+import ./things { Thing }
+
+// The referee's own idea of opposites, which owes nothing to the table of qualities.
+const antonyms = """
+  warm/cold bright/dark glossy/drab clear/murky deep/shallow smooth/rough soft/hard sharp/blunt
+  sweet/sour quiet/loud swift/slow strong/frail airy/heavy precious/common regal/lowly young/ancient
+  wild/tame graceful/clumsy wise/foolish vast/tiny steady/fickle flowing/stiff endless/fleeting
+  """
+
+fn antonym(quality: Quality) -> Quality {
+  for pair in antonyms.words() {
+    [a, b] = pair.split('/').filter_map(Quality.from_name) else panic("a pair is two qualities")
+    if quality == a { return b }
+    if quality == b { return a }
+  }
+
+  panic("the referee should know every quality")
+}
+
+test "she and the referee agree on opposites" {
+  for quality in Quality.all { expect quality.opposite == antonym(quality) }
+}
+
+data Turn { feature: Feature, thing: Thing, quality: Quality }
+
+pub type Referee {
+  insecurities: List<Insecurity>,
+  turns: List<Turn> = [],
+  beliefs: Map<(Feature, Quality), Int> = Map(),
+  pub readonly bites: Int = 0,
+  pub readonly contradictions: Int = 0,
+}
+
+pub fn Referee.new(take insecurities: List<Insecurity>) -> Referee { Referee { insecurities } }
+
+fn Referee.glory(self) -> Int { @beliefs.values().sum() }
+
+// The quality that she's still waiting to hear of the feature.
+fn Referee.longing(self, feature: Feature) -> Quality? {
+  insecurity = try @insecurities.first_where(each => each.feature == feature)
+  cure = antonym(insecurity.dread)
+  if @beliefs.has((feature, cure)) { none } else { cure }
+}
+
+fn quality_named(compliment: Compliment, answer: Str) -> Quality {
+  feature = compliment.feature
+  named = Quality.all.filter(
+    quality => answer.contains("my {feature.name} {feature.verb} {quality.name}.")
+  )
+  expect named.size == 1 and compliment.thing.qualities.has(named[0])
+  named[0]
+}
+
+// Returns whether the style was bad.
+fn Referee.judge_style(self, compliment: Compliment, answer: Str) -> Bool {
+  var images = [compliment.thing] + compliment.trimmings
+  if @turns.last_where(turn => turn.feature == compliment.feature) is some(last) {
+    images.push(last.thing)
+  }
+
+  is_mixed = Set.of(images.map(thing => thing.realm)).size > 1
+  is_secondhand = @turns.any(turn => turn.thing == compliment.thing)
+  expect answer.contains("That is a mixed metaphor.") == is_mixed
+  expect answer.contains("A hand-me-down") == (is_secondhand and not is_mixed)
+  is_mixed or is_secondhand
+}
+
+fn Referee.judge_reading(edit self, compliment: Compliment, quality: Quality, answer: Str) {
+  Compliment { feature, thing, .. } = compliment
+  worth = Int(quality.worth(feature))
+  is_bad_style = @judge_style(compliment, answer)
+  contradicts = @beliefs.swap_remove((feature, antonym(quality))) is not none
+  if contradicts {
+    expect @turns.any(turn => {
+      turn.feature == feature
+        and turn.quality == antonym(quality)
+        and answer.contains(
+          "my {feature.name} to {turn.thing.phrase()}, and that meant {turn.quality.name}."
+        )
+    })
+
+    @contradictions += 1
+  } else if not @beliefs.has((feature, quality)) {
+    earned = if is_bad_style { min(worth, worth / 2) } else { worth }
+    @beliefs[(feature, quality)] = if @longing(feature) == quality { earned + 2 } else { earned }
+  }
+
+  if contradicts or worth < 0 { @bites += 1 }
+  @turns.push(Turn { feature, thing, quality })
+}
+
+// Takes the compliment that the fox meant, and her whole answer with its wrapping undone.
+pub fn Referee.judge(edit self, compliment: Compliment, answer: Str) {
+  Compliment { feature, thing, .. } = compliment
+  (glory_before, bites_before, contradictions_before) = (@glory(), @bites, @contradictions)
+  is_repeat = @turns.any(turn => turn.feature == feature and turn.thing == thing)
+
+  summary: Text = if is_repeat or thing.qualities.all(quality => quality.worth(feature) == 0) {
+    expect not answer.contains("my {feature.name} {feature.verb} ")
+    if is_repeat { "repeated" } else { "nothing carries over" }
+  } else {
+    quality = quality_named(compliment, answer)
+    @judge_reading(compliment, quality, answer)
+    "{feature.name}: {quality.name}"
+  }
+
+  change = @glory() - glory_before
+  sign = if change < 0 { "" } else { "+" }
+  expect answer.contains("[{summary} | {sign}{change} | glory {@glory()} of 24]")
+  expect answer.contains("contradiction") == (@contradictions > contradictions_before)
+  expect answer.contains("She consoles herself") == (@bites > bites_before and @bites == 1)
+  expect answer.contains("She eats half") == (@bites > bites_before and @bites > 1)
+  expect answer.contains("CAW") == (@glory() >= 24)
+  expect answer.contains("Down falls the whole cheese") == (@glory() >= 24 and @bites == 0)
+}
