@@ -133,6 +133,19 @@ test "what she prints keeps the rules" (seed: u64, flattery: List<(Feature, Thin
   }
 }
 
+// Here she's often contradicted, so her cure is given, struck out and given again.
+test "a fox who harps on her sore spot keeps the rules" {
+  insecurity = each(Insecurity.all)
+  var rng = random.new(each(0, 1)), things = Thing.all.map(thing => thing)
+  rng.shuffle(edit things)
+
+  var game = Game([insecurity], 0), referee = Referee([insecurity])
+  for thing in things {
+    if game.is_over { break }
+    game.play(embellished(insecurity.feature, thing, edit rng), edit referee)
+  }
+}
+
 test "a long, careless game keeps the rules, and can still be won" {
   var contradictions = 0
   for seed in 0..10 {

@@ -33,6 +33,8 @@ pub type Referee {
   insecurities: List<Insecurity>,
   turns: List<Turn> = [],
   beliefs: Map<(Feature, Quality), Int> = Map(),
+  is_stung: Bool = false,
+  flattered_in_a_row: Int = 0,
   pub readonly bites: Int = 0,
   pub readonly contradictions: Int = 0,
 }
@@ -46,6 +48,55 @@ fn Referee.longing(self, feature: Feature) -> Quality? {
   insecurity = try @insecurities.first_where(each => each.feature == feature)
   cure = antonym(insecurity.dread)
   if @beliefs.has((feature, cure)) { none } else { cure }
+}
+
+// Each quality that she's drawn to, strongest first, with the words in which she'd say why.
+fn Referee.pulls(self, compliment: Compliment, fitting: [Quality]) -> List<(Quality, Text)> {
+  feature = compliment.feature
+  insults = fitting.filter(each => each.worth(feature) < 0).sorted_by(each => each.worth(feature))
+  var pulls = List<(Quality, Text)>()
+  if @longing(feature) is some(cure) {
+    pulls.push((cure, "you do mean that"))
+    for quality in insults { pulls.push((quality, "the whispers. You mean that")) }
+  }
+
+  if @is_stung {
+    for quality in insults {
+      pulls.push((quality, "insult, I know very well which you mean:"))
+    }
+  }
+
+  if @turns.last() is some(last) {
+    for quality in fitting.filter(each => last.thing.qualities.has(each)) {
+      pulls.push((quality, "{last.thing.phrase()} still in my ears, I take it that"))
+    }
+  }
+
+  if compliment.meant is some(quality) { pulls.push((quality, "your word for it, this once:")) }
+
+  if @flattered_in_a_row >= 3 {
+    for quality in fitting.sorted_by(each => -each.worth(feature)) {
+      pulls.push((quality, "I shall take the best of it:"))
+    }
+  }
+
+  pulls.filter(pull => fitting.has(pull.0))
+}
+
+fn Referee.judge_choice(edit self, compliment: Compliment, quality: Quality, answer: Str) {
+  feature = compliment.feature
+  fitting = compliment.thing.qualities.filter(each => each.worth(feature) != 0)
+  pulls = @pulls(compliment, fitting)
+  (expected, reason) = pulls.first() else (fitting[0], "")
+  lead_in = if expected == fitting[0] { "So" } else { reason }
+  expect answer.contains("{lead_in} my {feature.name} {feature.verb} {expected.name}.")
+
+  is_overruled = compliment.meant is some(meant) and meant != quality
+  expect answer.contains("but the author is dead.") == is_overruled
+
+  is_spite = @is_stung and @longing(feature) is none and quality != fitting[0]
+  @is_stung = quality.worth(feature) < 0 and not is_spite
+  @flattered_in_a_row = if quality.worth(feature) > 0 { @flattered_in_a_row + 1 } else { 0 }
 }
 
 fn quality_named(compliment: Compliment, answer: Str) -> Quality {
@@ -106,6 +157,7 @@ pub fn Referee.judge(edit self, compliment: Compliment, answer: Str) {
     if is_repeat { "repeated" } else { "nothing carries over" }
   } else {
     quality = quality_named(compliment, answer)
+    @judge_choice(compliment, quality, answer)
     @judge_reading(compliment, quality, answer)
     "{feature.name}: {quality.name}"
   }
