@@ -25,6 +25,9 @@ const negations: [Str] = ["not", "t", "isnt", "arent", "no", "never", "nothing",
 
 const other_owners: [Str] = ["my", "his", "her", "its", "their"]
 
+// These part two words even with no space after them, as a hyphen or an apostrophe doesn't.
+const pauses: [Str] = [",", ";", ":", ".", "!", "?", "—", "…"]
+
 const feature_words: Map<Text, Feature> = Map.of_pairs(
   Feature.all.flat_map(
     feature => spellings(feature.name, feature.synonyms).map(word => (word, feature))
@@ -52,9 +55,12 @@ fn plural(noun: Str) -> Text {
 
 // Punctuation leaves an empty word behind, so that "ice, fire" isn't taken for one compound noun.
 fn split_words(line: Str) -> List<Text> {
-  var words = List<Text>()
-  lowered = unicode.lower(line)
-  for chunk in unicode.words(lowered) {
+  var words = List<Text>(), spaced = unicode.lower(line)
+  for pause in pauses {
+    if spaced.contains(pause) { spaced = spaced.replace(pause, "{pause} ") }
+  }
+
+  for chunk in unicode.words(spaced) {
     for word in unicode.split_where(chunk, c => not unicode.is_letter(c)) { words.push(word) }
   }
 

@@ -77,6 +77,14 @@ test "lines that praise one feature, and only mention another" {
     == (:bearing, :queen)
 }
 
+test "a pause in a list needs no space after it" {
+  mark = each(",", ";", ":", ".", "!", "?", "—", "…") + each("", " ")
+  expect parse("your feathers{mark}wings and tail are like gravel") fails Muddle.several_features
+  expect imagery("your beak is like ice{mark}fire and silk") == [:ice, :fire, :silk]
+}
+
+expect imagery("your voice is like a silver-bell") == [:bell]
+
 test "she understands every feature compared to every thing" {
   for feature in Feature.all {
     for thing in Thing.all {
