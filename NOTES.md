@@ -6,9 +6,6 @@
   She does in "like a swan your wings dart" too, where no "like" follows the feature.
 - Which "like", "as" or "than" counts, if there are several? Taken as the first, so that "like
   honey, as clear as a bell" is honey. In "as crystal clear as a bell", it's the second "as".
-- Should she refuse two features that no "and" or "or" joins before the first one's "is" or "like",
-  as in "your voice, eyes are like ice" or "your voice is honey and eyes are stars"? Taken as no,
-  unless each has a "your": she can't tell them from "your voice, my beauty, is like honey".
 
 ## Rules that must always hold
 1. She only reads into a compliment a quality that the thing really has in her vocabulary.
@@ -19,7 +16,22 @@
 6. Whatever her insecurities, she can be made to sing.
 7. When the fox says that a feature is like something, the quality that she takes belongs to that
    thing, whatever the verb.
-8. A line that praises two features changes nothing: not her glory, memory or mood, or the cheese.
+8. A line that praises two features in one of these ways is refused, and changes nothing: not her
+   glory, memory or mood, or the cheese.
+   - Each has a "your".
+   - "And" or "or", and then a word for a different feature, follow the feature before any link.
+     In a list, the different one may come earlier, after punctuation: "your feathers, wings and
+     tail". "You're" and "thou art" count as links here.
+   - The line's first feature comes straight after "you" and before any link, and is joined to
+     another in that way: "you sing and your eyes shine like stars".
+
+   No other line is refused for this. "Your voice, eyes are like ice" and "your voice is honey and
+   eyes are stars" praise her voice alone.
+
+In rules 7 and 8, a link is "is", "are", "like", "as" or "than". A feature has a "your" if it's the
+first after "your", "thy" or "thine", with no link between. The feature of a line is the first that
+has a "your". If none has, it's the first before any link that isn't straight after "my", "his",
+"her", "its" or "their", where "you are", "you're", "you look" and "thou art" mean her bearing.
 
 ## Other rules
 - A repeated comparison is the same feature with the same thing, however it's worded.
@@ -44,8 +56,7 @@
   the feature and that word aren't images: she doesn't read them, and they don't mix the metaphor.
   But if "a", "an" or "the" stands between the feature and one of them, they all are.
 - An insult or a contradiction makes her eat half of the cheese that's left. It never runs out.
-- A line praises two features if each has a "your", or if "and" or "or", and then a word for a
-  different feature, follow the first before any "is", "are", "like", "as" or "than". So does a list
-  such as "your feathers, wings and tail". Two words for the same feature are one feature.
+- Two words for the same feature are one feature.
+- A comma or any of `;:.!?—…` reads the same with or without a space after it.
 - A line that's negated or lacks a word that she knows costs nothing.
 - The game ends with her song, `quit` or the end of input, and exits with 0.

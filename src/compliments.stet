@@ -5,6 +5,8 @@ import ./features { Feature }
 import ./qualities { Quality }
 import ./things { Thing }
 
+part phrasing
+
 pub data Compliment {
   feature: Feature,
   thing: Thing,
@@ -72,8 +74,26 @@ data Subject { feature: Feature, at: Size }
 
 // The first feature after each "your", as in "your lovely eyes".
 fn owned_subjects(words: [Text]) -> List<Subject> {
+  claim every subject in result { owned_at(words, subject.at) == subject.feature }
+  claim every at in 0..words.size {
+    if owned_at(words, at) is not none {
+      result.any(subject => subject.at == at) and result[0].at <= at
+    }
+  }
+
   var subjects = List<Subject>(), follows_your = false
   for at, word in words {
+    invariant follows_your == is_after_your(words, at)
+    invariant every subject in subjects {
+      subject.at < at and owned_at(words, subject.at) == subject.feature
+    }
+
+    invariant every earlier in 0..at {
+      if owned_at(words, earlier) is not none {
+        subjects.any(subject => subject.at == earlier) and subjects[0].at <= earlier
+      }
+    }
+
     if word is "your" | "thy" | "thine" {
       follows_your = true
     } else if links.has(word) {
@@ -89,6 +109,8 @@ fn owned_subjects(words: [Text]) -> List<Subject> {
 
 // The subject of "you sing like a lark", or of "you are a queen", which praises her bearing.
 fn implied_subject(words: [Text]) -> Subject? {
+  claim every subject: Subject { (result == subject) == is_first_mentioned(words, subject) }
+
   for at, word in words {
     if links.has(word) { return none }
     if words[at..] is ["you", "are" | "re" | "look", ..] | ["thou", "art", ..] {
@@ -105,11 +127,21 @@ fn implied_subject(words: [Text]) -> Subject? {
 // Whether "and" or "or" joins the subject to a different feature, before its link. In "your
 // feathers, wings and tail", that's the one after the comma.
 fn is_joined_to_another(subject: Subject, words: [Text]) -> Bool {
+  claim result == heads_list(words, subject)
+
   // Here the link is the next word, in disguise.
   if words[subject.at..] is ["you", "re", ..] | ["thou", "art", ..] { return false }
 
   var is_list = false, is_joined = false, has_another = false
-  for word in words[subject.at..] {
+  for at in subject.at..words.size {
+    invariant is_list == has_separator(words, subject.at, at)
+    invariant is_joined == has_conjunction(words, subject.at, at)
+    invariant has_another == lists_another(words, subject, at)
+    invariant every earlier in subject.at..at {
+      not is_link(words[earlier]) and not ends_list(words, subject, earlier)
+    }
+
+    word = words[at]
     if links.has(word) { break }
     if word is "" | "and" | "or" { is_list = true }
     if word is "and" | "or" { is_joined = true }
@@ -193,6 +225,12 @@ fn quality_spelled_out(words: [Text]) -> Quality? {
 }
 
 pub fn parse(line: Str) -> Compliment {
+  spec typed = split_words(line)
+
+  // She says "one part of me at a time" of every line that praises two features, and of no other.
+  claim (fails Muddle.several_features)
+    == any subject: Subject { is_subject(typed, subject) and praises_two(typed, subject) }
+
   words = split_words(line)
   owned = owned_subjects(words)
   subject = owned.first() else implied_subject(words) else {

@@ -77,6 +77,21 @@ test "lines that praise one feature, and only mention another" {
     == (:bearing, :queen)
 }
 
+test "two features that rule 8 doesn't cover are taken for one" {
+  expect gist("your voice, eyes are like ice") == (:voice, :ice)
+  expect gist("your voice is honey and eyes are stars") == (:voice, :honey)
+  expect gist("you sing like a lark and your eyes are stars") == (:eyes, :star)
+}
+
+// The claims about `parse` start from these words.
+test split_words {
+  "  Your\tVOICE\u{a0}is " => ["your", "voice", "is"]
+  "ice, fire"              => ["ice", "", "fire"]
+  "ice,fire"               => ["ice", "", "fire"]
+  "you’re jet-black"       => ["you", "re", "jet", "black"]
+  "isn't (rosé)"           => ["isn", "t", "", "rosé", ""]
+}
+
 test "a pause in a list needs no space after it" {
   mark = each(",", ";", ":", ".", "!", "?", "—", "…") + each("", " ")
   expect parse("your feathers{mark}wings and tail are like gravel") fails Muddle.several_features

@@ -1,0 +1,93 @@
+// Exactly which lines rules 7 and 8 of NOTES.md cover. Only claims use this, and it spells out its
+// own words, so that a slip in the parser's lists can't change it.
+part of compliments
+
+spec fn is_link(word: Str) -> Bool { word is "is" | "are" | "like" | "as" | "than" }
+
+spec fn is_your(word: Str) -> Bool { word is "your" | "thy" | "thine" }
+
+// Whether a "your" before this position is still waiting for its feature.
+spec fn is_after_your(words: [Text], at: Int) -> Bool {
+  at <= words.size and any your in 0..at {
+    is_your(words[your]) and every between in your + 1..at {
+      not is_link(words[between]) and not feature_words.has(words[between])
+    }
+  }
+}
+
+// The feature at this position, if it has a "your".
+spec fn owned_at(words: [Text], at: Int) -> Feature? {
+  if at < 0 or at >= words.size or is_link(words[at]) or is_your(words[at]) { return none }
+  if is_after_your(words, at) { feature_words.get(words[at]) } else { none }
+}
+
+// The feature at this position, unless it's said to be someone else's.
+spec fn mentioned_at(words: [Text], at: Int) -> Feature? {
+  if at < 0 or at >= words.size or is_link(words[at]) { return none }
+  if words[at..] is ["you", "are" | "re" | "look", ..] | ["thou", "art", ..] { return :bearing }
+  if at > 0 and words[at - 1] is "my" | "his" | "her" | "its" | "their" { return none }
+  feature_words.get(words[at])
+}
+
+spec fn is_first_mentioned(words: [Text], subject: Subject) -> Bool {
+  mentioned_at(words, subject.at) == subject.feature
+    and every at in 0..subject.at { mentioned_at(words, at) is none and not is_link(words[at]) }
+}
+
+// "The feature" of a line is the first that has a "your", or else the first before any link.
+spec fn is_subject(words: [Text], subject: Subject) -> Bool {
+  if every at in 0..words.size { owned_at(words, at) is none } {
+    return is_first_mentioned(words, subject)
+  }
+
+  owned_at(words, subject.at) == subject.feature
+    and every at in 0..subject.at { owned_at(words, at) is none }
+}
+
+spec fn has_conjunction(words: [Text], from: Int, to: Int) -> Bool {
+  0 <= from and to <= words.size and any at in from..to { words[at] is "and" | "or" }
+}
+
+spec fn has_separator(words: [Text], from: Int, to: Int) -> Bool {
+  0 <= from and to <= words.size and any at in from..to { words[at] is "" | "and" | "or" }
+}
+
+// Whether a different feature comes after the subject and a separator, and before `to`.
+spec fn lists_another(words: [Text], subject: Subject, to: Int) -> Bool {
+  to <= words.size and any at in subject.at..to {
+    feature_words.get(words[at]) is some(feature)
+      and feature != subject.feature
+      and has_separator(words, subject.at, at + 1)
+  }
+}
+
+spec fn ends_list(words: [Text], subject: Subject, last: Int) -> Bool {
+  0 <= last < words.size
+    and feature_words.has(words[last])
+    and has_conjunction(words, subject.at, last + 1)
+    and lists_another(words, subject, last + 1)
+}
+
+spec fn heads_list(words: [Text], subject: Subject) -> Bool {
+  subject.at < words.size
+    and words[subject.at..] is not ["you", "re", ..] | ["thou", "art", ..]
+    and any last in subject.at..words.size {
+      ends_list(words, subject, last)
+        and every at in subject.at..last + 1 { not is_link(words[at]) }
+    }
+}
+
+spec fn praises_two(words: [Text], subject: Subject) -> Bool {
+  owns_another = any at in 0..words.size {
+    owned_at(words, at) is some(feature) and feature != subject.feature
+  }
+
+  follows_you = any first: Subject {
+    is_first_mentioned(words, first)
+      and first.at > 0
+      and words[first.at - 1] == "you"
+      and heads_list(words, first)
+  }
+
+  owns_another or heads_list(words, subject) or follows_you
+}
