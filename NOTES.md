@@ -1,11 +1,7 @@
 # Notes
 
 ## Open questions
-- Should the verb still be read as a thing in "your wings dart through the air like a swan"? Taken
-  as yes: "the" stands before "air", so the exception for articles applies, and she reads an arrow.
-  She does in "like a swan your wings dart" too, where no "like" follows the feature.
-- Which "like", "as" or "than" counts, if there are several? Taken as the first, so that "like
-  honey, as clear as a bell" is honey. In "as crystal clear as a bell", it's the second "as".
+None.
 
 ## Rules that must always hold
 1. She only reads into a compliment a quality that the thing really has in her vocabulary.
@@ -14,8 +10,16 @@
 4. She complains of contradiction only when two compliments gave the same feature opposite qualities.
 5. She sings only when her self-portrait is glorious enough.
 6. Whatever her insecurities, she can be made to sing.
-7. When the fox says that a feature is like something, the quality that she takes belongs to that
-   thing, whatever the verb.
+7. When "like", "as" or "than" follows the feature, and a thing that she knows follows that, the
+   quality that she takes belongs to the first such thing, whatever the verb.
+   - The first "like", "as" or "than" counts, so "like honey, as clear as a bell" is honey. But in
+     "as crystal clear as a bell", it's the second "as": she passes over an "as" that's followed by
+     a thing, one word, another "as" and, later, a thing. She doesn't if a quality stands just before
+     it, or if that one word is "and", "or", "but", "yet" or punctuation.
+   - Words for things in an unbroken row are one thing, the last: "a silver bell" is a bell.
+   - It doesn't cover a line with "a", "an" or "the", and then a thing, between the feature and that
+     word. So "your wings dart through the air like a swan" is an arrow. So is "like a swan your
+     wings dart", where no "like" follows the feature.
 8. A line that praises two features in one of these ways is refused, and changes nothing: not her
    glory, memory or mood, or the cheese.
    - Each has a "your".
@@ -51,7 +55,7 @@ has a "your". If none has, it's the first before any link that isn't straight af
 - A metaphor is mixed if it draws on two realms, in one line or in a feature's last two readings.
 - Bad style is a mixed metaphor, or a thing that another feature has had. It halves flattery,
   rounding down, and doesn't soften an insult.
-- In a line with several things, she reads the first. In "a silver bell", that's the bell.
+- In a line with several things, she reads the first.
 - If "like", "as" or "than" follows the feature, and a thing follows that, words for things between
   the feature and that word aren't images: she doesn't read them, and they don't mix the metaphor.
   But if "a", "an" or "the" stands between the feature and one of them, they all are.

@@ -167,8 +167,12 @@ data Image { thing: Thing, at: Size }
 
 // In "a silver bell", only the bell is an image.
 fn images_in(words: [Text]) -> List<Image> {
+  claim are_images(result, words, 0, words.size)
+
   var images = List<Image>()
   for at, word in words {
+    invariant are_images(images, words, 0, at)
+
     thing = thing_words.get(word) else continue
     if words.get(at + 1) is some(next) and thing_words.has(next) { continue }
     images.push(Image { thing, at })
@@ -198,16 +202,26 @@ fn comparing_word(subject: Subject, words: [Text]) -> Size? {
 // Takes the images after the subject, and leaves out those that only lead up to a comparison, as
 // in "your wings dart like a swan". An article marks a real one: "is a river that burns like fire".
 fn without_lead_in(images: [Image], subject: Subject, words: [Text]) -> List<Image> {
+  proved require are_images(images, words, subject.at + 1, words.size)
+  claim leads_with_likeness(result, words, subject)
+
   last = images.last() else return []
+  proof last_thing_is_image(words, last.at + 1)
   link_at = comparing_word(subject, words[..last.at]) else return copy images
+  prove is_comparing(words, link_at)
+  prove every at in subject.at + 1..link_at { not is_comparing(words, at) }
   lead_in = images.last_where(image => image.at < link_at) else return copy images
   if words[subject.at..lead_in.at].any(word => articles.has(word)) { return copy images }
-  images.filter(image => image.at > link_at)
+  compared = images.filter(image => image.at > link_at)
+  prove are_images(compared, words, link_at + 1, words.size)
+  compared
 }
 
 // The images after the subject count, so that "Honey, your voice is like a kazoo" isn't about
 // honey. Those before it only count in a sentence that's turned around: "Like honey is your voice".
 fn images_for(subject: Subject, words: [Text]) -> List<Image> {
+  claim leads_with_likeness(result, words, subject)
+
   images = images_in(words)
   later = images.filter(image => image.at > subject.at)
   is_turned_around = later.is_empty() and not words[subject.at..].any(word => links.has(word))
@@ -230,6 +244,25 @@ pub fn parse(line: Str) -> Compliment {
   // She says "one part of me at a time" of every line that praises two features, and of no other.
   claim (fails Muddle.several_features)
     == any subject: Subject { is_subject(typed, subject) and praises_two(typed, subject) }
+
+  // Whatever the verb, she hears the thing that the feature is said to be like.
+  claim every subject: Subject {
+    every link in 0..typed.size {
+      every image in 0..typed.size {
+        if is_subject(typed, subject)
+            and likens(typed, subject, link, image)
+            and not praises_two(typed, subject) {
+          if is_negated(typed, image) {
+            fails Muddle.negated
+          } else {
+            succeeds
+              and result.feature == subject.feature
+              and thing_words.get(typed[image]) == result.thing
+          }
+        }
+      }
+    }
+  }
 
   words = split_words(line)
   owned = owned_subjects(words)

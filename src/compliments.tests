@@ -37,6 +37,8 @@ test imagery {
   "your voice is a deep river that burns like fire"    => [:river, :fire]
   "your voice is silk and an ember, like wine"         => [:silk, :ember, :wine]
   "your wings dart through the air like a swan"        => [:arrow, :breeze, :swan]
+  "like a swan your wings dart"                        => [:arrow]
+  "your voice is as crystal clear as a bell"           => [:bell]
   "your voice rose like a kazoo"                       => [:rose]
 }
 
@@ -117,6 +119,16 @@ test "no word has two meanings" {
 
   for thing in Thing.all {
     for word in spellings(thing.name, thing.synonyms) { expect thing_words.get(word) == thing }
+  }
+}
+
+test "no word of her grammar is a thing or a feature" {
+  for word in links
+      + articles
+      + negations
+      + other_owners
+      + ["your", "thy", "thine", "you", "and", "or", ""] {
+    expect not thing_words.has(word) and not feature_words.has(word)
   }
 }
 

@@ -91,3 +91,84 @@ spec fn praises_two(words: [Text], subject: Subject) -> Bool {
 
   owns_another or heads_list(words, subject) or follows_you
 }
+
+spec fn has_thing(words: [Text], from: Int, to: Int) -> Bool {
+  0 <= from and to <= words.size and any at in from..to { thing_words.has(words[at]) }
+}
+
+// A word for a thing, unless another follows at once, as in "a silver bell".
+spec fn is_image(words: [Text], at: Int) -> Bool {
+  0 <= at < words.size
+    and thing_words.has(words[at])
+    and (at + 1 == words.size or not thing_words.has(words[at + 1]))
+}
+
+// The first "as" of "as crystal clear as a bell".
+spec fn is_opening_as(words: [Text], at: Int) -> Bool {
+  0 < at
+    and at + 3 < words.size
+    and Quality.from_name(words[at - 1]) is none
+    and words[at] == "as"
+    and thing_words.has(words[at + 1])
+    and words[at + 2] is not "" | "and" | "or" | "but" | "yet"
+    and words[at + 3] == "as"
+    and has_thing(words, at + 4, words.size)
+}
+
+spec fn is_comparing(words: [Text], at: Int) -> Bool {
+  0 <= at < words.size and words[at] is "like" | "as" | "than" and not is_opening_as(words, at)
+}
+
+// Whether the line says that the subject is like the thing at `image`, by the word at `link`. Any
+// words may stand before the link, except an article and then a thing.
+spec fn likens(words: [Text], subject: Subject, link: Int, image: Int) -> Bool {
+  subject.at < link < image < words.size
+    and is_comparing(words, link)
+    and is_image(words, image)
+    and every at in subject.at + 1..link { not is_comparing(words, at) }
+    and every at in link..image { not is_image(words, at) }
+    and every at in subject.at..link {
+      if words[at] is "a" | "an" | "the" { not has_thing(words, at + 1, link) }
+    }
+}
+
+spec fn is_negated(words: [Text], image: Int) -> Bool {
+  image <= words.size and any at in 0..image {
+    words[at] is "not" | "t" | "isnt" | "arent" | "no" | "never" | "nothing" | "unlike"
+  }
+}
+
+// Whether these are all the images in a stretch of the line, in order.
+spec fn are_images(images: [Image], words: [Text], from: Int, to: Int) -> Bool {
+  every image in images {
+    from <= image.at < to
+      and is_image(words, image.at)
+      and thing_words.get(words[image.at]) == image.thing
+  }
+    and every at in from..to {
+      if is_image(words, at) { images.any(image => image.at == at) }
+    }
+    and every later in 0..images.size {
+      every earlier in 0..later { images[earlier].at < images[later].at }
+    }
+}
+
+spec fn leads_with_likeness(images: [Image], words: [Text], subject: Subject) -> Bool {
+  every link in 0..words.size {
+    every image in 0..words.size {
+      if likens(words, subject, link, image) {
+        images.first() is some(first)
+          and first.at == image
+          and thing_words.get(words[image]) == first.thing
+      }
+    }
+  }
+}
+
+proof fn last_thing_is_image(words: [Text], from: Int) {
+  require 0 <= from <= words.size, every at in from..words.size { not is_image(words, at) }
+  claim every at in from..words.size { not thing_words.has(words[at]) }
+  decreases words.size - from
+
+  if from < words.size { last_thing_is_image(words, from + 1) }
+}
