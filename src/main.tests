@@ -1,5 +1,7 @@
 // These tests run the real main on a simulated machine.
 import server/scenarios { becomes_true, run_command, start_command }
+import ./features { Feature }
+import ./things { Thing }
 
 test "she answers each line as it arrives" with scenarios {
   scenarios.run(main, autostart: false, () => {
@@ -23,5 +25,33 @@ test "a seed chooses the crow" with scenarios {
     expect run_command("--seed 1") == run_command("--seed 1")
     expect run_command("--seed 1") != run_command("--seed 2")
     expect run_command("--seed crow").exit_code == 2
+  })
+}
+
+type Move = praise(Feature, Thing) | praise_two(Thing) | ask(Thing) | wait | mirror
+
+fn typed(move: Move) -> Text {
+  match move {
+    :praise(feature, thing) => "your {feature.name} {feature.verb} like {thing.phrase()}"
+    :praise_two(thing) => "your voice and eyes are like {thing.phrase()}"
+    :ask(thing) => thing.name
+    :wait => ""
+    :mirror => "mirror"
+  }
+}
+
+// The claims stop at `Game.respond`, and this carries them on to the screen.
+test "it prints the game's answer to each line, until the game ends" (seed: u64, moves: List<Move>)
+    with scenarios {
+  lines = (moves + moves).map(typed) + ["quit", "help"]
+  var game = Game(insecurities.draw(seed), seed)
+  var expected = game.opening().join("\n") + "\n\n"
+  for line in lines {
+    if not game.is_over { expected += game.respond(line).join("\n") + "\n\n" }
+  }
+
+  scenarios.run(main, autostart: false, () => {
+    ended = run_command("--seed {seed}", input: lines.join("\n"))
+    expect ended.stdout == expected and ended.exit_code == 0
   })
 }
