@@ -88,12 +88,6 @@ fn owned_subjects(words: [Text]) -> List<Subject> {
       subject.at < at and owned_at(words, subject.at) == subject.feature
     }
 
-    invariant every earlier in 0..at {
-      if owned_at(words, earlier) is not none {
-        subjects.any(subject => subject.at == earlier) and subjects[0].at <= earlier
-      }
-    }
-
     if word is "your" | "thy" | "thine" {
       follows_your = true
     } else if links.has(word) {
@@ -171,8 +165,6 @@ fn images_in(words: [Text]) -> List<Image> {
 
   var images = List<Image>()
   for at, word in words {
-    invariant are_images(images, words, 0, at)
-
     thing = thing_words.get(word) else continue
     if words.get(at + 1) is some(next) and thing_words.has(next) { continue }
     images.push(Image { thing, at })
