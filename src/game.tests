@@ -104,6 +104,7 @@ fn worded(compliment: Compliment) -> Text {
 
 fn Game.play(edit self, compliment: Compliment, edit referee: Referee) {
   referee.judge(compliment, @say(worded(compliment)))
+  referee.judge_mirror(@say("mirror"))
   expect @bites == referee.bites
 }
 

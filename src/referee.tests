@@ -119,6 +119,10 @@ fn Referee.judge_style(self, compliment: Compliment, answer: Str) -> Bool {
   is_secondhand = @turns.any(turn => turn.thing == compliment.thing)
   expect answer.contains("That is a mixed metaphor.") == is_mixed
   expect answer.contains("A hand-me-down") == (is_secondhand and not is_mixed)
+  if not is_mixed and @turns.first_where(turn => turn.thing == compliment.thing) is some(first) {
+    expect answer.contains("A hand-me-down from my {first.feature.name}.")
+  }
+
   is_mixed or is_secondhand
 }
 
@@ -146,6 +150,15 @@ fn Referee.judge_reading(edit self, compliment: Compliment, quality: Quality, an
   @turns.push(Turn { feature, thing, quality })
 }
 
+// Her own comparison, as in "Your nature is like spring, fox: sweet, of course, not fickle."
+fn judge_retort(answer: Str) {
+  (before, some(after)) = answer.cut_text(", fox: ") else panic("she should have a retort")
+  quality = Quality.from_name(after.cut(',').0) else panic("a retort should name a quality")
+  expect Thing.all.any(
+    thing => thing.qualities.has(quality) and before.ends_with(" like {thing.phrase()}")
+  )
+}
+
 // Takes the compliment that the fox meant, and her whole answer with its wrapping undone.
 pub fn Referee.judge(edit self, compliment: Compliment, answer: Str) {
   Compliment { feature, thing, .. } = compliment
@@ -162,6 +175,8 @@ pub fn Referee.judge(edit self, compliment: Compliment, answer: Str) {
     "{feature.name}: {quality.name}"
   }
 
+  judge_retort(answer)
+
   change = @glory() - glory_before
   sign = if change < 0 { "" } else { "+" }
   expect answer.contains("[{summary} | {sign}{change} | glory {@glory()} of 24]")
@@ -170,4 +185,14 @@ pub fn Referee.judge(edit self, compliment: Compliment, answer: Str) {
   expect answer.contains("She eats half") == (@bites > bites_before and @bites > 1)
   expect answer.contains("CAW") == (@glory() >= 24)
   expect answer.contains("Down falls the whole cheese") == (@glory() >= 24 and @bites == 0)
+}
+
+pub fn Referee.judge_mirror(self, mirror: Str) {
+  expect mirror.contains("with {@glory()} glory of 24") and mirror.count("(") == @beliefs.size
+  for (feature, quality), glory in @beliefs {
+    (_, some(rest)) = mirror.cut_text("- {feature.name}:") else panic("a feature is missing")
+    row = rest.cut(':').0
+    (_, some(stroke)) = row.cut_text(" {quality.name} as ") else panic("a belief is missing")
+    expect stroke.cut(')').0.cut('(').1?.to_int() == glory
+  }
 }
