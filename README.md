@@ -36,24 +36,44 @@ a "like", "as" or "than" that has a thing after it, unless she has already heard
 "an" or "the", as in "your voice is a river that burns like fire".
 
 ## What's proved
-- Every reading uses a quality that the compared thing has in her vocabulary. So does each of her
-  own comparisons.
-- Comparing a feature to the same thing again changes nothing in her self-portrait.
+These hold for every line of every game.
+- Every reading uses a quality that the compared thing has in her vocabulary, and her speech says
+  which. She chooses her own comparisons from that vocabulary too.
+- A command or a refused line leaves the whole game as it was, except that `quit` ends it. So does
+  a repeated comparison, or one in which nothing carries over, except that it uses up a retort.
+- She reads every other comparison, and her glory changes as NOTES.md says: by the reading's worth,
+  with the halving for bad style and the bonus for a cure; by nothing if she already believes it;
+  and in a contradiction, by taking back what the struck-out quality had scored.
+- She finds a mixed metaphor exactly when there is one, and failing that, a secondhand image.
 - She finds a contradiction only when an earlier compliment gave the same feature the opposite
-  quality, and always does if she still believes that compliment.
-- She sings only when her self-portrait has at least 24 glory.
+  quality, and always does if she still believes that compliment. The claims have their own list
+  of opposites, which her table is proved to match.
+- An insult or a contradiction costs one bite of the cheese, and nothing else costs any.
+- She sings on the turn that her self-portrait reaches 24 glory, and no sooner. That ends the game.
+- She refuses a line for praising two features in just the cases that rule 8 of NOTES.md lists.
+- In the lines that rule 7 covers, she hears the thing after "like", "as" or "than", whatever the
+  verb, unless she refuses the line as negated or as praising two features.
+
+The proofs begin once a line has been told from a command and split into words, and end where her
+paragraphs are wrapped. They take her vocabulary and the worth of each quality as given. They're
+about the turns that she finishes, and don't rule out a crash.
 
 ## What's only tested
-- Finding the feature and the thing in a typed line. What's proved above is about the ones that she
-  found. Generated games check that a verb doesn't change which thing she reads, and that joining
-  two features by "and" or "or" changes nothing in the game.
-- Her words, including that she says which quality she took. A referee in src/game.tests checks
-  this and the spec's other rules against the printed text of generated games.
-- How insecurities and earlier compliments tilt a reading, mixed metaphors, what a compliment
-  scores, and the cheese.
-- That each of the 84 sets of insecurities can be won with the cheese whole.
+- Telling a command, splitting a line into words, the words for each feature and thing, and looking
+  up a quality's worth.
+- Finding the feature and the thing in a line that rule 7 doesn't cover, and in any line, a quality
+  that the fox named and any further things. What's proved above is about those that she found.
+- Which of a thing's qualities she takes: how insecurities, mood and earlier compliments tilt it.
+- The rest of her words, the score line, the mirror, the cheese that falls, and wrapping and
+  printing. A referee in src/referee.tests keeps his own score from the text of generated games,
+  whose lines may name a quality or have several things. He predicts each reading too.
+- That each of the 84 sets of insecurities can be won with the cheese whole. Every set is tried.
+
+That she has a retort to make, and a second quality to disown in it, is checked as she runs.
 
 ## The code
 A line goes through src/compliments.stet (what was said), src/readings.stet (what she takes it to
 mean), src/crow.stet (what that does to her) and src/speech.stet (her answer), which src/game.stet
-joins. To teach her a new thing, add a row to src/things.stet and one to src/asides.stet.
+joins. The claims about a whole turn are on `Game.respond`, and src/phrasing.stet defines the lines
+that rules 7 and 8 cover. To teach her a new thing, add a row to src/things.stet and one to
+src/asides.stet.
