@@ -17,9 +17,9 @@ None.
      a thing, one word, another "as" and, later, a thing. She doesn't if a quality stands just before
      it, or if that one word is "and", "or", "but", "yet" or punctuation.
    - Words for things in an unbroken row are one thing, the last: "a silver bell" is a bell.
-   - It doesn't cover a line with "a", "an" or "the", and then a thing, between the feature and that
-     word. So "your wings dart through the air like a swan" is an arrow. So is "like a swan your
-     wings dart", where no "like" follows the feature.
+   - The rule doesn't cover a line with "a", "an" or "the", and then a thing, between the feature
+     and its "like", "as" or "than". So "your wings dart through the air like a swan" is an arrow.
+     So is "like a swan your wings dart", where no "like" follows the feature.
 8. A line that praises two features in one of these ways is refused, and changes nothing: not her
    glory, memory or mood, or the cheese.
    - Each has a "your".

@@ -44,7 +44,8 @@ These hold for every line of every game.
 - She reads every other comparison, and her glory changes as NOTES.md says: by the reading's worth,
   with the halving for bad style and the bonus for a cure; by nothing if she already believes it;
   and in a contradiction, by taking back what the struck-out quality had scored.
-- She finds a mixed metaphor exactly when there is one, and failing that, a secondhand image.
+- With each reading, she finds a mixed metaphor exactly when there is one, and failing that, a
+  secondhand image.
 - She finds a contradiction only when an earlier compliment gave the same feature the opposite
   quality, and always does if she still believes that compliment. The claims have their own list
   of opposites, which her table is proved to match.
@@ -64,8 +65,8 @@ about the turns that she finishes, and don't rule out a crash.
 - Finding the feature and the thing in a line that rule 7 doesn't cover, and in any line, a quality
   that the fox named and any further things. What's proved above is about those that she found.
 - Which of a thing's qualities she takes: how insecurities, mood and earlier compliments tilt it.
-- The rest of her words, the score line, the mirror, the cheese that falls, and wrapping and
-  printing. A referee in src/referee.tests keeps his own score from the text of generated games,
+- The rest of her words, her song, the score line, the mirror, the cheese that falls, and wrapping
+  and printing. A referee in src/referee.tests keeps his own score from the text of generated games,
   whose lines may name a quality or have several things. He predicts each reading too.
 - That each of the 84 sets of insecurities can be won with the cheese whole. Every set is tried.
 
