@@ -118,3 +118,19 @@ test "a grudge doesn't feed on itself" {
   expect crow.receive("your eyes are like stars").reading.tilt == :grudge
   expect crow.receive("your eyes are like the night").reading.quality == :dark
 }
+
+test "an insult that only her grudge found doesn't sting, even if it's the obvious reading" {
+  expect Crow([]).receive("your voice is as clear as ice").reading.quality == :clear
+
+  var crow = Crow([])
+  _ = crow.tell("your beak is like a hammer")
+  expect crow.receive("your voice is as clear as ice").reading.quality == :cold
+  expect crow.receive("your mind is like a star").reading.quality == :bright
+}
+
+test "an insult that she'd have found without her grudge does sting" {
+  var crow = Crow([])
+  _ = crow.tell("your beak is like a hammer")
+  expect crow.receive("your voice is as cold as a river").reading.quality == :cold
+  expect crow.receive("your mind is like a star").reading.quality == :tiny
+}
