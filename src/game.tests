@@ -147,6 +147,20 @@ test "a fox who harps on her sore spot keeps the rules" {
   }
 }
 
+// Whether the second line stung shows in the third, since a star can be bright or tiny.
+test "whatever follows an insult, she holds a grudge for just as long as she should" {
+  feature = each(Feature.all)
+  var insulted = Game([], 0), witness = Referee([])
+  insulted.play(Compliment { feature: :feet, thing: :gravel }, edit witness)
+  for thing in Thing.all {
+    for meant in thing.qualities {
+      var game = copy insulted, referee = copy witness
+      game.play(Compliment { feature, thing, meant }, edit referee)
+      game.play(Compliment { feature: :mind, thing: :star }, edit referee)
+    }
+  }
+}
+
 test "a long, careless game keeps the rules, and can still be won" {
   var contradictions = 0
   for seed in 0..10 {

@@ -94,7 +94,8 @@ fn Referee.judge_choice(edit self, compliment: Compliment, quality: Quality, ans
   is_overruled = compliment.meant is some(meant) and meant != quality
   expect answer.contains("but the author is dead.") == is_overruled
 
-  is_spite = @is_stung and @longing(feature) is none and quality != fitting[0]
+  calm_pulls = Referee { ..self, is_stung: false }.pulls(compliment, fitting)
+  is_spite = quality != (calm_pulls.first()?.0 else fitting[0])
   @is_stung = quality.worth(feature) < 0 and not is_spite
   @flattered_in_a_row = if quality.worth(feature) > 0 { @flattered_in_a_row + 1 } else { 0 }
 }
