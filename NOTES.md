@@ -43,7 +43,7 @@ has a "your". If none has, it's the first before any link that isn't straight af
 - Only a quality that can be said of the feature carries over. If there's none, nothing changes.
 - Among those, she takes the first of these that applies, and says why if it isn't the obvious one:
   1. For a feature that she's insecure about, the quality that she longs for, or else the worst insult.
-  2. Just after an insult, the worst insult. One that she only found this way doesn't sting again.
+  2. Just after an insult, the worst insult. It stings in turn only if she'd have taken it anyway.
   3. A quality shared with the thing in her last reading.
   4. The quality that the fox named, as in "as smooth as honey".
   5. After three flattering readings in a row, the most flattering.

@@ -71,7 +71,7 @@ pub fn Crow.will_sing(self) -> Bool { @glory() >= glory_to_sing }
 
 fn Crow.mood(self) -> Mood {
   // An insult that she found out of spite doesn't sting, or one slip would spoil all that follows.
-  if @heard.last() is some(last) and last.worth() < 0 and last.tilt != :grudge { return :stung }
+  if @heard.last() is some(last) and last.worth() < 0 and not last.is_spiteful { return :stung }
 
   pleasing = @heard.last_items(compliments_to_bask).count(reading => reading.worth() > 0)
   if pleasing == compliments_to_bask { :basking } else { :composed }

@@ -19,6 +19,7 @@ pub type Reading {
   pub readonly thing: Thing,
   pub readonly quality: Quality,
   pub readonly tilt: Tilt?,
+  pub readonly is_spiteful: Bool,  // She would have taken another quality if she hadn't been stung.
 }
   // The thing really has the quality, and it can be said of the feature.
   claim @thing.qualities.has(@quality)
@@ -74,9 +75,11 @@ pub fn interpret(compliment: Compliment, leanings: Leanings) -> Reading? {
   Compliment { feature, thing, .. } = compliment
   fitting = thing.qualities.filter(quality => quality.fits(feature))
   obvious = try fitting.first()
-  if strongest_pull(compliment, fitting, leanings) is some(pull) and pull.quality != obvious {
-    return Reading { feature, thing, quality: pull.quality, tilt: pull.tilt }
-  }
+  pull = strongest_pull(compliment, fitting, leanings)
+  quality = pull?.quality else obvious
+  tilt = if quality == obvious { none } else { pull?.tilt }
 
-  Reading { feature, thing, quality: obvious, tilt: none }
+  calm_pull = strongest_pull(compliment, fitting, Leanings { ..leanings, mood: :composed })
+  is_spiteful = leanings.mood is :stung and quality != (calm_pull?.quality else obvious)
+  Reading { feature, thing, quality, tilt, is_spiteful }
 }
