@@ -397,3 +397,15 @@ test "a list of features is refused, and changes nothing, unless they're all the
   expect game.crow == plain.crow and game.bites == plain.bites
   expect game.say(simile(praised[1], thing)) == plain.say(simile(praised[1], thing))
 }
+
+test "a denial isn't taken for the insult that it denies" {
+  line = each(
+    "your voice is neither like ice nor like gravel",
+    "your voice cannot be like gravel",
+    "your voice doesnt sound like gravel",
+    "your voice isnʼt like gravel",
+  )
+  var game = Game([], 0)
+  expect game.say(line).contains("what a lady is not like")
+  expect game.crow.glory() == 0 and game.bites == 0
+}
