@@ -409,3 +409,41 @@ test "a denial isn't taken for the insult that it denies" {
   expect game.say(line).contains("what a lady is not like")
   expect game.crow.glory() == 0 and game.bites == 0
 }
+
+// What stands before the "n't" of each English contraction.
+const contraction_stems = """
+  ai are ca could dare did do does had has have is might must need ought sha should was were wo would
+  """
+
+fn denials() -> List<Text> {
+  spelled_out: List<Text> = [
+    "is not",
+    "is no more",
+    "is never",
+    "is nothing",
+    "is nowhere near",
+    "is neither",
+    "is kind, nor is it",
+    "is unlike anything",
+    "cannot be",
+  ]
+  spelled_out + contraction_stems.words()
+    .list()
+    .flat_map(stem => ["'", "’", "ʼ", "`", ""].map(apostrophe => "{stem}n{apostrophe}t"))
+}
+
+test "however a comparison is denied, she refuses it and nothing changes" (
+  seed: u64,
+  earlier: List<(Feature, Thing)>,
+  feature: Feature,
+  thing: Thing,
+) {
+  start = game_after(seed, earlier.first_items(5))
+  link = sim.one_of(["like", "as bad as", "worse than", ""])
+  var game = copy start
+  for denial in denials() {
+    answer = game.say("your {feature.name} {denial} {link} {thing.phrase()}")
+    expect answer.contains("what a lady is not like")
+    expect game.crow == start.crow and game.bites == start.bites
+  }
+}
