@@ -63,4 +63,7 @@ has a "your". If none has, it's the first before any link that isn't straight af
 - Two words for the same feature are one feature.
 - A comma or any of `;:.!?—…` reads the same with or without a space after it.
 - A line that's negated or lacks a word that she knows costs nothing.
+- A line is negated if one of these comes before its thing or its feature: "not", "no", "never",
+  "nothing", "nowhere", "neither", "nor", "unlike", "cannot", or a word such as "isn't", with or
+  without its apostrophe.
 - The game ends with her song, `quit` or the end of input, and exits with 0.

@@ -23,7 +23,12 @@ const links: [Str] = ["is", "are", "like", "as", "than"]
 const articles: [Str] = ["a", "an", "the"]
 
 // "t" is what's left of "isn't" and its kind.
-const negations: [Str] = ["not", "t", "isnt", "arent", "no", "never", "nothing", "unlike"]
+const negations: [Str] = [
+  "not", "no", "never", "nothing", "nowhere", "neither", "nor", "unlike", "cannot", "t",
+  "aint", "arent", "cant", "couldnt", "darent", "didnt", "dont", "doesnt", "hadnt", "hasnt",
+  "havent", "isnt", "mightnt", "mustnt", "neednt", "oughtnt", "shant", "shouldnt", "wasnt",
+  "werent", "wont", "wouldnt",
+]
 
 const other_owners: [Str] = ["my", "his", "her", "its", "their"]
 
@@ -55,6 +60,9 @@ fn plural(noun: Str) -> Text {
   if noun.strip_suffix("y") is some(stem) { "{stem}ies" } else { "{noun}s" }
 }
 
+// Unicode counts this apostrophe as a letter.
+fn parts_words(c: Char) -> Bool { c == 'ʼ' or not unicode.is_letter(c) }
+
 // Punctuation leaves an empty word behind, so that "ice, fire" isn't taken for one compound noun.
 fn split_words(line: Str) -> List<Text> {
   var words = List<Text>(), spaced = unicode.lower(line)
@@ -63,7 +71,7 @@ fn split_words(line: Str) -> List<Text> {
   }
 
   for chunk in unicode.words(spaced) {
-    for word in unicode.split_where(chunk, c => not unicode.is_letter(c)) { words.push(word) }
+    for word in unicode.split_where(chunk, parts_words) { words.push(word) }
   }
 
   words
@@ -220,6 +228,12 @@ fn images_for(subject: Subject, words: [Text]) -> List<Image> {
   if is_turned_around { images } else { without_lead_in(later, subject, words) }
 }
 
+fn has_negation_before(words: [Text], end: Size) -> Bool {
+  claim result == is_negated(words, end)
+
+  words[..end].any(word => negations.has(word))
+}
+
 fn quality_spelled_out(words: [Text]) -> Quality? {
   for at in 1..words.size {
     if words[at] is "as" | "like" and Quality.from_name(words[at - 1]) is some(quality) {
@@ -267,7 +281,7 @@ pub fn parse(line: Str) -> Compliment {
 
   images = images_for(subject, words)
   image = images.first() else fail Muddle.no_thing(subject.feature)
-  if words[..max(subject.at, image.at)].any(word => negations.has(word)) { fail Muddle.negated }
+  if has_negation_before(words, max(subject.at, image.at)) { fail Muddle.negated }
 
   Compliment {
     feature: subject.feature,

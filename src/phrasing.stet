@@ -132,10 +132,15 @@ spec fn likens(words: [Text], subject: Subject, link: Int, image: Int) -> Bool {
     }
 }
 
+spec fn is_negation(word: Str) -> Bool {
+  word is "not" | "no" | "never" | "nothing" | "nowhere" | "neither" | "nor" | "unlike" | "cannot"
+    or word is "t" | "aint" | "arent" | "cant" | "couldnt" | "darent" | "didnt" | "dont"
+    or word is "doesnt" | "hadnt" | "hasnt" | "havent" | "isnt" | "mightnt" | "mustnt" | "neednt"
+    or word is "oughtnt" | "shant" | "shouldnt" | "wasnt" | "werent" | "wont" | "wouldnt"
+}
+
 spec fn is_negated(words: [Text], image: Int) -> Bool {
-  image <= words.size and any at in 0..image {
-    words[at] is "not" | "t" | "isnt" | "arent" | "no" | "never" | "nothing" | "unlike"
-  }
+  image <= words.size and any at in 0..image { is_negation(words[at]) }
 }
 
 // Whether these are all the images in a stretch of the line, in order.
