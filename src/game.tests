@@ -447,3 +447,15 @@ test "however a comparison is denied, she refuses it and nothing changes" (
     expect game.crow == start.crow and game.bites == start.bites
   }
 }
+
+test "she isn't insulted by what the fox says of himself" {
+  line = each(
+    "my voice sounds like gravel",
+    "my own voice is like gravel",
+    "I sing like a goose",
+    "Your Majesty, my voice is like gravel",
+  )
+  var game = Game([], 0)
+  expect game.say(line).contains("But is that my voice,")
+  expect game.crow.glory() == 0 and game.bites == 0
+}
