@@ -33,9 +33,11 @@ None.
    eyes are stars" praise her voice alone.
 
 In rules 7 and 8, a link is "is", "are", "like", "as" or "than". A feature has a "your" if it's the
-first after "your", "thy" or "thine", with no link between. The feature of a line is the first that
-has a "your". If none has, it's the first before any link that isn't straight after "my", "his",
-"her", "its" or "their", where "you are", "you're", "you look" and "thou art" mean her bearing.
+first after "your", "thy" or "thine", with no link between, and no turn to someone else. The feature
+of a line is the first that has a "your". If none has, it's the first before any link that isn't
+someone else's, where "you are", "you're", "you look" and "thou art" mean her bearing. A line turns
+to someone else at "my", "his", "her", "its", "our" or "their", or at an "I", "he", "she", "we" or
+"they" straight before a feature, as in "I sing". It comes back at "you", "thou" or punctuation.
 
 ## Other rules
 - A repeated comparison is the same feature with the same thing, however it's worded.

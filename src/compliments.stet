@@ -30,7 +30,9 @@ const negations: [Str] = [
   "werent", "wont", "wouldnt",
 ]
 
-const other_owners: [Str] = ["my", "his", "her", "its", "their"]
+const other_owners: [Str] = ["my", "his", "her", "its", "our", "their"]
+
+const other_people: [Str] = ["i", "he", "she", "we", "they"]
 
 // These part two words even with no space after them, as a hyphen or an apostrophe doesn't.
 const pauses: [Str] = [",", ";", ":", ".", "!", "?", "—", "…"]
@@ -80,6 +82,15 @@ fn split_words(line: Str) -> List<Text> {
 // A feature, and the position of the word that names it.
 data Subject { feature: Feature, at: Size }
 
+// Whether the line turns to someone else here, as in "my own voice" or "I sing". It doesn't in "I
+// hear a voice like honey".
+fn turns_to_another(words: [Text], at: Size) -> Bool {
+  claim result == is_another(words, at)
+
+  other_owners.has(words[at])
+    or (other_people.has(words[at]) and words.get(at + 1) is some(next) and feature_words.has(next))
+}
+
 // The first feature after each "your", as in "your lovely eyes".
 fn owned_subjects(words: [Text]) -> List<Subject> {
   claim every subject in result { owned_at(words, subject.at) == subject.feature }
@@ -92,13 +103,19 @@ fn owned_subjects(words: [Text]) -> List<Subject> {
   var subjects = List<Subject>(), follows_your = false
   for at, word in words {
     invariant follows_your == is_after_your(words, at)
+    invariant every earlier in 0..at {
+      if owned_at(words, earlier) is not none {
+        subjects.any(subject => subject.at == earlier) and subjects[0].at <= earlier
+      }
+    }
+
     invariant every subject in subjects {
       subject.at < at and owned_at(words, subject.at) == subject.feature
     }
 
     if word is "your" | "thy" | "thine" {
       follows_your = true
-    } else if links.has(word) {
+    } else if links.has(word) or turns_to_another(words, at) {
       follows_your = false
     } else if follows_your and feature_words.get(word) is some(feature) {
       subjects.push(Subject { feature, at })
@@ -113,14 +130,21 @@ fn owned_subjects(words: [Text]) -> List<Subject> {
 fn implied_subject(words: [Text]) -> Subject? {
   claim every subject: Subject { (result == subject) == is_first_mentioned(words, subject) }
 
+  var is_hers = true
   for at, word in words {
+    invariant is_hers == not is_after_another(words, at)
+    invariant every earlier in 0..at {
+      mentioned_at(words, earlier) is none and not is_link(words[earlier])
+    }
+
     if links.has(word) { return none }
     if words[at..] is ["you", "are" | "re" | "look", ..] | ["thou", "art", ..] {
       return Subject { feature: :bearing, at }
     }
 
-    if at > 0 and other_owners.has(words[at - 1]) { continue }
-    if feature_words.get(word) is some(feature) { return Subject { feature, at } }
+    if is_hers and feature_words.get(word) is some(feature) { return Subject { feature, at } }
+    if word is "" | "you" | "thou" { is_hers = true }
+    if turns_to_another(words, at) { is_hers = false }
   }
 
   none

@@ -10,6 +10,8 @@ test gist {
   "you sing like a lark"                          => (:voice, :lark)
   "you have the eyes of a hawk"                   => (:eyes, :hawk)
   "you’re a queen"                                => (:bearing, :queen)
+  "I hear a voice like honey"                     => (:voice, :honey)
+  "my dear, what eyes, like stars"                => (:eyes, :star)
   "like honey is your voice"                      => (:voice, :honey)
   "my angel, your silver voice is a crystal bell" => (:voice, :bell)
   "your voice is like the wings of a dove"        => (:voice, :dove)
@@ -127,6 +129,7 @@ test "no word of her grammar is a thing or a feature" {
       + articles
       + negations
       + other_owners
+      + other_people
       + ["your", "thy", "thine", "you", "and", "or", ""] {
     expect not thing_words.has(word) and not feature_words.has(word)
   }

@@ -6,11 +6,30 @@ spec fn is_link(word: Str) -> Bool { word is "is" | "are" | "like" | "as" | "tha
 
 spec fn is_your(word: Str) -> Bool { word is "your" | "thy" | "thine" }
 
+// Someone else: an owner, or a person whose verb is a feature.
+spec fn is_another(words: [Text], at: Int) -> Bool {
+  if at < 0 or at >= words.size { return false }
+  if words[at] is "my" | "his" | "her" | "its" | "our" | "their" { return true }
+  words[at] is "i" | "he" | "she" | "we" | "they"
+    and at + 1 < words.size
+    and feature_words.has(words[at + 1])
+}
+
+// Whether the line has turned to someone else before this position, and hasn't come back to her.
+spec fn is_after_another(words: [Text], at: Int) -> Bool {
+  at <= words.size and any other in 0..at {
+    is_another(words, other)
+      and every between in other + 1..at { words[between] is not "" | "you" | "thou" }
+  }
+}
+
 // Whether a "your" before this position is still waiting for its feature.
 spec fn is_after_your(words: [Text], at: Int) -> Bool {
   at <= words.size and any your in 0..at {
     is_your(words[your]) and every between in your + 1..at {
-      not is_link(words[between]) and not feature_words.has(words[between])
+      not is_link(words[between])
+        and not is_another(words, between)
+        and not feature_words.has(words[between])
     }
   }
 }
@@ -18,6 +37,7 @@ spec fn is_after_your(words: [Text], at: Int) -> Bool {
 // The feature at this position, if it has a "your".
 spec fn owned_at(words: [Text], at: Int) -> Feature? {
   if at < 0 or at >= words.size or is_link(words[at]) or is_your(words[at]) { return none }
+  if is_another(words, at) { return none }
   if is_after_your(words, at) { feature_words.get(words[at]) } else { none }
 }
 
@@ -25,7 +45,7 @@ spec fn owned_at(words: [Text], at: Int) -> Feature? {
 spec fn mentioned_at(words: [Text], at: Int) -> Feature? {
   if at < 0 or at >= words.size or is_link(words[at]) { return none }
   if words[at..] is ["you", "are" | "re" | "look", ..] | ["thou", "art", ..] { return :bearing }
-  if at > 0 and words[at - 1] is "my" | "his" | "her" | "its" | "their" { return none }
+  if is_after_another(words, at) { return none }
   feature_words.get(words[at])
 }
 
