@@ -495,3 +495,10 @@ test "another's feature is never taken for hers, and doesn't hide hers" (
     expect game.say("{address}{remark} but {praise} like {thing.phrase()}") == answer
   }
 }
+
+test "a quality in the fox's preamble isn't the one that he names for her" {
+  var game = Game([], 0)
+  expect game.say("foolish as it sounds, your voice is like a dove")
+    .contains("So my voice is soft.")
+  expect game.say("cold as it is, your mind is as clear as ice").contains("once: my mind is clear.")
+}
