@@ -502,3 +502,25 @@ test "a quality in the fox's preamble isn't the one that he names for her" {
     .contains("So my voice is soft.")
   expect game.say("cold as it is, your mind is as clear as ice").contains("once: my mind is clear.")
 }
+
+test "no quality in a preamble changes her answer, and no earlier one hides the one named" (
+  seed: u64,
+  earlier: List<(Feature, Thing)>,
+  feature: Feature,
+  thing: Thing,
+  meant: Quality?,
+) {
+  start = game_after(seed, earlier.first_items(5))
+  line = worded(Compliment { feature, thing, meant })
+  var plain = copy start
+  answer = plain.say(line)
+
+  aside = "{sim.one_of(thing.qualities).name} {sim.one_of(["as it is", "like this"])}"
+  var prefaced = copy start
+  expect prefaced.say("{aside}{sim.one_of([",", ""])} {line}") == answer
+
+  if meant is not none {
+    var interrupted = copy start
+    expect interrupted.say(line.replace(" {feature.verb} ", ", {aside}, {feature.verb} ")) == answer
+  }
+}
