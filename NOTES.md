@@ -50,6 +50,8 @@ to someone else at "my", "his", "her", "its", "our" or "their", or at an "I", "h
   4. The quality that the fox named, as in "as smooth as honey".
   5. After three flattering readings in a row, the most flattering.
   6. The most obvious, which is the first that she lists.
+- A quality is named if it stands straight before "as" or "like", ahead of the thing. The last such
+  counts. One before the feature counts only if the thing comes before the feature too.
 - Each crow has three insecurities. One is quiet while her portrait holds the quality that she longs for.
 - A reading is worth -3 to 3 glory, and 2 more if it quiets an insecurity. She sings at 24.
 - A quality that the feature already has in her portrait scores nothing.

@@ -258,8 +258,11 @@ fn has_negation_before(words: [Text], end: Size) -> Bool {
   words[..end].any(word => negations.has(word))
 }
 
-fn quality_spelled_out(words: [Text]) -> Quality? {
-  for at in 1..words.size {
+// The one nearest to the image counts, and not the preamble of "Foolish as it sounds, your voice is
+// like a dove".
+fn quality_spelled_out(subject: Subject, image: Image, words: [Text]) -> Quality? {
+  start = if subject.at < image.at { subject.at } else { 0 }
+  for at in reverse start + 1..image.at {
     if words[at] is "as" | "like" and Quality.from_name(words[at - 1]) is some(quality) {
       return quality
     }
@@ -310,7 +313,7 @@ pub fn parse(line: Str) -> Compliment {
   Compliment {
     feature: subject.feature,
     thing: image.thing,
-    meant: quality_spelled_out(words[..image.at]),
+    meant: quality_spelled_out(subject, image, words),
     trimmings: images[1..].map(other => other.thing),
   }
 }

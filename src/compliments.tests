@@ -103,6 +103,7 @@ test "a pause in a list needs no space after it" {
 }
 
 expect imagery("your voice is like a silver-bell") == [:bell]
+expect parse("as smooth as honey is your voice").meant == :smooth
 
 test "she understands every feature compared to every thing" {
   for feature in Feature.all {
