@@ -113,6 +113,11 @@ test "she understands every feature compared to every thing" {
   }
 }
 
+test "she knows wolves as well as a wolf" {
+  expect imagery("your feet dart like wolves") == [:wolf]
+  expect imagery("your claws are like knives") == [:dagger]
+}
+
 test "no word has two meanings" {
   for feature in Feature.all {
     for word in spellings(feature.name, feature.synonyms) {
