@@ -59,6 +59,7 @@ fn spellings(name: Str, synonyms: [Str]) -> List<Text> {
 
 fn plural(noun: Str) -> Text {
   if ["s", "x", "ch", "sh"].any(ending => noun.ends_with(ending)) { return "{noun}es" }
+  if ["ay", "ey", "oy"].any(ending => noun.ends_with(ending)) { return "{noun}s" }
   if noun.strip_suffix("y") is some(stem) { "{stem}ies" } else { "{noun}s" }
 }
 

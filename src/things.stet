@@ -18,7 +18,7 @@ pub table Realm | phrase: Str {
 
 pub type Article = a | an | the | bare
 
-// A thing's most obvious quality comes first.
+// A thing's most obvious quality comes first. An irregular plural goes among its synonyms.
 pub table Thing | article: Article | realm: Realm | qualities: [Quality]            | synonyms: [Str] = [] {
   river         | :a               | :water       | [:flowing, :cold, :endless]
   sea           | :the             | :water       | [:deep, :endless, :wild, :cold] | ["ocean"]
@@ -45,7 +45,7 @@ pub table Thing | article: Article | realm: Realm | qualities: [Quality]        
   ash           | :bare            | :fire        | [:drab, :soft, :cold]           | ["cinder"]
   hearth        | :a               | :fire        | [:warm, :tame, :steady]         | ["fireplace"]
   fireworks     | :bare            | :fire        | [:bright, :loud, :fleeting]     | ["firework"]
-  volcano       | :a               | :fire        | [:wild, :loud, :vast]
+  volcano       | :a               | :fire        | [:wild, :loud, :vast]           | ["volcanoes"]
   sun           | :the             | :sky         | [:bright, :warm, :vast]         | ["sunshine", "sunlight", "sunbeam"]
   moon          | :the             | :sky         | [:bright, :fickle, :cold]       | ["moonlight", "moonbeam"]
   star          | :a               | :sky         | [:bright, :tiny, :steady]       | ["starlight"]
@@ -102,7 +102,7 @@ pub table Thing | article: Article | realm: Realm | qualities: [Quality]        
   peacock       | :a               | :beasts      | [:glossy, :loud, :foolish]
   dove          | :a               | :beasts      | [:soft, :tame, :foolish]        | ["pigeon"]
   raven         | :a               | :beasts      | [:dark, :wise, :rough]
-  goose         | :a               | :beasts      | [:loud, :clumsy, :foolish]      | ["duck", "hen", "chicken"]
+  goose         | :a               | :beasts      | [:loud, :clumsy, :foolish]      | ["geese", "duck", "hen", "chicken"]
   lion          | :a               | :beasts      | [:regal, :strong, :loud]
   cat           | :a               | :beasts      | [:graceful, :soft, :fickle]     | ["kitten", "panther"]
   butterfly     | :a               | :beasts      | [:airy, :frail, :fleeting]
@@ -110,7 +110,7 @@ pub table Thing | article: Article | realm: Realm | qualities: [Quality]        
   tortoise      | :a               | :beasts      | [:slow, :steady, :ancient]      | ["turtle"]
   fox           | :a               | :beasts      | [:sharp, :swift, :fickle]
   tiger         | :a               | :beasts      | [:wild, :bright, :strong]
-  wolf          | :a               | :beasts      | [:wild, :sharp, :rough]
+  wolf          | :a               | :beasts      | [:wild, :sharp, :rough]         | ["wolves"]
   snake         | :a               | :beasts      | [:smooth, :cold, :lowly]
   gazelle       | :a               | :beasts      | [:graceful, :swift, :frail]
   bell          | :a               | :music       | [:clear, :loud, :heavy]         | ["chime"]
@@ -144,7 +144,7 @@ pub table Thing | article: Article | realm: Realm | qualities: [Quality]        
   gown          | :a               | :wardrobe    | [:flowing, :regal, :heavy]      | ["robe", "cloak"]
   crown         | :a               | :wardrobe    | [:regal, :heavy, :precious]     | ["tiara"]
   sword         | :a               | :armory      | [:sharp, :bright, :cold]        | ["blade", "saber"]
-  dagger        | :a               | :armory      | [:sharp, :tiny, :dark]          | ["knife", "razor", "needle"]
+  dagger        | :a               | :armory      | [:sharp, :tiny, :dark]          | ["knife", "knives", "razor", "needle"]
   arrow         | :an              | :armory      | [:swift, :sharp, :stiff]        | ["dart", "spear"]
   shield        | :a               | :armory      | [:strong, :steady, :heavy]      | ["armor", "armour"]
   steel         | :bare            | :armory      | [:strong, :cold, :glossy]       | ["iron"]
@@ -155,7 +155,7 @@ pub table Thing | article: Article | realm: Realm | qualities: [Quality]        
   riddle        | :a               | :books       | [:murky, :deep, :sharp]         | ["mystery", "puzzle"]
   dream         | :a               | :books       | [:airy, :fleeting, :foolish]
   ink           | :bare            | :books       | [:dark, :flowing, :glossy]
-  angel         | :an              | :books       | [:graceful, :sweet, :airy]      | ["seraph"]
+  angel         | :an              | :books       | [:graceful, :sweet, :airy]      | ["seraph", "seraphim"]
   queen         | :a               | :books       | [:regal, :stiff, :cold]         | ["king", "empress", "princess"]
   goddess       | :a               | :books       | [:regal, :ancient, :fickle]     | ["god", "venus", "athena"]
   phoenix       | :a               | :books       | [:bright, :ancient, :endless]
