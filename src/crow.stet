@@ -262,6 +262,24 @@ pub fn Crow.hear(edit self, compliment: Compliment) -> Verdict {
     }
   }
 
+  // What she cites against the fox is something that he said.
+  claim if result is :received(reception) {
+    match reception.flaw {
+      some(:mixed_metaphor(other)) => compliment.trimmings.has(other)
+        or (old @heard).last_where(earlier => earlier.feature == compliment.feature)?.thing == other
+      some(:secondhand(feature)) => (old @heard).any(
+        earlier => earlier.feature == feature and earlier.thing == compliment.thing
+      )
+      none => true
+    }
+  }
+
+  // She calls a quality established exactly when she believed it already.
+  claim if result is :received(reception) {
+    (reception.effect is :already_known)
+      == (old self).believes(compliment.feature, reception.reading.quality)
+  }
+
   claim @insecurities == old @insecurities
 
   if @has_heard(compliment) { return :repeated }
