@@ -127,11 +127,18 @@ fn Referee.judge_style(self, compliment: Compliment, answer: Str) -> Bool {
   is_mixed or is_secondhand
 }
 
+const affronts: [Str] = ["I did ask", "kinder notices", "in my memoirs", "Et tu"]
+
 fn Referee.judge_reading(edit self, compliment: Compliment, quality: Quality, answer: Str) {
   Compliment { feature, thing, .. } = compliment
   worth = Int(quality.worth(feature))
   is_bad_style = @judge_style(compliment, answer)
   contradicts = @beliefs.swap_remove((feature, antonym(quality))) is not none
+  is_established = @beliefs.has((feature, quality))
+  is_fresh_insult = worth < 0 and not contradicts and not is_established
+  expect answer.contains("we had established that") == is_established
+  expect affronts.any(affront => answer.contains(affront)) == is_fresh_insult
+
   if contradicts {
     expect @turns.any(turn => {
       turn.feature == feature
@@ -142,7 +149,7 @@ fn Referee.judge_reading(edit self, compliment: Compliment, quality: Quality, an
     })
 
     @contradictions += 1
-  } else if not @beliefs.has((feature, quality)) {
+  } else if not is_established {
     earned = if is_bad_style { min(worth, worth / 2) } else { worth }
     @beliefs[(feature, quality)] = if @longing(feature) == quality { earned + 2 } else { earned }
   }
@@ -158,6 +165,17 @@ fn judge_retort(answer: Str) {
   expect Thing.all.any(
     thing => thing.qualities.has(quality) and before.ends_with(" like {thing.phrase()}")
   )
+}
+
+// She boasts of all the flattery that she believes, and of none of the insults.
+fn Referee.judge_song(self, answer: Str) {
+  for feature in Feature.all {
+    verse = (answer.cut_text("~ O my {feature.name},").1 else "").cut('!').0
+    for quality in Quality.all {
+      is_boast = @beliefs.has((feature, quality)) and quality.worth(feature) > 0
+      expect verse.contains(" {quality.name} as ") == is_boast
+    }
+  }
 }
 
 // Takes the compliment that the fox meant, and her whole answer with its wrapping undone.
@@ -186,6 +204,7 @@ pub fn Referee.judge(edit self, compliment: Compliment, answer: Str) {
   expect answer.contains("She eats half") == (@bites > bites_before and @bites > 1)
   expect answer.contains("CAW") == (@glory() >= 24)
   expect answer.contains("Down falls the whole cheese") == (@glory() >= 24 and @bites == 0)
+  if @glory() >= 24 { @judge_song(answer) }
 }
 
 pub fn Referee.judge_mirror(self, mirror: Str) {
