@@ -33,7 +33,8 @@ there are `help` and `quit`. NOTES.md has the scoring, which spoils the game a l
 She has no real grammar, so an unusual sentence can be misread. She takes the first feature after
 "your" (or one such as "you sing") and the first thing that she knows after that, skipping ahead to
 a "like", "as" or "than" that has a thing after it, unless she has already heard a thing with "a",
-"an" or "the", as in "your voice is a river that burns like fire".
+"an" or "the", as in "your voice is a river that burns like fire". If no thing, "is" or "like"
+follows the feature, she takes the first thing before it.
 
 ## What's proved
 These hold for every line of every game.
@@ -45,7 +46,7 @@ These hold for every line of every game.
   with the halving for bad style and the bonus for a cure; by nothing if she already believes it;
   and in a contradiction, by taking back what the struck-out quality had scored.
 - With each reading, she finds a mixed metaphor exactly when there is one, and failing that, a
-  secondhand image.
+  secondhand image. The image that she holds against the fox is one that he used.
 - She finds a contradiction only when an earlier compliment gave the same feature the opposite
   quality, and always does if she still believes that compliment. The claims have their own list
   of opposites, which her table is proved to match.
@@ -62,8 +63,9 @@ about the turns that she finishes, and don't rule out a crash.
 ## What's only tested
 - Telling a command, splitting a line into words, the words for each feature and thing, and looking
   up a quality's worth.
-- Finding the feature and the thing in a line that rule 7 doesn't cover, and in any line, a quality
-  that the fox named and any further things. What's proved above is about those that she found.
+- Finding the feature, the thing and any denial in a line that rule 7 doesn't cover, and in any
+  line, a quality that the fox named and any further things. What's proved above is about those
+  that she found.
 - Which of a thing's qualities she takes: how insecurities, mood and earlier compliments tilt it.
 - The rest of her words, her song, the score line, the mirror, the cheese that falls, and wrapping
   and printing. A referee in src/referee.tests keeps his own score from the text of generated games,
