@@ -20,7 +20,8 @@ Each is left as it's built. All but the last two can cost the fox glory, and mos
      eyes shine like stars blaze" is fire.
    - "Your voice & feathers are like gravel" and "you sing like a lark and your eyes are stars" are
      each read for one feature, and not refused.
-7. Is "like cream and honey" a repeat of "like honey and cream"? It isn't, as she reads the first thing.
+7. Is "like cream and honey" a repeat of "like honey and cream"? It isn't, as she reads only the
+   first thing. She could remember each thing in the line.
 8. Should she say when no comparison is left? A fox who uses up all 1,239 can no longer win.
 
 ## Rules that must always hold

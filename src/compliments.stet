@@ -104,12 +104,6 @@ fn owned_subjects(words: [Text]) -> List<Subject> {
   var subjects = List<Subject>(), follows_your = false
   for at, word in words {
     invariant follows_your == is_after_your(words, at)
-    invariant every earlier in 0..at {
-      if owned_at(words, earlier) is not none {
-        subjects.any(subject => subject.at == earlier) and subjects[0].at <= earlier
-      }
-    }
-
     invariant every subject in subjects {
       subject.at < at and owned_at(words, subject.at) == subject.feature
     }

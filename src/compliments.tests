@@ -120,8 +120,8 @@ test "she knows wolves as well as a wolf" {
 
 // How English nouns end, and how their plurals do. The first that fits applies.
 const plural_endings = """
-  lf/lves eaf/eaves oaf/oaves arf/arves ife/ives goose/geese foot/feet tooth/teeth mouse/mice man/men
-  child/children seraph/seraphim cherub/cherubim cano/canoes ado/adoes ato/atoes echo/echoes
+  lf/lves eaf/eaves oaf/oaves arf/arves ife/ives goose/geese foot/feet tooth/teeth mouse/mice
+  man/men child/children seraph/seraphim cherub/cherubim cano/canoes ado/adoes ato/atoes echo/echoes
   hero/heroes ay/ays ey/eys oy/oys y/ies s/ses x/xes z/zes ch/ches sh/shes
   """
 

@@ -412,7 +412,8 @@ test "a denial isn't taken for the insult that it denies" {
 
 // What stands before the "n't" of each English contraction.
 const contraction_stems = """
-  ai are ca could dare did do does had has have is might must need ought sha should was were wo would
+  ai are ca could dare did do does had has have is might must need ought sha should was were
+  wo would
   """
 
 fn denials() -> List<Text> {
