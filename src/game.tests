@@ -525,3 +525,72 @@ test "no quality in a preamble changes her answer, and no earlier one hides the 
     expect interrupted.say(line.replace(" {feature.verb} ", ", {aside}, {feature.verb} ")) == answer
   }
 }
+
+test "asking for the cheese isn't a comparison" {
+  var game = Game(insecurities.draw(2), 2)
+  expect game.show("drop the cheese and sing") == """
+    Crow: Yes? My voice is like what? It must be something that I have read about.
+          Say "things", and I shall be delighted to list them.
+    """
+  expect game.show("what is that cheese in your beak?") == """
+    Crow: Yes? My beak is like what? It must be something that I have read about.
+          Say "things", and I shall be delighted to list them.
+    """
+  expect game.show("your heart is like cheese") == """
+    Crow: Cheese! Now, what can have put that into your head?
+          Cheese is precious, sour and ancient. So my heart is precious.
+          One tries.
+          Your nature is like a violet, fox: sweet, of course, not lowly.
+    [heart: precious | +2 | glory 2 of 24]
+    """
+}
+
+test "a greeting isn't a comparison" {
+  var game = Game(insecurities.draw(4), 4)
+  expect game.show("sing for me, my queen") == """
+    Crow: Yes? My voice is like what? It must be something that I have read about.
+          Say "things", and I shall be delighted to list them.
+    """
+  expect game.show("good morning, may I hear your voice") == """
+    Crow: Yes? My voice is like what? It must be something that I have read about.
+          Say "things", and I shall be delighted to list them.
+    """
+  expect game.show("my queen, like honey is your voice") == """
+    Crow: Honey! Bees left it on the infant Plato's lips. Unhygienic.
+          Honey is sweet, slow and smooth. So my voice is sweet.
+          At last, a critic.
+          Your nature is like spring, fox: sweet, of course, not fickle.
+    [voice: sweet | +3 | glory 3 of 24]
+    """
+}
+
+test "a comparison needs no like, and a line with no feature has no small talk" {
+  var game = Game(insecurities.draw(4), 4)
+  expect game.show("you have an angel's voice") == """
+    Crow: An angel! Every one is terrifying, says Rilke. Do go on.
+          An angel is graceful, sweet and airy. So my voice is graceful.
+          One tries.
+          Your nature is like spring, fox: sweet, of course, not fickle.
+    [voice: graceful | +2 | glory 2 of 24]
+    """
+  expect game.show("your feathers are cheese") == """
+    Crow: Cheese! Now, what can have put that into your head?
+          Cheese is precious, sour and ancient. So my feathers are precious.
+          It will do for a footnote.
+          Your prose is like a willow, fox: flowing, of course, not frail.
+    [feathers: precious | +2 | glory 4 of 24]
+    """
+  expect game.show("give me the cheese") == """
+    Crow: Cheese! Now, what can have put that into your head? Cheese is precious,
+          sour and ancient. But is that my voice, feathers, eyes, beak, wings,
+          feet, mind, heart or bearing?
+    """
+  expect game.show("you are my queen") == """
+    Crow: A queen! Off with a head or two before breakfast. I see the appeal.
+          A queen is regal, stiff and cold. So my bearing is regal.
+          Petrarch never did as much for Laura. And to think that I lay awake
+          because a swan said lowly! Excuse me. There is something in my eye.
+          Your manners are like a rainbow, fox: graceful, of course, not fleeting.
+    [bearing: regal | +5 | glory 9 of 24]
+    """
+}
