@@ -594,3 +594,51 @@ test "a comparison needs no like, and a line with no feature has no small talk" 
     [bearing: regal | +5 | glory 9 of 24]
     """
 }
+
+// Small talk, with a "_" where its thing goes, and a word for that thing.
+fn any_small_talk(thing: Thing) -> (Text, Text) {
+  if Sim.below(2) == 0 {
+    request = sim.one_of(["drop the _", "_", "what a _", "spare some cream _", "give me a _ crumb"])
+    return (request, any_word("cheese", Thing.cheese.synonyms) + sim.one_of(["", "s"]))
+  }
+
+  address = sim.one_of(["_", "dear _", "_ to you", "lady of the _", "_ _", "_ and only _"])
+  ("{sim.one_of(["my", "O", "good"])} {address}", any_word(thing.name, thing.synonyms))
+}
+
+// Lines that have a feature, with a "*" wherever rule 7 wouldn't take small talk for the thing.
+fn lines_with_gaps(feature: Str, thing: Str) -> List<Text> {
+  [
+    "* please sing *",
+    "* show me your {feature} * if you would *",
+    "* your {feature} * is * {thing} *",
+    "* your {feature} * is like {thing} *",
+    "* your {feature} * is not like {thing} *",
+    "* your {feature} * rose as jet black as {thing} * and fire *",
+    "* your {feature} * is a river * that burns like * {thing} *",
+    "* like * {thing} * is your {feature} *",
+    "* you have {thing}'s {feature} *",
+    "* you're * {thing} *",
+  ]
+}
+
+test "a thing in small talk does just what an unknown word would" (
+  seed: u64,
+  earlier: List<(Feature, Thing)>,
+  feature: Feature,
+  thing: Thing,
+  mentioned: Thing,
+) {
+  start = game_after(seed, earlier.first_items(5))
+  (talk, word) = any_small_talk(mentioned)
+  pause = sim.one_of([",", ";", "!", "...", " - ", "—"])
+  for line in lines_with_gaps(feature.name, sim.one_of([thing, :cheese]).phrase()) {
+    chatty = line.words()
+      .map(each => if each == "*" { sim.one_of(["{pause}{talk}{pause}", ""]) } else { "{each}" })
+      .join(" ")
+
+    var known = copy start, unknown = copy start
+    expect known.say(chatty.replace("_", word)) == unknown.say(chatty.replace("_", "kazoo"))
+    expect known.crow == unknown.crow and known.bites == unknown.bites
+  }
+}
