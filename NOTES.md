@@ -40,7 +40,8 @@ Each is left as it's built. All but the last two can cost the fox glory, and mos
    - Words for things in an unbroken row are one thing, the last: "a silver bell" is a bell.
    - The rule doesn't cover a line with "a", "an" or "the", and then a thing, between the feature
      and its "like", "as" or "than". So "your wings dart through the air like a swan" is an arrow.
-     So is "like a swan your wings dart", where no "like" follows the feature.
+     So is "like a swan your wings dart", where no "like" follows the feature. A thing that she
+     passes over doesn't count here, so "your beak, with the cheese, is like cheese" is covered.
 8. A line that praises two features in one of these ways is refused, and changes nothing: not her
    glory, memory or mood, or the cheese.
    - Each has a "your".
@@ -52,8 +53,17 @@ Each is left as it's built. All but the last two can cost the fox glory, and mos
 
    No other line is refused for this. "Your voice, eyes are like ice" and "your voice is honey and
    eyes are stars" praise her voice alone.
+9. A thing that she passes over changes nothing: her answer and the game are just as they'd be with
+   an unknown word in its place. In a line that has a feature, she passes over this small talk:
+   - A word for cheese, unless it comes straight after "is" or "are".
+   - A thing in a greeting. That's a stretch, bounded by punctuation or the line's ends, that begins
+     with "my", "o" or "good", and has no word for a feature and no link. A "you're", "you look" or
+     "thou art" that gives the line its feature is such a word.
 
-In rules 7 and 8, a link is "is", "are", "like", "as" or "than". A feature has a "your" if it's the
+   She never passes over the thing that rule 7 gives, or a word by which that rule finds it: one in
+   the same row, or the thing after an "as" that doesn't count.
+
+In rules 7 to 9, a link is "is", "are", "like", "as" or "than". A feature has a "your" if it's the
 first after "your", "thy" or "thine", with no link between, and no turn to someone else. The feature
 of a line is the first that has a "your". If none has, it's the first before any link that isn't
 someone else's, where "you are", "you're", "you look" and "thou art" mean her bearing. A line turns

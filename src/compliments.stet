@@ -5,7 +5,7 @@ import ./features { Feature }
 import ./qualities { Quality }
 import ./things { Thing }
 
-part phrasing
+part phrasing, small_talk
 
 pub data Compliment {
   feature: Feature,
@@ -186,18 +186,30 @@ fn praises_several(subject: Subject, owned: [Subject], words: [Text]) -> Bool {
 // A thing, and the position of the word that names it.
 data Image { thing: Thing, at: Size }
 
-// In "a silver bell", only the bell is an image.
-fn images_in(words: [Text]) -> List<Image> {
-  claim are_images(result, words, 0, words.size)
+// Takes the thing that each word names, if any. In "a silver bell", only the bell is an image.
+fn images_in(named: [Thing?]) -> List<Image> {
+  claim are_images(result, named)
 
   var images = List<Image>()
-  for at, word in words {
-    thing = thing_words.get(word) else continue
-    if words.get(at + 1) is some(next) and thing_words.has(next) { continue }
+  for at in 0..named.size {
+    thing = named[at] else continue
+    if at + 1 < named.size and named[at + 1] is not none { continue }
     images.push(Image { thing, at })
   }
 
   images
+}
+
+// The first image from `start` on, even if it's small talk.
+fn first_image(words: [Text], start: Size) -> Image? {
+  claim every at in start..(result?.at else words.size) { not is_image(words, at) }
+  claim if result is some(image) {
+    start <= image.at
+      and is_image(words, image.at)
+      and thing_words.get(words[image.at]) == image.thing
+  }
+
+  images_in(words.map(word => thing_words.get(word))).first_where(image => image.at >= start)
 }
 
 // Whether the words begin as "shine as jet black as" does, whose first "as" compares nothing.
@@ -211,29 +223,46 @@ fn opens_as_pair(words: [Text]) -> Bool {
 
 // The position of the first "like", "as" or "than" that compares the subject to something.
 fn comparing_word(subject: Subject, words: [Text]) -> Size? {
-  for at in subject.at + 1..words.size {
-    if words[at] is "like" | "as" | "than" and not opens_as_pair(words[at - 1..]) { return at }
+  claim if result is some(link) { subject.at < link and is_comparing(words, link) }
+  claim every at in subject.at + 1..words.size {
+    if is_comparing(words, at) and has_thing(words, at + 1, words.size) {
+      result is some(link) and link <= at
+    }
+  }
+
+  last_thing = try words.find_last_where(word => thing_words.has(word))
+  for at in subject.at + 1..last_thing {
+    if words[at] is "like" | "as" | "than" and not opens_as_pair(words[at - 1..last_thing]) {
+      return at
+    }
   }
 
   none
 }
 
-// Takes the images after the subject, and leaves out those that only lead up to a comparison, as
-// in "your wings dart like a swan". An article marks a real one: "is a river that burns like fire".
-fn without_lead_in(images: [Image], subject: Subject, words: [Text]) -> List<Image> {
-  proved require are_images(images, words, subject.at + 1, words.size)
-  claim leads_with_likeness(result, words, subject)
+// The thing that rule 7 gives, which is the swan in "your wings dart like a swan". There's none if
+// an article marks an earlier thing that she heard: "is a river that burns like fire".
+fn likeness(subject: Subject, words: [Text], heard: [Thing?]) -> Image? {
+  proved require are_heard(heard, words, subject, words.size)
+  claim every link in 0..words.size {
+    every at in 0..words.size {
+      if likens(words, subject, link, at) { result is some(image) and image.at == at }
+    }
+  }
 
-  last = images.last() else return []
-  proof last_thing_is_image(words, last.at + 1)
-  link_at = comparing_word(subject, words[..last.at]) else return copy images
-  prove is_comparing(words, link_at)
-  prove every at in subject.at + 1..link_at { not is_comparing(words, at) }
-  lead_in = images.last_where(image => image.at < link_at) else return copy images
-  if words[subject.at..lead_in.at].any(word => articles.has(word)) { return copy images }
-  compared = images.filter(image => image.at > link_at)
-  prove are_images(compared, words, link_at + 1, words.size)
-  compared
+  claim if result is some(image) {
+    is_likeness(words, subject, image.at) and thing_words.get(words[image.at]) == image.thing
+  }
+
+  link_at = try comparing_word(subject, words)
+  if words[subject.at..link_at].find_where(word => articles.has(word)) is some(offset)
+      and heard[subject.at + offset + 1..link_at].any(thing => thing is not none) {
+    return none
+  }
+
+  image = try first_image(words, link_at + 1)
+  prove likens(words, subject, link_at, image.at)
+  image
 }
 
 // The images after the subject count, so that "Honey, your voice is like a kazoo" isn't about
@@ -241,10 +270,15 @@ fn without_lead_in(images: [Image], subject: Subject, words: [Text]) -> List<Ima
 fn images_for(subject: Subject, words: [Text]) -> List<Image> {
   claim leads_with_likeness(result, words, subject)
 
-  images = images_in(words)
+  heard = things_heard(subject, words)
+  images = images_in(heard)
+  if likeness(subject, words, heard) is some(first) {
+    return [first] + images.filter(image => image.at > first.at)
+  }
+
   later = images.filter(image => image.at > subject.at)
   is_turned_around = later.is_empty() and not words[subject.at..].any(word => links.has(word))
-  if is_turned_around { images } else { without_lead_in(later, subject, words) }
+  if is_turned_around { images } else { later }
 }
 
 fn has_negation_before(words: [Text], end: Size) -> Bool {
@@ -295,7 +329,7 @@ pub fn parse(line: Str) -> Compliment {
   words = split_words(line)
   owned = owned_subjects(words)
   subject = owned.first() else implied_subject(words) else {
-    image = images_in(words).first() else fail Muddle.nothing_known
+    image = first_image(words, 0) else fail Muddle.nothing_known
     fail Muddle.no_feature(image.thing)
   }
 

@@ -44,6 +44,37 @@ test imagery {
   "your voice rose like a kazoo"                       => [:rose]
 }
 
+test "she passes over cheese, unless the feature is said to be it or to be like it" {
+  expect parse("sing, and forget the brie") fails Muddle.no_thing(:voice)
+  expect parse("your voice is a fine cheese") fails Muddle.no_thing(:voice)
+  expect parse("don't drop the cheese, just sing") fails Muddle.no_thing(:voice)
+  expect imagery("your eyes are cheeses") == [:cheese]
+  expect imagery("your voice is like a river, and so is cheese") == [:river, :cheese]
+  expect imagery("your voice is cream cheese") == [:cream]
+  expect imagery("your voice is a river that smells like cheese") == [:river]
+  expect imagery("your beak darts at the cheese like a sword") == [:sword]
+}
+
+test "she never passes over the thing that rule 7 gives" {
+  expect imagery("your voice is like cheese") == [:cheese]
+  expect imagery("your voice is like cream cheese and brie") == [:cheese]
+  expect imagery("your beak is like a silver cheese knife") == [:dagger]
+  expect imagery("your beak, with the cheese, is like cheese") == [:cheese]
+  expect imagery("your eyes are as cheddar gold as the sun") == [:sun]
+  expect imagery("your voice is like a kazoo, my queen") == [:queen]
+}
+
+test "a greeting starts and ends at punctuation, and has no feature or link" {
+  expect imagery("like honey is your voice, O queen") == [:honey]
+  expect imagery("your voice, good queen, honey") == [:honey]
+  expect imagery("sing for me my queen") == [:queen]
+  expect imagery("sing, dear queen") == [:queen]
+  expect imagery("my queen of song, show me your eyes") == [:queen]
+  expect imagery("good as gold, your heart") == [:gold]
+  expect imagery("O crow {each("you are", "you're", "you look", "thou art")} an angel") == [:angel]
+  expect parse("good morning") fails Muddle.no_feature(:dawn)
+}
+
 test "lines that aren't compliments" {
   expect parse("") fails Muddle.nothing_known
   expect parse("nice weather") fails Muddle.nothing_known

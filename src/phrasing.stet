@@ -140,16 +140,55 @@ spec fn is_comparing(words: [Text], at: Int) -> Bool {
 }
 
 // Whether the line says that the subject is like the thing at `image`, by the word at `link`. Any
-// words may stand before the link, except an article and then a thing.
+// words may stand before the link, except an article and then a thing that isn't small talk.
 spec fn likens(words: [Text], subject: Subject, link: Int, image: Int) -> Bool {
   subject.at < link < image < words.size
     and is_comparing(words, link)
     and is_image(words, image)
     and every at in subject.at + 1..link { not is_comparing(words, at) }
-    and every at in link..image { not is_image(words, at) }
+    and every at in link + 1..image { not is_image(words, at) }
     and every at in subject.at..link {
-      if words[at] is "a" | "an" | "the" { not has_thing(words, at + 1, link) }
+      if words[at] is "a" | "an" | "the" {
+        every later in at + 1..link { heard_at(words, subject, later) is none }
+      }
     }
+}
+
+spec fn is_likeness(words: [Text], subject: Subject, image: Int) -> Bool {
+  any link in 0..image { likens(words, subject, link, image) }
+}
+
+spec fn is_unbroken(words: [Text], from: Int, to: Int) -> Bool {
+  0 <= from and to <= words.size and every at in from..to { words[at] != "" }
+}
+
+spec fn starts_greeting(words: [Text], subject: Subject, start: Int) -> Bool {
+  0 <= start < words.size
+    and words[start] is "my" | "o" | "good"
+    and every at in start..words.size {
+      if is_unbroken(words, start, at + 1) {
+        at != subject.at and not feature_words.has(words[at]) and not is_link(words[at])
+      }
+    }
+}
+
+spec fn is_in_greeting(words: [Text], subject: Subject, at: Int) -> Bool {
+  at < words.size and any start in 0..at + 1 {
+    (start == 0 or words[start - 1] == "")
+      and starts_greeting(words, subject, start)
+      and is_unbroken(words, start, at)
+  }
+}
+
+// The thing at this position, unless it's small talk.
+spec fn heard_at(words: [Text], subject: Subject, at: Int) -> Thing? {
+  if at < 0 or at >= words.size or is_in_greeting(words, subject, at) { return none }
+  thing = thing_words.get(words[at])
+  if thing == :cheese and (at == 0 or words[at - 1] is not "is" | "are") { none } else { thing }
+}
+
+spec fn are_heard(heard: [Thing?], words: [Text], subject: Subject, count: Int) -> Bool {
+  heard.size == count and every at in 0..count { heard[at] == heard_at(words, subject, at) }
 }
 
 spec fn is_negation(word: Str) -> Bool {
@@ -163,15 +202,15 @@ spec fn is_negated(words: [Text], image: Int) -> Bool {
   image <= words.size and any at in 0..image { is_negation(words[at]) }
 }
 
-// Whether these are all the images in a stretch of the line, in order.
-spec fn are_images(images: [Image], words: [Text], from: Int, to: Int) -> Bool {
-  every image in images {
-    from <= image.at < to
-      and is_image(words, image.at)
-      and thing_words.get(words[image.at]) == image.thing
-  }
-    and every at in from..to {
-      if is_image(words, at) { images.any(image => image.at == at) }
+spec fn ends_row(named: [Thing?], at: Int) -> Bool {
+  0 <= at < named.size and named[at] is not none and (at + 1 == named.size or named[at + 1] is none)
+}
+
+// Whether these are all the images in a line, in order.
+spec fn are_images(images: [Image], named: [Thing?]) -> Bool {
+  every image in images { ends_row(named, image.at) and named[image.at] == image.thing }
+    and every at in 0..named.size {
+      if ends_row(named, at) { images.any(image => image.at == at) }
     }
     and every later in 0..images.size {
       every earlier in 0..later { images[earlier].at < images[later].at }
@@ -188,12 +227,4 @@ spec fn leads_with_likeness(images: [Image], words: [Text], subject: Subject) ->
       }
     }
   }
-}
-
-proof fn last_thing_is_image(words: [Text], from: Int) {
-  require 0 <= from <= words.size, every at in from..words.size { not is_image(words, at) }
-  claim every at in from..words.size { not thing_words.has(words[at]) }
-  decreases words.size - from
-
-  if from < words.size { last_thing_is_image(words, from + 1) }
 }

@@ -111,7 +111,8 @@ fn quality_named(compliment: Compliment, answer: Str) -> Quality {
 
 // Returns whether the style was bad.
 fn Referee.judge_style(self, compliment: Compliment, answer: Str) -> Bool {
-  var images = [compliment.thing] + compliment.trimmings
+  // Cheese that's only a further thing is small talk.
+  var images = [compliment.thing] + compliment.trimmings.filter(thing => thing is not :cheese)
   if @turns.last_where(turn => turn.feature == compliment.feature) is some(last) {
     images.push(last.thing)
   }

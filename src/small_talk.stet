@@ -1,0 +1,38 @@
+// The things that she passes over: the cheese that the fox asks for, and the queen of "my queen".
+part of compliments
+
+// Whether the words from `start` to the next punctuation are like "good morning to you".
+fn opens_greeting(subject: Subject, words: [Text], start: Size) -> Bool {
+  proved require start < words.size
+  claim result == starts_greeting(words, subject, start)
+
+  if words[start] is not "my" | "o" | "good" { return false }
+  for at in start..words.size {
+    if words[at] == "" { break }
+
+    // The subject may be a "you're", which isn't among the words for features.
+    if at == subject.at or feature_words.has(words[at]) or links.has(words[at]) { return false }
+  }
+
+  true
+}
+
+// The thing that each word names. A thing in a greeting names none, just as an unknown word
+// doesn't, and nor does cheese that isn't straight after "is" or "are".
+fn things_heard(subject: Subject, words: [Text]) -> List<Thing?> {
+  claim are_heard(result, words, subject, words.size)
+
+  var heard = List<Thing?>(), is_greeting = false
+  for at, word in words {
+    invariant are_heard(heard, words, subject, at)
+    invariant at == 0 or is_greeting == is_in_greeting(words, subject, at - 1)
+
+    if words[..at] is [] | [.., ""] { is_greeting = opens_greeting(subject, words, at) }
+    prove is_greeting == is_in_greeting(words, subject, at)
+    thing = thing_words.get(word)
+    is_asked_for = thing == :cheese and words[..at] is not [.., "is" | "are"]
+    heard.push(if is_greeting or is_asked_for { none } else { thing })
+  }
+
+  heard
+}
