@@ -269,6 +269,17 @@ fn likeness(subject: Subject, words: [Text], heard: [Thing?]) -> Image? {
 // honey. Those before it only count in a sentence that's turned around: "Like honey is your voice".
 fn images_for(subject: Subject, words: [Text]) -> List<Image> {
   claim leads_with_likeness(result, words, subject)
+  claim if result.first() is some(first) {
+    may_read(words, subject, first.at, first.thing)
+      and every other in result[1..] {
+        further_at(words, subject, first.at, other.at) == other.thing
+      }
+      and every at in 0..words.size {
+        if further_at(words, subject, first.at, at) is not none {
+          result[1..].any(other => other.at == at)
+        }
+      }
+  }
 
   heard = things_heard(subject, words)
   images = images_in(heard)
@@ -323,6 +334,14 @@ pub fn parse(line: Str) -> Compliment {
           }
         }
       }
+    }
+  }
+
+  // No small talk is read, except by rule 7, and none mixes the metaphor.
+  claim if succeeds {
+    any subject: Subject {
+      is_subject(typed, subject)
+        and any image in 0..typed.size { is_read_from(result, typed, subject, image) }
     }
   }
 

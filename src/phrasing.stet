@@ -1,4 +1,4 @@
-// Exactly which lines rules 7 and 8 of NOTES.md cover. Only claims use this, and it spells out its
+// Exactly which lines rules 7 to 9 of NOTES.md cover. Only claims use this, and it spells out its
 // own words, so that a slip in the parser's lists can't change it.
 part of compliments
 
@@ -227,4 +227,26 @@ spec fn leads_with_likeness(images: [Image], words: [Text], subject: Subject) ->
       }
     }
   }
+}
+
+spec fn may_read(words: [Text], subject: Subject, image: Int, thing: Thing) -> Bool {
+  heard_at(words, subject, image) == thing
+    or (is_likeness(words, subject, image) and thing_words.get(words[image]) == thing)
+}
+
+// The thing at this position, if it can mix the metaphor of the one at `image`.
+spec fn further_at(words: [Text], subject: Subject, image: Int, at: Int) -> Thing? {
+  if at <= image or heard_at(words, subject, at + 1) is not none { return none }
+  heard_at(words, subject, at)
+}
+
+// Whether this is what she should hear, if the thing that she reads is the one at `image`.
+spec fn is_read_from(compliment: Compliment, words: [Text], subject: Subject, image: Int) -> Bool {
+  may_read(words, subject, image, compliment.thing)
+    and every other in compliment.trimmings {
+      any at in 0..words.size { further_at(words, subject, image, at) == other }
+    }
+    and every at in 0..words.size {
+      if further_at(words, subject, image, at) is some(other) { compliment.trimmings.has(other) }
+    }
 }
