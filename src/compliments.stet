@@ -337,7 +337,8 @@ pub fn parse(line: Str) -> Compliment {
     }
   }
 
-  // No small talk is read, except by rule 7, and none mixes the metaphor.
+  // No small talk is read, except by rule 7, and none mixes the metaphor. Every other thing after
+  // the one that she reads can mix it, up to a "my" or a denial, and no further.
   claim if succeeds {
     any subject: Subject {
       is_subject(typed, subject)

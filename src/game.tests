@@ -686,3 +686,23 @@ test "she listens up to a my, and past one that comes before her thing" {
     [heart: warm | +3 | glory 4 of 24]
     """
 }
+
+test "once she has her thing, nothing from a my or a denial on changes her answer" (
+  seed: u64,
+  earlier: List<(Feature, Thing)>,
+  compliment: Compliment,
+  afterthought: Thing,
+) {
+  start = game_after(seed, earlier.first_items(5))
+  line = worded(compliment)
+  var plain = copy start
+  answer = plain.say(line)
+
+  word = any_word(afterthought.name, afterthought.synonyms)
+  rest = sim.one_of([word, "dear {word}", "friend, a {word}", "{word} and fire, like ice"])
+  for turn in denials() + ["my", "not", "O my", "but never"] {
+    var game = copy start
+    expect game.say("{line}{sim.one_of([",", "", "!"])} {turn} {rest}") == answer
+    expect game.crow == plain.crow and game.bites == plain.bites
+  }
+}

@@ -234,10 +234,16 @@ spec fn may_read(words: [Text], subject: Subject, image: Int, thing: Thing) -> B
     or (is_likeness(words, subject, image) and thing_words.get(words[image]) == thing)
 }
 
+spec fn has_sign_off(words: [Text], from: Int, to: Int) -> Bool {
+  0 <= from
+    and to <= words.size
+    and any at in from..to { words[at] == "my" or is_negation(words[at]) }
+}
+
 // The thing at this position, if it can mix the metaphor of the one at `image`.
 spec fn further_at(words: [Text], subject: Subject, image: Int, at: Int) -> Thing? {
   if at <= image or heard_at(words, subject, at + 1) is not none { return none }
-  heard_at(words, subject, at)
+  if has_sign_off(words, image + 1, at) { none } else { heard_at(words, subject, at) }
 }
 
 // Whether this is what she should hear, if the thing that she reads is the one at `image`.
