@@ -90,7 +90,8 @@ to someone else at "my", "his", "her", "its", "our" or "their", or at an "I", "h
 - A metaphor is mixed if it draws on two realms, in one line or in a feature's last two readings.
 - Bad style is a mixed metaphor, or a thing that another feature has had. It halves flattery,
   rounding down, and doesn't soften an insult.
-- In a line with several things, she reads the first.
+- In a line with several things, she reads the first. After it, she stops listening for further
+  things at "my", or at any word that can negate a line. That needs no comma.
 - If "like", "as" or "than" follows the feature, and a thing follows that, words for things between
   the feature and that word aren't images: she doesn't read them, and they don't mix the metaphor.
   But if "a", "an" or "the" stands between the feature and one of them, they all are.

@@ -244,12 +244,7 @@ fn comparing_word(subject: Subject, words: [Text]) -> Size? {
 // an article marks an earlier thing that she heard: "is a river that burns like fire".
 fn likeness(subject: Subject, words: [Text], heard: [Thing?]) -> Image? {
   proved require are_heard(heard, words, subject, words.size)
-  claim every link in 0..words.size {
-    every at in 0..words.size {
-      if likens(words, subject, link, at) { result is some(image) and image.at == at }
-    }
-  }
-
+  claim keeps_to_likeness(result, words, subject)
   claim if result is some(image) {
     is_likeness(words, subject, image.at) and thing_words.get(words[image.at]) == image.thing
   }
@@ -267,29 +262,26 @@ fn likeness(subject: Subject, words: [Text], heard: [Thing?]) -> Image? {
 
 // The images after the subject count, so that "Honey, your voice is like a kazoo" isn't about
 // honey. Those before it only count in a sentence that's turned around: "Like honey is your voice".
-fn images_for(subject: Subject, words: [Text]) -> List<Image> {
-  claim leads_with_likeness(result, words, subject)
-  claim if result.first() is some(first) {
-    may_read(words, subject, first.at, first.thing)
-      and every other in result[1..] {
-        further_at(words, subject, first.at, other.at) == other.thing
-      }
-      and every at in 0..words.size {
-        if further_at(words, subject, first.at, at) is not none {
-          result[1..].any(other => other.at == at)
-        }
-      }
-  }
+fn image_for(subject: Subject, words: [Text], heard: [Thing?]) -> Image? {
+  proved require are_heard(heard, words, subject, words.size)
+  claim keeps_to_likeness(result, words, subject)
+  claim if result is some(image) { may_read(words, subject, image.at, image.thing) }
 
-  heard = things_heard(subject, words)
+  if likeness(subject, words, heard) is some(image) { return image }
   images = images_in(heard)
-  if likeness(subject, words, heard) is some(first) {
-    return [first] + images.filter(image => image.at > first.at)
-  }
+  later = images.first_where(image => image.at > subject.at)
+  is_turned_around = later is none and not words[subject.at..].any(word => links.has(word))
+  if is_turned_around { images.first() } else { later }
+}
 
-  later = images.filter(image => image.at > subject.at)
-  is_turned_around = later.is_empty() and not words[subject.at..].any(word => links.has(word))
-  if is_turned_around { images } else { later }
+// She stops listening at the "my" of "like a river, my queen" or the "not" of "honey, not gravel".
+fn further_things(subject: Subject, image: Image, words: [Text], heard: [Thing?]) -> List<Thing> {
+  proved require are_heard(heard, words, subject, words.size), image.at < words.size
+  claim are_further(result, words, subject, image.at)
+
+  var end = image.at + 1
+  while end < words.size and words[end] != "my" and not negations.has(words[end]) { end += 1 }
+  images_in(heard).filter(other => image.at < other.at <= end).map(other => other.thing)
 }
 
 fn has_negation_before(words: [Text], end: Size) -> Bool {
@@ -355,14 +347,14 @@ pub fn parse(line: Str) -> Compliment {
 
   if praises_several(subject, owned, words) { fail Muddle.several_features }
 
-  images = images_for(subject, words)
-  image = images.first() else fail Muddle.no_thing(subject.feature)
+  heard = things_heard(subject, words)
+  image = image_for(subject, words, heard) else fail Muddle.no_thing(subject.feature)
   if has_negation_before(words, max(subject.at, image.at)) { fail Muddle.negated }
 
   Compliment {
     feature: subject.feature,
     thing: image.thing,
     meant: quality_spelled_out(subject, image, words),
-    trimmings: images[1..].map(other => other.thing),
+    trimmings: further_things(subject, image, words, heard),
   }
 }

@@ -42,6 +42,9 @@ test imagery {
   "like a swan your wings dart"                        => [:arrow]
   "your voice is as crystal clear as a bell"           => [:bell]
   "your voice rose like a kazoo"                       => [:rose]
+  "your voice is like my honey and fire, not ice"      => [:honey, :fire]
+  "your voice is a river, and never like fire"         => [:river]
+  "like honey my queen is your voice"                  => [:honey]
 }
 
 test "she passes over cheese, unless the feature is said to be it or to be like it" {

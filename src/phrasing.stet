@@ -217,13 +217,12 @@ spec fn are_images(images: [Image], named: [Thing?]) -> Bool {
     }
 }
 
-spec fn leads_with_likeness(images: [Image], words: [Text], subject: Subject) -> Bool {
+// Whether this is the thing that rule 7 gives, if it gives one.
+spec fn keeps_to_likeness(found: Image?, words: [Text], subject: Subject) -> Bool {
   every link in 0..words.size {
-    every image in 0..words.size {
-      if likens(words, subject, link, image) {
-        images.first() is some(first)
-          and first.at == image
-          and thing_words.get(words[image]) == first.thing
+    every at in 0..words.size {
+      if likens(words, subject, link, at) {
+        found is some(image) and image.at == at and thing_words.get(words[at]) == image.thing
       }
     }
   }
@@ -246,13 +245,17 @@ spec fn further_at(words: [Text], subject: Subject, image: Int, at: Int) -> Thin
   if has_sign_off(words, image + 1, at) { none } else { heard_at(words, subject, at) }
 }
 
+spec fn are_further(things: [Thing], words: [Text], subject: Subject, image: Int) -> Bool {
+  every thing in things {
+    any at in 0..words.size { further_at(words, subject, image, at) == thing }
+  }
+    and every at in 0..words.size {
+      if further_at(words, subject, image, at) is some(thing) { things.has(thing) }
+    }
+}
+
 // Whether this is what she should hear, if the thing that she reads is the one at `image`.
 spec fn is_read_from(compliment: Compliment, words: [Text], subject: Subject, image: Int) -> Bool {
   may_read(words, subject, image, compliment.thing)
-    and every other in compliment.trimmings {
-      any at in 0..words.size { further_at(words, subject, image, at) == other }
-    }
-    and every at in 0..words.size {
-      if further_at(words, subject, image, at) is some(other) { compliment.trimmings.has(other) }
-    }
+    and are_further(compliment.trimmings, words, subject, image)
 }
