@@ -706,3 +706,77 @@ test "once she has her thing, nothing from a my or a denial on changes her answe
     expect game.crow == plain.crow and game.bites == plain.bites
   }
 }
+
+test "a quality can be named before a comma, or with more" {
+  var game = Game(insecurities.draw(4), 4)
+  expect game.show("your mind is clear, like ice") == """
+    Crow: Ice! Dante keeps it for traitors. Flatterers get something worse.
+          Ice is cold, clear, smooth and hard. I shall take your word for it, this
+          once: my mind is clear.
+          At last, a critic.
+          Your nature is like spring, fox: sweet, of course, not fickle.
+    [mind: clear | +3 | glory 3 of 24]
+    """
+  expect game.show("your wings are more graceful than a flame") == """
+    Crow: A flame! Moths speak highly of it, briefly.
+          A flame is bright, fickle and graceful. I shall take your word for it,
+          this once: my wings are graceful.
+          I must sit down. I am sitting down.
+          Your prose is like a willow, fox: flowing, of course, not frail.
+    [wings: graceful | +3 | glory 6 of 24]
+    """
+}
+
+test "a quality can be named by its comparative, and counts only if the thing has it" {
+  var game = Game(insecurities.draw(4), 4)
+  expect game.show("your mind is clearer than ice") == """
+    Crow: Ice! Dante keeps it for traitors. Flatterers get something worse.
+          Ice is cold, clear, smooth and hard. I shall take your word for it, this
+          once: my mind is clear.
+          At last, a critic.
+          Your nature is like spring, fox: sweet, of course, not fickle.
+    [mind: clear | +3 | glory 3 of 24]
+    """
+  expect game.show("your heart is steadier than a star") == """
+    Crow: A star! Keats wished to be as steadfast, and coughed.
+          A star is bright, tiny and steady. I shall take your word for it, this
+          once: my heart is steady.
+          I must sit down. I am sitting down.
+          Your prose is like a willow, fox: flowing, of course, not frail.
+    [heart: steady | +3 | glory 6 of 24]
+    """
+  expect game.show("your voice is smoother than gravel") == """
+    Crow: Gravel! Demosthenes spoke through a mouthful. I manage with cheese.
+          Gravel is rough, common and hard. You say smooth, but the author is
+          dead. So my voice is rough.
+          Et tu, fox?
+          Your hopes of lunch are like a gazelle, fox: frail, and certainly not
+          graceful.
+    [voice: rough | -3 | glory 3 of 24]
+    She consoles herself with exactly half of the cheese. She has read Zeno.
+    """
+}
+
+test "less of a quality names nothing, and a comparative doesn't outweigh her dread" {
+  var game = Game(insecurities.draw(4), 4)
+  expect game.show("your mind is less clear than ice") == """
+    Crow: Ice! Dante keeps it for traitors. Flatterers get something worse.
+          Ice is cold, clear, smooth and hard. So my mind is cold.
+          I have had kinder notices from scarecrows.
+          Your hopes of lunch are like a gazelle, fox: frail, and certainly not
+          graceful.
+    [mind: cold | -1 | glory -1 of 24]
+    She consoles herself with exactly half of the cheese. She has read Zeno.
+    """
+  expect game.show("your eyes are brighter than stars") == """
+    Crow: A star! Keats wished to be as steadfast, and coughed.
+          A star is bright, tiny and steady. You say bright, but the author is
+          dead. Oh, don't spare me. I have heard the whispers. You mean that my
+          eyes are tiny.
+          I shall remember that in my memoirs. A poet once called my eyes cold,
+          you know. Nobody ever says warm. Not that I think about it.
+          Your touch is like a cello, fox: heavy, and certainly not warm.
+    [eyes: tiny | -2 | glory -3 of 24]
+    She eats half of what's left, and leaves a quarter of the cheese.
+    """
+}
