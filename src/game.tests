@@ -780,3 +780,77 @@ test "less of a quality names nothing, and a comparative doesn't outweigh her dr
     She eats half of what's left, and leaves a quarter of the cheese.
     """
 }
+
+// The qualities that English compares with an ending. The others only take "more".
+const comparatives = """
+  airy/airier blunt/blunter bright/brighter clear/clearer clumsy/clumsier cold/colder
+  common/commoner dark/darker deep/deeper drab/drabber fickle/fickler frail/frailer glossy/glossier
+  hard/harder heavy/heavier loud/louder lowly/lowlier murky/murkier quiet/quieter rough/rougher
+  shallow/shallower sharp/sharper slow/slower smooth/smoother soft/softer sour/sourer
+  steady/steadier stiff/stiffer strong/stronger sweet/sweeter swift/swifter tame/tamer tiny/tinier
+  vast/vaster warm/warmer wild/wilder wise/wiser young/younger
+  """
+
+// Ways to lead up to a thing that name the quality.
+fn namings(quality: Str) -> List<Text> {
+  pause = sim.one_of([",", ", ", "; ", "... ", " - ", "—", "!\" ", " ("])
+  var ways: List<Text> = ["{quality} like", "{quality}{pause}like", "{quality}{pause}as"]
+  ways.push("more {quality} than")
+  for pair in comparatives.words() {
+    if pair.strip_prefix("{quality}/") is some(comparative) { ways.push("{comparative} than") }
+  }
+
+  ways
+}
+
+// Ways that have the quality in them, and name nothing.
+fn mentions(quality: Str) -> List<Text> {
+  [
+    "less {quality} than",
+    "{quality} than",
+    "more {quality}, than",
+    "more or less {quality} than",
+    "{quality}er, than",
+    "{quality}er by far than",
+    "{quality}er, like",
+    "{quality}, and like",
+  ]
+}
+
+test "however a quality is named, she gives the same answer" (
+  seed: u64,
+  earlier: List<(Feature, Thing)>,
+  feature: Feature,
+  thing: Thing,
+  any_quality: Quality,
+) {
+  start = game_after(seed, earlier.first_items(5))
+  meant = sim.one_of([sim.one_of(thing.qualities), any_quality])
+  var plain = copy start
+  answer = plain.say(worded(Compliment { feature, thing, meant }))
+
+  // The last name counts, and one in a preamble doesn't.
+  aside = sim.one_of(["", "{sim.one_of(namings(sim.one_of(thing.qualities).name))} ever,"])
+  for way in namings(meant.name) {
+    var game = copy start
+    line = sim.one_of([
+      "{aside} your {feature.name} {feature.verb} {way} {thing.phrase()}",
+      "your {feature.name}, {aside} {feature.verb} {way} {thing.phrase()}, {aside}",
+      "{way} {thing.phrase()} {feature.verb} your {feature.name}",
+    ])
+    expect game.say(line) == answer
+    expect game.crow == plain.crow and game.bites == plain.bites
+  }
+}
+
+test "each quality is named in just those ways, and only between the feature and its thing" {
+  quality = each(Quality.all)
+  for way in namings(quality.name) {
+    expect compliments.parse("your mind is {way} ice").meant == quality
+    expect compliments.parse("{way} ever, your mind is like ice, {way} ever").meant is none
+  }
+
+  for way in mentions(quality.name) {
+    expect compliments.parse("your mind is {way} ice").meant is none
+  }
+}
