@@ -25,7 +25,8 @@ Each is left as it's built. All but the last two can cost the fox glory, and mos
 8. Should she say when no comparison is left? A fox who uses up all 1,239 can no longer win.
 
 ## Rules that must always hold
-1. She only reads into a compliment a quality that the thing really has in her vocabulary.
+1. She only reads into a compliment a quality that the thing really has in her vocabulary,
+   however the fox names one.
 2. She always says which quality she took.
 3. A repeated comparison earns nothing.
 4. She complains of contradiction only when two compliments gave the same feature opposite qualities.
@@ -81,8 +82,11 @@ to someone else at "my", "his", "her", "its", "our" or "their", or at an "I", "h
   4. The quality that the fox named, as in "as smooth as honey".
   5. After three flattering readings in a row, the most flattering.
   6. The most obvious, which is the first that she lists.
-- A quality is named if it stands straight before "as" or "like", ahead of the thing. The last such
-  counts. One before the feature counts only if the thing comes before the feature too.
+- A quality is named if nothing but punctuation parts it from an "as" or a "like" that follows, or
+  if its comparative stands straight before "than". The last name ahead of the thing counts. One
+  before the feature counts only if the thing comes before the feature too.
+- A comparative is "more" and any quality, or an English word such as "clearer" or "heavier". "Less
+  clear" and "gracefuler" name nothing.
 - Each crow has three insecurities. One is quiet while her portrait holds the quality that she longs for.
 - A reading is worth -3 to 3 glory, and 2 more if it quiets an insecurity. She sings at 24.
 - A quality that the feature already has in her portrait scores nothing.

@@ -47,6 +47,10 @@ const thing_words: Map<Text, Thing> = Map.of_pairs(
   Thing.all.flat_map(thing => spellings(thing.name, thing.synonyms).map(word => (word, thing)))
 )
 
+const comparative_words: Map<Text, Quality> = Map.of_pairs(
+  Quality.all.filter_map(quality => quality.comparative().map(word => (word, quality)))
+)
+
 fn spellings(name: Str, synonyms: [Str]) -> List<Text> {
   var words: List<Text> = [name, plural(name)]
   for synonym in synonyms {
@@ -290,14 +294,23 @@ fn has_negation_before(words: [Text], end: Size) -> Bool {
   words[..end].any(word => negations.has(word))
 }
 
+// The quality that the words end by naming, as in "clear as", "clear, like" or "clearer than".
+fn quality_named_by(words: [Text]) -> Quality? {
+  match words {
+    [.., "more", adjective, "than"] if Quality.from_name(adjective) is some(quality) => quality
+    [.., comparative, "than"] => comparative_words.get(comparative)
+    [.., "as" | "like"] =>
+      Quality.from_name(try words[..words.size - 1].last_where(word => word != ""))
+    else => none
+  }
+}
+
 // The one nearest to the image counts, and not the preamble of "Foolish as it sounds, your voice is
 // like a dove".
 fn quality_spelled_out(subject: Subject, image: Image, words: [Text]) -> Quality? {
   start = if subject.at < image.at { subject.at } else { 0 }
   for at in reverse start + 1..image.at {
-    if words[at] is "as" | "like" and Quality.from_name(words[at - 1]) is some(quality) {
-      return quality
-    }
+    if quality_named_by(words[..at + 1]) is some(quality) { return quality }
   }
 
   none

@@ -300,15 +300,17 @@ fn any_word(name: Str, synonyms: [Str]) -> Text {
 }
 
 // Ways to lead from a feature to what it's like, through a word that could be a thing itself.
-fn lively_links(word: Str) -> List<Text> {
+// Each comes with the quality that it names.
+fn lively_links(word: Str) -> List<(Text, Quality?)> {
   [
-    "{word} like",
-    "{word}s like",
-    "{word} and {word} a little like",
-    "{word} as lovely as",
-    "{word}s brighter than",
-    "is {word} clear, like",
-    "is as {word} black as",
+    ("{word} like", none),
+    ("{word}s like", none),
+    ("{word} and {word} a little like", none),
+    ("{word} as lovely as", none),
+    ("{word}s finer than", none),
+    ("{word}s brighter than", :bright),
+    ("is {word} clear, like", :clear),
+    ("is as {word} black as", none),
   ]
 }
 
@@ -320,12 +322,10 @@ test "whatever the verb, she answers as she would the plain comparison" (
   thing: Thing,
 ) {
   start = game_after(seed, earlier.first_items(5))
-  var plain = copy start
-  answer = plain.say(simile(feature, thing))
-
   subject = any_word(feature.name, feature.synonyms)
-  for link in lively_links(any_word(verb.name, verb.synonyms)) {
-    var lively = copy start
+  for (link, meant) in lively_links(any_word(verb.name, verb.synonyms)) {
+    var plain = copy start, lively = copy start
+    answer = plain.say(worded(Compliment { feature, thing, meant }))
     expect lively.say("your {subject} {link} {thing.phrase()}") == answer
     expect lively.crow == plain.crow and lively.bites == plain.bites
   }

@@ -71,6 +71,16 @@ pub fn Quality.worth(self, feature: Feature) -> Worth {
 
 pub fn Quality.fits(self, feature: Feature) -> Bool { @worth(feature) != 0 }
 
+// Returns a word such as "clearer", or none if English only says "more graceful".
+pub fn Quality.comparative(self) -> Text? {
+  match self {
+    :flowing | :endless | :fleeting | :precious | :regal | :ancient | :graceful | :foolish => none
+    :drab => "drabber"
+    _ if @name.ends_with("y") => "{@name.trim_suffix("y")}ier"
+    else => "{@name.trim_suffix("e")}er"
+  }
+}
+
 // What the words mean in English. This is kept apart from the table, so that a slip there can't
 // change what the claims call a contradiction.
 pub spec fn are_antonyms(a: Quality, b: Quality) -> Bool { is_pair(a, b) or is_pair(b, a) }
