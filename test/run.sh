@@ -34,5 +34,12 @@ expect_text '[eyes: bright | +3 | glory 3 of 24]'
   "$PROGRAM" --seed 1 > out
 expect_text '[eyes: bright | +3 | glory 3 of 24]'
 
+# A very long greeting, and a very long pause.
+{ yes 'my queen' | head -n 200000; echo ', sing'; } | tr '\n' ' ' | "$PROGRAM" --seed 4 > out
+expect_text 'My voice is like what?'
+{ echo 'your mind is clear'; yes , | head -n 200000; yes like | head -n 200000; echo ice; } |
+  tr '\n' ' ' | "$PROGRAM" --seed 4 > out
+expect_text '[mind: clear | +3 | glory 3 of 24]'
+
 "$PROGRAM" --help > out
 expect_text usage
