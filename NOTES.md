@@ -1,28 +1,9 @@
 # Notes
 
 ## Open questions
-Each is left as it's built. All but the last two can cost the fox glory, and most can cost cheese.
-1. Should a thing before the feature count if nothing compares them? "Drop the cheese and sing"
-   likens her voice to cheese, and "my queen, like honey is your voice" to a queen. Requiring a
-   "like" would stop both, but would also refuse "you have an angel's voice".
-2. Should "your mind is clear, like ice" name a quality? It's read as cold, and without the comma as
-   clear. "Clearer than ice" names none either.
-3. Should a thing that's denied, or that only addresses her, mix the metaphor? It does in "like
-   honey, not gravel" and "like a river, my queen". She could pass over those.
-4. Should she hear subtler denials? "Hardly like gravel", "smoother than gravel" and "like gravel
-   your voice isn't" all make her voice rough. Refusing more would refuse more real praise, as she
-   already does "like a never-ending river".
-5. Should she try harder to tell which feature is meant, and whose? "You are singing like a lark" is
-   about her bearing, and "I have a voice like gravel" and "a toad's voice is like gravel" are about
-   her voice. She could ask, but would then ask about "I hear a voice like honey" too.
-6. Are the limits of rules 7 and 8 still wanted in these lines? Each would need a rule of its own.
-   - "Your voice fills the air like a bell" is a breeze, "as silver as a bell" is silver, and "your
-     eyes shine like stars blaze" is fire.
-   - "Your voice & feathers are like gravel" and "you sing like a lark and your eyes are stars" are
-     each read for one feature, and not refused.
-7. Is "like cream and honey" a repeat of "like honey and cream"? It isn't, as she reads only the
-   first thing. She could remember each thing in the line.
-8. Should she say when no comparison is left? A fox who uses up all 1,239 can no longer win.
+1. Should rule 7 outrank rule 9 where a word for cheese leads up to its thing? It does, so "like a
+   silver cheese knife" is a dagger, and "as cheddar gold as the sun" is the sun. With an unknown
+   word in its place, they'd be silver and gold, and mixed.
 
 ## Rules that must always hold
 1. She only reads into a compliment a quality that the thing really has in her vocabulary,

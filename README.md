@@ -34,12 +34,17 @@ She has no real grammar, so an unusual sentence can be misread. She takes the fi
 "your" (or one such as "you sing") and the first thing that she knows after that, skipping ahead to
 a "like", "as" or "than" that has a thing after it, unless she has already heard a thing with "a",
 "an" or "the", as in "your voice is a river that burns like fire". If no thing, "is" or "like"
-follows the feature, she takes the first thing before it.
+follows the feature, she takes the first thing before it. She passes over the cheese in "drop the
+cheese and sing", and the things in greetings such as "my queen" and "good morning". To name the
+quality that you mean, say "as clear as ice", "clear, like ice" or "clearer than ice".
+
+She misses subtle denials such as "hardly", and she can mistake which feature is meant or whose it
+is. Other small talk that has a feature and a thing is taken for a comparison.
 
 ## What's proved
 These hold for every line of every game.
-- Every reading uses a quality that the compared thing has in her vocabulary, and her speech says
-  which. She chooses her own comparisons from that vocabulary too.
+- Every reading uses a quality that the compared thing has in her vocabulary, whichever the fox
+  named, and her speech says which. She chooses her own comparisons from that vocabulary too.
 - A command or a refused line leaves the whole game as it was, except that `quit` ends it. So does
   a repeated comparison, or one in which nothing carries over, except that it uses up a retort.
 - She reads every other comparison, and her glory changes as NOTES.md says: by the reading's worth,
@@ -55,6 +60,9 @@ These hold for every line of every game.
 - She refuses a line for praising two features in just the cases that rule 8 of NOTES.md lists.
 - In the lines that rule 7 covers, she hears the thing after "like", "as" or "than", whatever the
   verb, unless she refuses the line as negated or as praising two features.
+- She never reads the small talk that rule 9 lists, unless it's the thing that rule 7 gives. The
+  further things that can mix a line's metaphor are just those after the one that she reads, up to a
+  "my" or a denial, that aren't small talk.
 
 The proofs begin once a line has been told from a command and split into words, and end where her
 paragraphs are wrapped. They take her vocabulary and the worth of each quality as given. They're
@@ -63,9 +71,9 @@ about the turns that she finishes, and don't rule out a crash.
 ## What's only tested
 - Telling a command, splitting a line into words, the words for each feature and thing, and looking
   up a quality's worth.
-- Finding the feature, the thing and any denial in a line that rule 7 doesn't cover, and in any
-  line, a quality that the fox named and any further things. What's proved above is about those
-  that she found.
+- Which thing she reads, and finding any denial, in a line that rule 7 doesn't cover, and in any
+  line, finding a quality that the fox named. What's proved above is about those that she found.
+- That her whole answer to small talk is the one that an unknown word would get.
 - Which of a thing's qualities she takes: how insecurities, mood and earlier compliments tilt it.
 - The rest of her words, her song, the score line, the mirror, the cheese that falls, and wrapping
   and printing. A referee in src/referee.tests keeps his own score from the text of generated games,
@@ -77,6 +85,6 @@ That she has a retort to make, and a second quality to disown in it, is checked 
 ## The code
 A line goes through src/compliments.stet (what was said), src/readings.stet (what she takes it to
 mean), src/crow.stet (what that does to her) and src/speech.stet (her answer), which src/game.stet
-joins. The claims about a whole turn are on `Game.respond`, and src/phrasing.stet defines the lines
-that rules 7 and 8 cover. To teach her a new thing, add a row to src/things.stet and one to
-src/asides.stet.
+joins. src/small_talk.stet finds the things that she passes over. The claims about a whole turn are
+on `Game.respond`, and src/phrasing.stet defines the lines that rules 7 to 9 cover. To teach her a
+new thing, add a row to src/things.stet and one to src/asides.stet.
