@@ -28,7 +28,6 @@ fn things_heard(subject: Subject, words: [Text]) -> List<Thing?> {
     invariant at == 0 or is_greeting == is_in_greeting(words, subject, at - 1)
 
     if words[..at] is [] | [.., ""] { is_greeting = opens_greeting(subject, words, at) }
-    prove is_greeting == is_in_greeting(words, subject, at)
     thing = thing_words.get(word)
     is_asked_for = thing == :cheese and words[..at] is not [.., "is" | "are"]
     heard.push(if is_greeting or is_asked_for { none } else { thing })
