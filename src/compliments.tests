@@ -51,6 +51,8 @@ test "she passes over cheese, unless the feature is said to be it or to be like 
   expect parse("sing, and forget the brie") fails Muddle.no_thing(:voice)
   expect parse("your voice is a fine cheese") fails Muddle.no_thing(:voice)
   expect parse("don't drop the cheese, just sing") fails Muddle.no_thing(:voice)
+  expect parse("your mind is not cheese") fails Muddle.no_thing(:mind)
+  expect parse("precious like cheese is your bearing") fails Muddle.no_thing(:bearing)
   expect imagery("your eyes are cheeses") == [:cheese]
   expect imagery("your voice is like a river, and so is cheese") == [:river, :cheese]
   expect imagery("your voice is cream cheese") == [:cream]

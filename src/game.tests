@@ -441,10 +441,13 @@ test "however a comparison is denied, she refuses it and nothing changes" (
 ) {
   start = game_after(seed, earlier.first_items(5))
   link = sim.one_of(["like", "as bad as", "worse than", ""])
+
+  // In "is not cheese", she passes over the cheese, and so hears no comparison to deny.
+  refusal = if thing is :cheese and link == "" { "like what?" } else { "what a lady is not like" }
   var game = copy start
   for denial in denials() {
     answer = game.say("your {feature.name} {denial} {link} {thing.phrase()}")
-    expect answer.contains("what a lady is not like")
+    expect answer.contains(refusal)
     expect game.crow == start.crow and game.bites == start.bites
   }
 }
@@ -832,14 +835,21 @@ test "however a quality is named, she gives the same answer" (
   // The last name counts, and one in a preamble doesn't.
   aside = sim.one_of(["", "{sim.one_of(namings(sim.one_of(thing.qualities).name))} ever,"])
   for way in namings(meant.name) {
-    var game = copy start
+    turned_around = "{way} {thing.phrase()} {feature.verb} your {feature.name}"
     line = sim.one_of([
       "{aside} your {feature.name} {feature.verb} {way} {thing.phrase()}",
       "your {feature.name}, {aside} {feature.verb} {way} {thing.phrase()}, {aside}",
-      "{way} {thing.phrase()} {feature.verb} your {feature.name}",
+      turned_around,
     ])
-    expect game.say(line) == answer
-    expect game.crow == plain.crow and game.bites == plain.bites
+
+    var game = copy start
+    if thing is :cheese and line == turned_around {  // Rule 7 doesn't spare this cheese.
+      expect game.say(line).contains("like what?")
+      expect game.crow == start.crow and game.bites == start.bites
+    } else {
+      expect game.say(line) == answer
+      expect game.crow == plain.crow and game.bites == plain.bites
+    }
   }
 }
 
