@@ -1,9 +1,7 @@
 # Notes
 
 ## Open questions
-1. Should rule 7 outrank rule 9 where a word for cheese leads up to its thing? It does, so "like a
-   silver cheese knife" is a dagger, and "as cheddar gold as the sun" is the sun. With an unknown
-   word in its place, they'd be silver and gold, and mixed.
+None.
 
 ## Rules that must always hold
 1. She only reads into a compliment a quality that the thing really has in her vocabulary,
@@ -43,7 +41,12 @@
      "thou art" that gives the line its feature is such a word.
 
    She never passes over the thing that rule 7 gives, or a word by which that rule finds it: one in
-   the same row, or the thing after an "as" that doesn't count.
+   the same row, or the thing after an "as" that doesn't count. So "like a silver cheese knife" is
+   a dagger, and "as cheddar gold as the sun" is the sun.
+10. With `--rival`, the fox's share and the magpie's always add up to her glory.
+11. The magpie gets the cheese exactly when she sings and his share is larger.
+12. Rules 1 to 5 hold for the magpie's compliments too, and between his and the fox's.
+13. Whatever her insecurities, the fox can beat the magpie with the cheese whole.
 
 In rules 7 to 9, a link is "is", "are", "like", "as" or "than". A feature has a "your" if it's the
 first after "your", "thy" or "thine", with no link between, and no turn to someone else. The feature
@@ -80,7 +83,8 @@ to someone else at "my", "his", "her", "its", "our" or "their", or at an "I", "h
 - If "like", "as" or "than" follows the feature, and a thing follows that, words for things between
   the feature and that word aren't images: she doesn't read them, and they don't mix the metaphor.
   But if "a", "an" or "the" stands between the feature and one of them, they all are.
-- An insult or a contradiction makes her eat half of the cheese that's left. It never runs out.
+- An insult or a contradiction by the fox makes her eat half of the cheese that's left, whoever's
+  compliment is struck out. It never runs out. The magpie's cost no cheese.
 - Two words for the same feature are one feature.
 - A comma or any of `;:.!?—…` reads the same with or without a space after it.
 - A line that's negated or lacks a word that she knows costs nothing.
@@ -88,3 +92,24 @@ to someone else at "my", "his", "her", "its", "our" or "their", or at an "I", "h
   "nothing", "nowhere", "neither", "nor", "unlike", "cannot", or a word such as "isn't", with or
   without its apostrophe.
 - The game ends with her song, `quit` or the end of input, and exits with 0.
+
+### With `--rival`
+- The magpie takes a turn after each line of the fox's that gets a score line, even a repeat or one
+  in which nothing carries over, unless she has sung. Commands and refused lines give him none.
+- He considers the things in the realm of the one that the fox just offered, except that one and any
+  that she has taken a reading of, from either of them. A further thing in a line, or one of which
+  nothing carried over, hasn't been read.
+- He values a thing for a feature by the worth of its first quality that can be said of that feature.
+  It must be above 0.
+- Among the features that have such a thing, he takes the one with the fewest readings so far, struck
+  out or not, and then the thing that he values most for it. Ties go by the order of `mirror` and of
+  `things`. If he has no choice, he's lost for words.
+- She reads and scores his compliment as if the fox had typed it, with the same memory, mood,
+  insecurities and portrait. So his comparison in the fox's mouth is a repeat.
+- She makes no comparison about him, and uses up no retort. She calls him "magpie" wherever she'd say
+  "fox" to the fox, and the magpie "in that elm" is a jackdaw, whoever she's answering.
+- When one contradicts the other, she says "But the fox likened" or "But the magpie likened".
+- Each belief, with all that it scored, belongs to whoever put it in her portrait. Saying it again
+  doesn't transfer it. A contradiction takes it back from its owner, whoever spoke.
+- Every score line ends with both shares, which can be negative, and the mirror marks his beliefs.
+- She sings on either's turn. If the shares are equal, the cheese is the fox's.
