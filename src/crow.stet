@@ -1,6 +1,7 @@
 // The crow's memory and self-portrait, and what each compliment does to them.
 import ./compliments { Compliment }
 import ./features { Feature }
+import ./flatterers { Flatterer }
 import ./insecurities { Insecurity }
 import ./qualities { Quality, are_antonyms }
 import ./readings { Leanings, Mood, Reading }
@@ -12,11 +13,11 @@ const reassurance_bonus = 2
 
 pub type Gain = Int where -3 <= it <= 3 + reassurance_bonus
 
-// One thing that she believes about herself.
-pub data Stroke { reading: Reading, glory: Gain }
+// One thing that she believes about herself. It belongs to whoever put it in her portrait.
+pub data Stroke { reading: Reading, glory: Gain, owner: Flatterer }
 
-// What a reading does to the portrait. A contradiction holds the earlier reading that it cancels.
-pub type Effect = painted(Gain) | already_known | contradicted(Reading)
+// What a reading does to the portrait. A contradiction holds the belief that it strikes out.
+pub type Effect = painted(Gain) | already_known | contradicted(Stroke)
 
 // How a reading touched one of her insecurities. She confides it the first time that it's touched.
 pub type Nerve = confided(Insecurity) | lingering(Insecurity) | reassured(Insecurity)
@@ -24,7 +25,13 @@ pub type Nerve = confided(Insecurity) | lingering(Insecurity) | reassured(Insecu
 // A fault of style. It holds the thing that clashes, or the feature that had this image first.
 pub type Flaw = mixed_metaphor(Thing) | secondhand(Feature)
 
-pub data Reception { reading: Reading, effect: Effect, nerve: Nerve?, flaw: Flaw? }
+pub data Reception {
+  speaker: Flatterer,
+  reading: Reading,
+  effect: Effect,
+  nerve: Nerve?,
+  flaw: Flaw?,
+}
 
 pub type Verdict = repeated | misfit | received(Reception)
 
@@ -65,6 +72,11 @@ pub fn Crow.glory(self) -> Int {
   claim result == @portrait.sum(stroke => stroke.glory)
 
   @portrait.sum(stroke => Int(stroke.glory))
+}
+
+// The part of her glory that she owes to this flatterer.
+pub fn Crow.share(self, flatterer: Flatterer) -> Int {
+  @portrait.sum(stroke => if stroke.owner == flatterer { Int(stroke.glory) } else { 0 })
 }
 
 pub fn Crow.will_sing(self) -> Bool { @glory() >= glory_to_sing }
@@ -132,7 +144,7 @@ fn gain(reading: Reading, nerve: Nerve?, flaw: Flaw?) -> Gain {
   if nerve is some(:reassured(_)) { earned + reassurance_bonus } else { earned }
 }
 
-fn Crow.absorb(edit self, reading: Reading, glory: Gain) -> Effect {
+fn Crow.absorb(edit self, reading: Reading, glory: Gain, speaker: Flatterer) -> Effect {
   proved require (glory < 0) == (reading.worth() < 0)
   proved require every earlier in @heard {
     earlier.feature != reading.feature or earlier.thing != reading.thing
@@ -141,10 +153,10 @@ fn Crow.absorb(edit self, reading: Reading, glory: Gain) -> Effect {
   @heard.push(reading)
   if @find_stroke(reading.feature, reading.quality) is not none { return :already_known }
   if @find_stroke(reading.feature, reading.quality.opposite) is some(at) {
-    return :contradicted(@portrait.remove(at).reading)
+    return :contradicted(@portrait.remove(at))
   }
 
-  @portrait.push(Stroke { reading, glory })
+  @portrait.push(Stroke { reading, glory, owner: speaker })
   :painted(glory)
 }
 
@@ -209,7 +221,7 @@ pub spec fn is_scored(before: Crow, after: Crow, compliment: Compliment, reading
     and after.glory() == before.glory() + stroke.glory
 }
 
-pub fn Crow.hear(edit self, compliment: Compliment) -> Verdict {
+pub fn Crow.hear(edit self, compliment: Compliment, speaker: Flatterer = :fox) -> Verdict {
   // She reads the compliment that was paid, by a quality that its thing has.
   claim if result is :received(reception) {
     is_reading_of(reception.reading, compliment)
@@ -234,7 +246,7 @@ pub fn Crow.hear(edit self, compliment: Compliment) -> Verdict {
 
   // She complains only of an earlier compliment that gave this feature the opposite quality.
   claim if result is :received(reception) and reception.effect is :contradicted(earlier) {
-    (old @heard).has(earlier) and are_opposed(earlier, reception.reading)
+    (old @heard).has(earlier.reading) and are_opposed(earlier.reading, reception.reading)
   }
 
   // She misses no contradiction of what she still believes.
@@ -292,6 +304,6 @@ pub fn Crow.hear(edit self, compliment: Compliment) -> Verdict {
   reading = readings.interpret(compliment, leanings) else return :misfit
   nerve = @nerve_touched(reading)
   flaw = @flaw_in(compliment)
-  effect = @absorb(reading, gain(reading, nerve, flaw))
-  :received(Reception { reading, effect, nerve, flaw })
+  effect = @absorb(reading, gain(reading, nerve, flaw), speaker)
+  :received(Reception { speaker, reading, effect, nerve, flaw })
 }

@@ -1,9 +1,11 @@
 import ./compliments
 
-fn Crow.tell(edit self, line: Str) -> Verdict { @hear(compliments.parse(line)) }
+fn Crow.tell(edit self, line: Str, speaker: Flatterer = :fox) -> Verdict {
+  @hear(compliments.parse(line), speaker)
+}
 
-fn Crow.receive(edit self, line: Str) -> Reception {
-  :received(reception) = @tell(line) else panic("she should have read it")
+fn Crow.receive(edit self, line: Str, speaker: Flatterer = :fox) -> Reception {
+  :received(reception) = @tell(line, speaker) else panic("she should have read it")
   reception
 }
 
@@ -32,7 +34,12 @@ test "a feature has each quality only once" {
 
 test "opposite qualities for one feature cancel each other" {
   var crow = Crow([])
-  bright = crow.receive("your eyes are like stars").reading
+  bright = Stroke {
+    reading: crow.receive("your eyes are like stars").reading,
+    glory: 3,
+    owner: :fox,
+  }
+
   expect crow.receive("your eyes are like the night").effect == :contradicted(bright)
   expect crow.portrait.is_empty()
 
@@ -79,7 +86,12 @@ test "she hears the worst about a sore feature until she's reassured" {
 
 test "a cure that contradicts an earlier compliment doesn't reassure her" {
   var crow = Crow([:hoarse])
-  rough = crow.receive("your voice is like gravel").reading
+  rough = Stroke {
+    reading: crow.receive("your voice is like gravel").reading,
+    glory: -3,
+    owner: :fox,
+  }
+
   smooth = crow.receive("your voice is like marble")
   expect smooth.effect == :contradicted(rough) and smooth.nerve == :lingering(:hoarse)
   expect crow.receive("your voice is like a pearl").nerve == :reassured(:hoarse)
@@ -133,4 +145,32 @@ test "an insult that she'd have found without her grudge does sting" {
   _ = crow.tell("your beak is like a hammer")
   expect crow.receive("your voice is as cold as a river").reading.quality == :cold
   expect crow.receive("your mind is like a star").reading.quality == :tiny
+}
+
+fn Crow.shares(self) -> (Int, Int) { (@share(:fox), @share(:magpie)) }
+
+test "a belief, with its bonus, stays with whoever put it there" {
+  var crow = Crow([:hoarse])
+  _ = crow.tell("your eyes are like stars")
+  expect crow.receive("your voice is like silk", :magpie).effect == :painted(4)
+  expect crow.shares() == (3, 4)
+
+  expect crow.tell("your voice is like silk") == :repeated
+  expect crow.receive("your voice is like satin").effect == :already_known
+  expect crow.shares() == (3, 4)
+}
+
+test "a contradiction takes a belief back from its owner, whoever spoke" {
+  (owner, speaker) = (each(Flatterer.all), each(Flatterer.all))
+  (belief, glory, denial) =
+    each(("the sun", 2, "like the night"), ("gravel", -3, "as smooth as chocolate"))
+  var crow = Crow([])
+  _ = crow.tell("your feet are like a swan", :fox)
+  _ = crow.tell("your wings are like the wind", :magpie)
+  _ = crow.tell("your voice is like {belief}", owner)
+  expect crow.share(owner) == 3 + glory
+
+  effect = crow.receive("your voice is {denial}", speaker).effect
+  expect effect is :contradicted(struck) and struck.owner == owner
+  expect crow.shares() == (3, 3)
 }

@@ -1,7 +1,7 @@
 // What the crow says. The rules are elsewhere, and this only puts their results into words.
 import ./asides { aside }
 import ./compliments { Compliment, Muddle }
-import ./crow { Flaw, Nerve, Reception }
+import ./crow { Flaw, Nerve, Reception, Stroke }
 import ./features { Feature }
 import ./prose { capitalized, listed }
 import ./readings { Reading }
@@ -96,7 +96,7 @@ fn reaction(reception: Reception, turn: Size) -> Text {
       exclamations[turn % exclamations.size]
     }
     :already_known => "But we had established that."
-    :contradicted(earlier) =>
+    :contradicted(Stroke { reading: earlier, .. }) =>
       "But you likened my {earlier.feature.name} to {earlier.thing.phrase()}, and that meant "
         + "{earlier.quality.name}. A contradiction, fox! I shall believe neither."
   }
