@@ -57,7 +57,7 @@ fn Game.flatter(edit self, compliment: Compliment) -> List<Text> {
   var answer: List<Text> = match verdict {
     :repeated => [speech.on_repeat(compliment)]
     :misfit => [speech.on_misfit(compliment)]
-    :received(reception) => speech.on_reception(compliment, reception, @crow.heard.size)
+    :received(reception) => speech.on_reception(compliment, reception, @crow.heard.size, false)
   }
 
   answer.push(speech.on_fox(@repertoire.answer(verdict, compliment.thing)))

@@ -3,22 +3,25 @@ import ./asides { aside }
 import ./compliments { Compliment, Muddle }
 import ./crow { Flaw, Nerve, Reception, Stroke }
 import ./features { Feature }
+import ./flatterers { Flatterer }
 import ./prose { capitalized, listed }
 import ./readings { Reading }
 import ./retorts { Retort }
 import ./things { Thing }
 
-const raptures: [Str] = [
-  "Oh! Oh, that is going on my tombstone.",
-  "At last, a critic.",
-  "I must sit down. I am sitting down.",
-  "Petrarch never did as much for Laura.",
-  "Say it louder, there's a magpie in that elm.",
-  "How lonely it has been, being the only one who knew.",
-  "I would blush, if it showed.",
-]
+fn raptures(has_rival: Bool) -> List<Text> {
+  [
+    "Oh! Oh, that is going on my tombstone.",
+    "At last, a critic.",
+    "I must sit down. I am sitting down.",
+    "Petrarch never did as much for Laura.",
+    "Say it louder, there's a {if has_rival { "jackdaw" } else { "magpie" }} in that elm.",
+    "How lonely it has been, being the only one who knew.",
+    "I would blush, if it showed.",
+  ]
+}
 
-const approvals: [Str] = [
+const approvals: List<Text> = [
   "I have often thought so.",
   "One tries.",
   "It will do for a footnote.",
@@ -26,12 +29,18 @@ const approvals: [Str] = [
   "You may continue.",
 ]
 
-const affronts: [Str] = [
+const affronts: List<Text> = [
   "Well. I did ask.",
   "I have had kinder notices from scarecrows.",
   "I shall remember that in my memoirs.",
   "Et tu, fox?",
 ]
+
+// Her asides and exclamations are written for the fox. Where one addresses him, a comma comes
+// first.
+fn addressed(words: Str, listener: Flatterer) -> Text {
+  words.replace(", fox", ", {listener.name}")
+}
 
 // "A river is flowing, cold and endless."
 fn definition(thing: Thing) -> Text {
@@ -39,7 +48,9 @@ fn definition(thing: Thing) -> Text {
   "{capitalized(thing.phrase())} {verb} {listed(thing.qualities.map(quality => "{quality.name}"))}."
 }
 
-fn musing(thing: Thing) -> Text { "{capitalized(thing.phrase())}! {aside(thing)}" }
+fn musing(thing: Thing, listener: Flatterer) -> Text {
+  "{capitalized(thing.phrase())}! {addressed(aside(thing), listener)}"
+}
 
 // "my voice is"
 fn my(feature: Feature) -> Text { "my {feature.name} {feature.verb}" }
@@ -52,7 +63,7 @@ pub fn on_muddle(muddle: Muddle) -> Text {
     :no_thing(feature) =>
       "Yes? {capitalized(my(feature))} like what? It must be something that I have read about. "
         + "Say \"things\", and I shall be delighted to list them."
-    :no_feature(thing) => "{musing(thing)} {definition(thing)} But is that my {features}?"
+    :no_feature(thing) => "{musing(thing, :fox)} {definition(thing)} But is that my {features}?"
     :several_features => "One part of me at a time, fox. I like to savor."
     :negated => "Shakespeare may say what a lady is not like. You will say what she is like."
   }
@@ -89,16 +100,26 @@ fn conclusion(reading: Reading) -> Text {
 }
 
 // She goes through her exclamations by turns.
-fn reaction(reception: Reception, turn: Size) -> Text {
+fn reaction(reception: Reception, turn: Size, has_rival: Bool) -> Text {
+  speaker = reception.speaker
   match reception.effect {
     :painted(gain) => {
-      exclamations = if gain >= 3 { raptures } else if gain >= 0 { approvals } else { affronts }
-      exclamations[turn % exclamations.size]
+      exclamations = if gain >= 3 {
+        raptures(has_rival)
+      } else if gain >= 0 {
+        approvals
+      } else {
+        affronts
+      }
+
+      addressed(exclamations[turn % exclamations.size], speaker)
     }
     :already_known => "But we had established that."
-    :contradicted(Stroke { reading: earlier, .. }) =>
-      "But you likened my {earlier.feature.name} to {earlier.thing.phrase()}, and that meant "
-        + "{earlier.quality.name}. A contradiction, fox! I shall believe neither."
+    :contradicted(Stroke { reading: earlier, owner, .. }) => {
+      who: Text = if owner == speaker { "you" } else { "the {owner.name}" }
+      "But {who} likened my {earlier.feature.name} to {earlier.thing.phrase()}, and that meant "
+        + "{earlier.quality.name}. A contradiction, {speaker.name}! I shall believe neither."
+    }
   }
 }
 
@@ -124,7 +145,12 @@ fn confession(nerve: Nerve) -> Text {
 }
 
 // Returns a paragraph for each thought.
-pub fn on_reception(compliment: Compliment, reception: Reception, turn: Size) -> List<Text> {
+pub fn on_reception(
+  compliment: Compliment,
+  reception: Reception,
+  turn: Size,
+  has_rival: Bool,
+) -> List<Text> {
   claim any paragraph in result { states(paragraph, reception.reading) }
 
   reading = reception.reading
@@ -133,7 +159,7 @@ pub fn on_reception(compliment: Compliment, reception: Reception, turn: Size) ->
   opener = if reception.flaw is some(flaw) {
     criticism(flaw, reading.thing)
   } else {
-    musing(reading.thing)
+    musing(reading.thing, reception.speaker)
   }
 
   var reasoning = definition(reading.thing)
@@ -141,7 +167,7 @@ pub fn on_reception(compliment: Compliment, reception: Reception, turn: Size) ->
     reasoning += " You say {meant.name}, but the author is dead."
   }
 
-  var feelings = reaction(reception, turn)
+  var feelings = reaction(reception, turn, has_rival)
   if reception.nerve is some(nerve) { feelings += " {confession(nerve)}" }
 
   [opener, "{reasoning} {conclusion(reading)}", feelings]
