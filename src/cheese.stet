@@ -1,9 +1,16 @@
-// The stakes. When she's upset she eats half of what's left, so there's always some to win.
-import ./crow { Verdict }
+// The stakes. When the fox upsets her she eats half of what's left, so there's always some to win.
+import ./crow { Crow, Verdict }
+import ./flatterers { Flatterer }
 
 pub fn provokes_bite(verdict: Verdict) -> Bool {
   :received(reception) = verdict else return false
-  reception.reading.worth() < 0 or reception.effect is :contradicted(_)
+  is_upset = reception.reading.worth() < 0 or reception.effect is :contradicted(_)
+  is_upset and reception.speaker is :fox
+}
+
+// Who gets the cheese when she sings. A tie goes to the fox.
+pub fn winner(crow: Crow) -> Flatterer {
+  if crow.share(:magpie) > crow.share(:fox) { :magpie } else { :fox }
 }
 
 pub table remnant(bites: Int) -> Str {

@@ -1,6 +1,6 @@
 // The narrator's part: the set pieces that open and close the fable.
 import ./cheese
-import ./crow { Crow, glory_to_sing }
+import ./crow { Crow, Stroke, glory_to_sing }
 import ./features { Feature }
 import ./prose { capitalized, listed, signed }
 import ./readings { Reading }
@@ -44,11 +44,17 @@ pub fn vocabulary() -> List<Text> {
   })
 }
 
+// "sweet as a siren (+3, magpie)"
+fn reflection(stroke: Stroke) -> Text {
+  mark = if stroke.owner is :magpie { ", magpie" } else { "" }
+  "{simile(stroke.reading)} ({signed(stroke.glory)}{mark})"
+}
+
 pub fn mirror(crow: Crow) -> List<Text> {
   var paragraphs: List<Text> = ["Her self-portrait, with {crow.glory()} glory of {glory_to_sing}:"]
   for feature in Feature.all {
     strokes = crow.portrait.filter(stroke => stroke.reading.feature == feature)
-    beliefs = strokes.map(stroke => "{simile(stroke.reading)} ({signed(stroke.glory)})")
+    beliefs = strokes.map(reflection)
     paragraphs.push(
       "- {feature.name}: {if beliefs.is_empty() { "unsung" } else { beliefs.join(", ") }}"
     )
@@ -80,6 +86,18 @@ fn verses(crow: Crow) -> List<Text> {
   })
 }
 
+fn ending(crow: Crow, bites: Int) -> List<Text> {
+  fall = "Down falls {cheese.remnant(bites)}"
+  match cheese.winner(crow) {
+    :fox => ["{fall}, and you are under it.", "", "Moral: {cheese.moral(bites)}"]
+    :magpie => [
+      "{fall}, and the magpie has it before it lands.",
+      "",
+      "Moral: There is always a smoother tongue.",
+    ]
+  }
+}
+
 pub fn song(crow: Crow, bites: Int) -> List<Text> {
   // She sings only when her self-portrait is glorious enough.
   proved require crow.portrait.sum(stroke => Int(stroke.glory)) >= 24
@@ -91,11 +109,6 @@ pub fn song(crow: Crow, bites: Int) -> List<Text> {
     "",
   ]
   paragraphs += verses(crow)
-  paragraphs + [
-    "~ CAW!",
-    "",
-    "Down falls {cheese.remnant(bites)}, and you are under it.",
-    "",
-    "Moral: {cheese.moral(bites)}",
-  ]
+  paragraphs += ["~ CAW!", ""]
+  paragraphs + ending(crow, bites)
 }
