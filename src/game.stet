@@ -2,12 +2,15 @@
 import ./cheese
 import ./compliments { Compliment }
 import ./crow { Crow, Verdict, glory_to_sing, is_reading_of, is_scored }
+import ./flatterers { Flatterer }
 import ./insecurities { Insecurity }
 import ./layout { narrated, spoken }
+import ./magpie
 import ./prose { signed }
 import ./retorts { Repertoire }
 import ./scenes
 import ./speech
+import ./things { Thing }
 
 const punctuation = ascii_set(" \t.!\"")
 
@@ -27,43 +30,48 @@ fn command_in(line: Str) -> Command? {
 pub type Game {
   crow: Crow,
   repertoire: Repertoire,
+  has_rival: Bool,
   bites: Int = 0,
   pub readonly is_over: Bool = false,
 }
   // The game never goes on once her portrait is glorious enough.
   claim @is_over or @crow.glory() < 24
 
-pub fn Game.new(take insecurities: List<Insecurity>, seed: u64) -> Game {
+pub fn Game.new(take insecurities: List<Insecurity>, seed: u64, has_rival: Bool = false) -> Game {
   claim result.crow.heard.is_empty() and result.bites == 0 and not result.is_over
 
-  Game { crow: Crow(insecurities), repertoire: Repertoire(seed) }
+  Game { crow: Crow(insecurities), repertoire: Repertoire(seed), has_rival }
 }
 
-pub fn Game.opening(self) -> List<Text> { narrated(scenes.opening(@crow)) }
+pub fn Game.opening(self) -> List<Text> { narrated(scenes.opening(@crow, @has_rival)) }
 
-fn score_line(verdict: Verdict, glory_before: Int, glory: Int) -> Text {
+fn score_line(verdict: Verdict, glory_before: Int, crow: Crow, has_rival: Bool) -> Text {
   summary: Text = match verdict {
     :repeated => "repeated"
     :misfit => "nothing carries over"
     :received(reception) => "{reception.reading.feature.name}: {reception.reading.quality.name}"
   }
 
-  "[{summary} | {signed(glory - glory_before)} | glory {glory} of {glory_to_sing}]"
+  glory = crow.glory()
+  shares = if has_rival { " | fox {crow.share(:fox)}, magpie {crow.share(:magpie)}" } else { "" }
+  "[{summary} | {signed(glory - glory_before)} | glory {glory} of {glory_to_sing}{shares}]"
 }
 
-fn Game.flatter(edit self, compliment: Compliment) -> List<Text> {
+fn Game.flatter(edit self, compliment: Compliment, speaker: Flatterer) -> List<Text> {
   glory_before = @crow.glory()
-  verdict = @crow.hear(compliment)
+  verdict = @crow.hear(compliment, speaker)
   var answer: List<Text> = match verdict {
     :repeated => [speech.on_repeat(compliment)]
     :misfit => [speech.on_misfit(compliment)]
-    :received(reception) => speech.on_reception(compliment, reception, @crow.heard.size, false)
+    :received(reception) => speech.on_reception(compliment, reception, @crow.heard.size, @has_rival)
   }
 
-  answer.push(speech.on_fox(@repertoire.answer(verdict, compliment.thing)))
+  if speaker is :fox {
+    answer.push(speech.on_fox(@repertoire.answer(verdict, compliment.thing)))
+  }
 
   var lines = spoken(answer)
-  lines.push(score_line(verdict, glory_before, @crow.glory()))
+  lines.push(score_line(verdict, glory_before, @crow, @has_rival))
   if cheese.provokes_bite(verdict) {
     @bites += 1
     lines += narrated([scenes.bite(@bites)])
@@ -77,9 +85,17 @@ fn Game.flatter(edit self, compliment: Compliment) -> List<Text> {
   lines
 }
 
+fn Game.let_magpie_speak(edit self, offered: Thing) -> List<Text> {
+  compliment = magpie.choose(@crow.heard, offered) else return ["", "The magpie is lost for words."]
+  lines: List<Text> = ["", "Magpie: {magpie.words_for(compliment)}"]
+  lines + @flatter(compliment, :magpie)
+}
+
 fn Game.converse(edit self, line: Str) -> List<Text> {
   compliment = compliments.parse(line) catch muddle { return spoken([speech.on_muddle(muddle)]) }
-  @flatter(compliment)
+  var lines = @flatter(compliment, :fox)
+  if @has_rival and not @is_over { lines += @let_magpie_speak(compliment.thing) }
+  lines
 }
 
 // Whether the comparison is new, and has a quality that can be said of the feature.

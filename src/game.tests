@@ -3,7 +3,6 @@ import sim
 import ./features { Feature }
 import ./qualities { Quality }
 import ./referee { Referee }
-import ./things { Thing }
 
 // The whole answer, with its wrapping undone.
 fn Game.say(edit self, line: Str) -> Text { @respond(line).map(row => "{row.trim()}").join(" ") }

@@ -6,7 +6,8 @@ import ./insecurities
 
 // Flatter a well-read crow until she sings.
 data Options {
-  seed: u64?,  // meet the same crow each time, instead of a random one
+  seed: u64?,   // meet the same crow each time, instead of a random one
+  rival: Bool,  // take turns with a magpie, who wins the cheese if he gives her more glory
 }
 
 Options is cli.Cli
@@ -17,8 +18,8 @@ fn show(lines: [Text]) {
   Console.print("")
 }
 
-fn play(seed: u64) {
-  var game = Game(insecurities.draw(seed), seed), input = io.stdin()
+fn play(seed: u64, has_rival: Bool) {
+  var game = Game(insecurities.draw(seed), seed, has_rival), input = io.stdin()
   show(game.opening())
   while not game.is_over and input.read_line() is some(line) {
     show(game.respond(line.utf8_lossy()))
@@ -28,6 +29,6 @@ fn play(seed: u64) {
 fn main() -> u8 {
   options = cli.read<Options>("crow") catch e { return cli.report(e) }
   seed = options.seed else Random.bytes(8).load_le64(0)
-  play(seed) catch e { return io.report(1, "crow: {e}") }
+  play(seed, options.rival) catch e { return io.report(1, "crow: {e}") }
   0
 }

@@ -41,17 +41,21 @@ fn typed(move: Move) -> Text {
 }
 
 // The claims stop at `Game.respond`, and this carries them on to the screen.
-test "it prints the game's answer to each line, until the game ends" (seed: u64, moves: List<Move>)
-    with scenarios {
+test "it prints the game's answer to each line, until the game ends" (
+  seed: u64,
+  has_rival: Bool,
+  moves: List<Move>,
+) with scenarios {
   lines = (moves + moves).map(typed) + ["quit", "help"]
-  var game = Game(insecurities.draw(seed), seed)
+  var game = Game(insecurities.draw(seed), seed, has_rival)
   var expected = game.opening().join("\n") + "\n\n"
   for line in lines {
     if not game.is_over { expected += game.respond(line).join("\n") + "\n\n" }
   }
 
   scenarios.run(main, autostart: false, () => {
-    ended = run_command("--seed {seed}", input: lines.join("\n"))
+    ended =
+      run_command("--seed {seed}{if has_rival { " --rival" } else { "" }}", input: lines.join("\n"))
     expect ended.stdout == expected and ended.exit_code == 0
   })
 }

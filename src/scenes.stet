@@ -6,9 +6,9 @@ import ./prose { capitalized, listed, signed }
 import ./readings { Reading }
 import ./things { Realm, Thing }
 
-pub fn opening(crow: Crow) -> List<Text> {
+pub fn opening(crow: Crow, has_rival: Bool) -> List<Text> {
   tells = listed(crow.insecurities.map(insecurity => "{insecurity.tell}"))
-  [
+  var paragraphs: List<Text> = [
     "COMPLIMENTS FOR A CROW",
     "",
     "You are a fox. On a branch above you sits a crow, with a cheese in her beak and a whole "
@@ -19,6 +19,14 @@ pub fn opening(crow: Crow) -> List<Text> {
       + "you meant. When her self-portrait has {glory_to_sing} glory, she will sing. "
       + "You can also type: things, mirror, help, quit.",
   ]
+  if has_rival {
+    paragraphs += [
+      "",
+      "A magpie lands beside her. If he gives her more glory than you do, the cheese is his.",
+    ]
+  }
+
+  paragraphs
 }
 
 pub fn help() -> List<Text> {
