@@ -141,3 +141,223 @@ test "the magpie has a turn after each repeat, until he's lost for words" {
     The magpie is lost for words.
     """
 }
+
+test "the fox's image tilts the magpie's, whose insult costs no cheese but stings her" {
+  lines: [Str] = ["your feathers are like marble", "your voice is like a hearth", "mirror"]
+  expect transcript(lines) == """
+    Crow: Marble! Not even that outlives a rhyme, says the rhymer.
+          Marble is smooth, cold and heavy. So my feathers are smooth.
+          One tries.
+          Your nature is like spring, fox: sweet, of course, not fickle.
+    [feathers: smooth | +2 | glory 2 of 24 | fox 2, magpie 0]
+
+    Magpie: Your voice is like crystal.
+    Crow: Crystal! People look into it and see what they paid for.
+          Crystal is clear, frail and cold. And with marble still in my ears, I
+          take it that my voice is cold.
+          I shall remember that in my memoirs.
+    [voice: cold | -2 | glory 0 of 24 | fox 2, magpie -2]
+
+    Crow: Both crystal and a hearth? One from the quarry and one from the
+          fireside? That is a mixed metaphor.
+          A hearth is warm, tame and steady. After that insult, I know very well
+          which you mean: my voice is tame.
+          Et tu, fox?
+          Your hopes of lunch are like a gazelle, fox: frail, and certainly not
+          graceful.
+    [voice: tame | -1 | glory -1 of 24 | fox 1, magpie -2]
+    She consoles herself with exactly half of the cheese. She has read Zeno.
+
+    Magpie: Your eyes are like a flame.
+    Crow: A flame! Moths speak highly of it, briefly.
+          A flame is bright, fickle and graceful. Oh, don't spare me. I have heard
+          the whispers. You mean that my eyes are fickle.
+          Well. I did ask. A poet once called my eyes cold, you know. Nobody ever
+          says warm. Not that I think about it.
+    [eyes: fickle | -1 | glory -2 of 24 | fox 1, magpie -3]
+
+    Her self-portrait, with -2 glory of 24:
+    - voice: cold as crystal (-2, magpie), tame as a hearth (-1)
+    - feathers: smooth as marble (+2)
+    - eyes: fickle as a flame (-1, magpie)
+    - beak: unsung
+    - wings: unsung
+    - feet: unsung
+    - mind: unsung
+    - heart: unsung
+    - bearing: unsung
+    """
+}
+
+test "the magpie's contradiction takes a belief from the fox, and costs no cheese" {
+  lines: [Str] = [
+    "your feathers are like a star",
+    "your eyes are like a hearth",
+    "your voice is like honey",
+    "your feet are like a lemon",
+    "your beak is like a wave",
+    "your voice is like gold",
+    "your mind is like a spark",
+  ]
+  expect transcript(lines) == """
+    Crow: A star! Keats wished to be as steadfast, and coughed.
+          A star is bright, tiny and steady. So my feathers are bright.
+          One tries.
+          Your nature is like spring, fox: sweet, of course, not fickle.
+    [feathers: bright | +2 | glory 2 of 24 | fox 2, magpie 0]
+
+    Magpie: Your voice is like the sun.
+    Crow: The sun! Juliet got that one too, and look how she ended.
+          The sun is bright, warm and vast. So my voice is bright.
+          It will do for a footnote.
+    [voice: bright | +2 | glory 4 of 24 | fox 2, magpie 2]
+
+    Crow: A hearth! Hestia's department. She never got out much.
+          A hearth is warm, tame and steady. So my eyes are warm.
+          Petrarch never did as much for Laura. And to think that I lay awake
+          because a poet said cold! Excuse me. There is something in my eye.
+          Your prose is like a willow, fox: flowing, of course, not frail.
+    [eyes: warm | +4 | glory 8 of 24 | fox 6, magpie 2]
+
+    Magpie: Your beak is like fire.
+    Crow: Fire! Prometheus stole it, and a bird dined well on the consequences.
+          Fire is warm, wild and bright. So my beak is bright.
+          You may continue.
+    [beak: bright | +1 | glory 9 of 24 | fox 6, magpie 3]
+
+    Crow: Both the sun and honey? One from the heavens and one from the larder?
+          That is a mixed metaphor.
+          Honey is sweet, slow and smooth. So my voice is sweet.
+          I have often thought so.
+          Your meaning is like a puddle, fox: murky, and certainly not glossy.
+    [voice: sweet | +1 | glory 10 of 24 | fox 7, magpie 3]
+
+    Magpie: Your wings are like chocolate.
+    Crow: Chocolate! Montezuma took fifty cups a day.
+          Chocolate is dark, sweet and smooth. And with honey still in my ears, I
+          take it that my wings are smooth.
+          One tries.
+    [wings: smooth | +1 | glory 11 of 24 | fox 7, magpie 4]
+
+    Crow: A lemon! Goethe knew the land where it blooms, and wouldn't stop asking.
+          A lemon is sour, bright and sharp. So my feet are sharp.
+          Oh! Oh, that is going on my tombstone. A wren once called my feet heavy,
+          you know. Nobody ever says airy. Not that I think about it.
+          Your manners are like a rainbow, fox: graceful, of course, not fleeting.
+    [feet: sharp | +3 | glory 14 of 24 | fox 10, magpie 4]
+
+    Magpie: Your mind is like wine.
+    Crow: Wine! There's truth in it, which may be why you seem so sober.
+          Wine is deep, sour and ancient. And with a lemon still in my ears, I
+          take it that my mind is sour.
+          Well. I did ask.
+    [mind: sour | -1 | glory 13 of 24 | fox 10, magpie 3]
+
+    Crow: Both fire and a wave? One from the fireside and one from the water? That
+          is a mixed metaphor.
+          A wave is strong, fleeting and flowing. So my beak is strong.
+          You may continue.
+          Your education is like satin, fox: shallow, and certainly not smooth.
+    [beak: strong | +1 | glory 14 of 24 | fox 11, magpie 3]
+
+    Magpie: Your heart is like the sea.
+    Crow: The sea! Wine-dark, says Homer, who can't have looked.
+          The sea is deep, endless, wild and cold. So my heart is deep.
+          I have often thought so.
+    [heart: deep | +2 | glory 16 of 24 | fox 11, magpie 5]
+
+    Crow: Both honey and gold? One from the larder and one from the quarry? That
+          is a mixed metaphor.
+          Gold is precious, heavy and bright. So my voice is precious.
+          One tries.
+          Your opinions are like a cloud, fox: fickle, and certainly not airy.
+    [voice: precious | +1 | glory 17 of 24 | fox 12, magpie 5]
+
+    Magpie: Your bearing is like silver.
+    Crow: Silver! Speech is that, and silence is golden. Note who has the cheese.
+          Silver is bright, precious and cold. Oh, don't spare me. I have heard
+          the whispers. You mean that my bearing is cold.
+          Well. I did ask. A swan once called my bearing lowly, you know. Nobody
+          ever says regal. Not that I think about it.
+    [bearing: cold | -2 | glory 15 of 24 | fox 12, magpie 3]
+
+    Crow: Both wine and a spark? One from the larder and one from the fireside?
+          That is a mixed metaphor.
+          A spark is swift, tiny and bright. After that insult, I know very well
+          which you mean: my mind is tiny.
+          I have had kinder notices from scarecrows.
+          Your hopes of lunch are like a gazelle, fox: frail, and certainly not
+          graceful.
+    [mind: tiny | -3 | glory 12 of 24 | fox 9, magpie 3]
+    She consoles herself with exactly half of the cheese. She has read Zeno.
+
+    Magpie: Your feathers are like coal.
+    Crow: Both a star and coal? One from the heavens and one from the fireside?
+          That is a mixed metaphor.
+          Coal is dark, common and hard. So my feathers are dark.
+          But the fox likened my feathers to a star, and that meant bright. A
+          contradiction, magpie! I shall believe neither.
+    [feathers: dark | -2 | glory 10 of 24 | fox 7, magpie 3]
+    """
+}
+
+test "the fox's contradiction takes a belief from the magpie, and costs cheese" {
+  lines: [Str] = [
+    "your feathers are like the sky",
+    "your mind is as clear as ice",
+    "your voice is like a shadow",
+    "mirror",
+  ]
+  expect transcript(lines) == """
+    Crow: The sky is vast, clear and endless. None of that can be said of my
+          feathers. Is this modern poetry?
+          Your meaning is like a puddle, fox: murky, and certainly not glossy.
+    [nothing carries over | +0 | glory 0 of 24 | fox 0, magpie 0]
+
+    Magpie: Your voice is like the sun.
+    Crow: The sun! Juliet got that one too, and look how she ended.
+          The sun is bright, warm and vast. So my voice is bright.
+          One tries.
+    [voice: bright | +2 | glory 2 of 24 | fox 0, magpie 2]
+
+    Crow: Ice! Dante keeps it for traitors. Flatterers get something worse.
+          Ice is cold, clear, smooth and hard. I shall take your word for it, this
+          once: my mind is clear.
+          I must sit down. I am sitting down.
+          Your nature is like spring, fox: sweet, of course, not fickle.
+    [mind: clear | +3 | glory 5 of 24 | fox 3, magpie 2]
+
+    Magpie: Your feathers are like rain.
+    Crow: Rain! It droppeth, we are told, like mercy. Chiefly on me.
+          Rain is soft, cold and drab. So my feathers are soft.
+          Petrarch never did as much for Laura.
+    [feathers: soft | +3 | glory 8 of 24 | fox 3, magpie 5]
+
+    Crow: A shadow! A dog I knew dropped his dinner for one. Imagine.
+          A shadow is dark, quiet and fleeting. So my voice is dark.
+          But the magpie likened my voice to the sun, and that meant bright. A
+          contradiction, fox! I shall believe neither.
+          Your education is like satin, fox: shallow, and certainly not smooth.
+    [voice: dark | -2 | glory 6 of 24 | fox 3, magpie 3]
+    She consoles herself with exactly half of the cheese. She has read Zeno.
+
+    Magpie: Your eyes are like the moon.
+    Crow: The moon! O, swear not by it. But you have.
+          The moon is bright, fickle and cold. Oh, don't spare me. I have heard
+          the whispers. You mean that my eyes are cold.
+          I have had kinder notices from scarecrows. A poet once called my eyes
+          cold, you know. Nobody ever says warm. Not that I think about it.
+    [eyes: cold | -2 | glory 4 of 24 | fox 3, magpie 1]
+
+    Her self-portrait, with 4 glory of 24:
+    - voice: unsung
+    - feathers: soft as rain (+3, magpie)
+    - eyes: cold as the moon (-2, magpie)
+    - beak: unsung
+    - wings: unsung
+    - feet: unsung
+    - mind: clear as ice (+3)
+    - heart: unsung
+    - bearing: unsung
+    """
+}
