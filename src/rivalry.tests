@@ -5,8 +5,12 @@ import ./insecurities
 fn new_game(has_rival: Bool = true) -> Game { Game(insecurities.draw(4), 4, has_rival) }
 
 fn transcript(lines: [Str]) -> Text {
-  var game = new_game()
-  lines.map(line => game.respond(line).join("\n")).join("\n\n")
+  var game = new_game(), turns = List<Text>()
+  for line in lines {
+    if not game.is_over { turns.push(game.respond(line).join("\n")) }
+  }
+
+  turns.join("\n\n")
 }
 
 test "the opening gains a last paragraph" {
@@ -359,5 +363,242 @@ test "the fox's contradiction takes a belief from the magpie, and costs cheese" 
     - mind: clear as ice (+3)
     - heart: unsung
     - bearing: unsung
+    """
+}
+
+test "the magpie can quiet an insecurity first, and has no turn once she has sung" {
+  lines: [Str] = [
+    "your bearing is like a queen",
+    "your wings are like a poem",
+    "your heart is like a drum",
+    "your mind is like crystal",
+  ]
+  expect transcript(lines) == """
+    Crow: A queen! Off with a head or two before breakfast. I see the appeal.
+          A queen is regal, stiff and cold. So my bearing is regal.
+          At last, a critic. And to think that I lay awake because a swan said
+          lowly! Excuse me. There is something in my eye.
+          Your nature is like spring, fox: sweet, of course, not fickle.
+    [bearing: regal | +5 | glory 5 of 24 | fox 5, magpie 0]
+
+    Magpie: Your voice is like a siren.
+    Crow: A siren! They were birds, originally. People forget.
+          A siren is sweet, wild and loud. So my voice is sweet.
+          I must sit down. I am sitting down.
+    [voice: sweet | +3 | glory 8 of 24 | fox 5, magpie 3]
+
+    Crow: A poem! It should not mean, but be. You, however, should mean.
+          A poem is graceful, deep and murky. So my wings are graceful.
+          Petrarch never did as much for Laura.
+          Your prose is like a willow, fox: flowing, of course, not frail.
+    [wings: graceful | +3 | glory 11 of 24 | fox 8, magpie 3]
+
+    Magpie: Your feathers are like ink.
+    Crow: Ink! I have drunk it, as it were.
+          Ink is dark, flowing and glossy. So my feathers are dark.
+          Say it louder, there's a jackdaw in that elm.
+    [feathers: dark | +3 | glory 14 of 24 | fox 8, magpie 6]
+
+    Crow: A drum! The emptiest member of the orchestra.
+          A drum is loud, steady and deep. So my heart is steady.
+          How lonely it has been, being the only one who knew.
+          Your manners are like a rainbow, fox: graceful, of course, not fleeting.
+    [heart: steady | +3 | glory 17 of 24 | fox 11, magpie 6]
+
+    Magpie: Your eyes are like a cello.
+    Crow: A cello! A violin that has suffered.
+          A cello is deep, warm and heavy. Can you mean... you do mean that my
+          eyes are warm.
+          I would blush, if it showed. And to think that I lay awake because a
+          poet said cold! Excuse me. There is something in my eye.
+    [eyes: warm | +4 | glory 21 of 24 | fox 11, magpie 10]
+
+    Crow: Crystal! People look into it and see what they paid for.
+          Crystal is clear, frail and cold. So my mind is clear.
+          Oh! Oh, that is going on my tombstone.
+          Your future is like a sword, fox: bright, of course, not cold.
+    [mind: clear | +3 | glory 24 of 24 | fox 14, magpie 10]
+
+    She contemplates her self-portrait, and sees that it would be selfish to keep
+    such a creature from the world. She throws back her head, and sings:
+
+    ~ O my voice, sweet as a siren!
+    ~ O my feathers, dark as ink!
+    ~ O my eyes, warm as a cello!
+    ~ O my wings, graceful as a poem!
+    ~ O my mind, clear as crystal!
+    ~ O my heart, steady as a drum!
+    ~ O my bearing, regal as a queen!
+    ~ CAW!
+
+    Down falls the whole cheese, and you are under it.
+
+    Moral: No one is so well read that she can't be read.
+    """
+}
+
+test "she can sing on the magpie's turn, and a tie goes to the fox" {
+  lines: [Str] = [
+    "your beak is like a dagger",
+    "your heart is like a candle",
+    "your mind is like a symphony",
+    "your eyes are like a trumpet",
+    "your feet are like a swan",
+  ]
+  expect transcript(lines) == """
+    Crow: A dagger! Is this one that I see before me?
+          A dagger is sharp, tiny and dark. So my beak is sharp.
+          At last, a critic.
+          Your nature is like spring, fox: sweet, of course, not fickle.
+    [beak: sharp | +3 | glory 3 of 24 | fox 3, magpie 0]
+
+    Magpie: Your voice is like a shield.
+    Crow: A shield! Homer stops the whole war to describe one.
+          A shield is strong, steady and heavy. So my voice is strong.
+          It will do for a footnote.
+    [voice: strong | +2 | glory 5 of 24 | fox 3, magpie 2]
+
+    Crow: A candle! Out, out, and so forth.
+          A candle is warm, frail and fleeting. So my heart is warm.
+          Petrarch never did as much for Laura.
+          Your prose is like a willow, fox: flowing, of course, not frail.
+    [heart: warm | +3 | glory 8 of 24 | fox 6, magpie 2]
+
+    Magpie: Your feathers are like coal.
+    Crow: Coal! A diamond without ambition.
+          Coal is dark, common and hard. So my feathers are dark.
+          Say it louder, there's a jackdaw in that elm.
+    [feathers: dark | +3 | glory 11 of 24 | fox 6, magpie 5]
+
+    Crow: A symphony! Schubert had the tact to leave one unfinished.
+          A symphony is vast, endless and regal. So my mind is vast.
+          How lonely it has been, being the only one who knew.
+          Your manners are like a rainbow, fox: graceful, of course, not fleeting.
+    [mind: vast | +3 | glory 14 of 24 | fox 9, magpie 5]
+
+    Magpie: Your eyes are like a cello.
+    Crow: A cello! A violin that has suffered.
+          A cello is deep, warm and heavy. Can you mean... you do mean that my
+          eyes are warm.
+          I would blush, if it showed. And to think that I lay awake because a
+          poet said cold! Excuse me. There is something in my eye.
+    [eyes: warm | +4 | glory 18 of 24 | fox 9, magpie 9]
+
+    Crow: A trumpet! Ask Jericho.
+          A trumpet is loud, bright and regal. So my eyes are bright.
+          Oh! Oh, that is going on my tombstone.
+          Your future is like a sword, fox: bright, of course, not cold.
+    [eyes: bright | +3 | glory 21 of 24 | fox 12, magpie 9]
+
+    Magpie: Your wings are like a flute.
+    Crow: A flute! Athena gave it up because of what it did to her cheeks.
+          A flute is airy, clear and sharp. So my wings are airy.
+          At last, a critic.
+    [wings: airy | +3 | glory 24 of 24 | fox 12, magpie 12]
+
+    She contemplates her self-portrait, and sees that it would be selfish to keep
+    such a creature from the world. She throws back her head, and sings:
+
+    ~ O my voice, strong as a shield!
+    ~ O my feathers, dark as coal!
+    ~ O my eyes, warm as a cello and bright as a trumpet!
+    ~ O my beak, sharp as a dagger!
+    ~ O my wings, airy as a flute!
+    ~ O my mind, vast as a symphony!
+    ~ O my heart, warm as a candle!
+    ~ CAW!
+
+    Down falls the whole cheese, and you are under it.
+
+    Moral: No one is so well read that she can't be read.
+    """
+}
+
+test "the magpie gets what's left of the cheese, even if she sings on the fox's turn" {
+  lines: [Str] = [
+    "your wings are like leather",
+    "your mind is like a book",
+    "your feet are like a harp",
+    "your bearing is like a lion",
+    "your heart is like a mountain",
+  ]
+  expect transcript(lines) == """
+    Crow: Leather! There's nothing like it, said the tanner in the fable.
+          Leather is strong, rough and stiff. So my wings are strong.
+          At last, a critic.
+          Your nature is like spring, fox: sweet, of course, not fickle.
+    [wings: strong | +3 | glory 3 of 24 | fox 3, magpie 0]
+
+    Magpie: Your voice is like a gown.
+    Crow: A gown! The emperor's was much admired too.
+          A gown is flowing, regal and heavy. So my voice is flowing.
+          I must sit down. I am sitting down.
+    [voice: flowing | +3 | glory 6 of 24 | fox 3, magpie 3]
+
+    Crow: A book! I line my nest with the better ones.
+          A book is wise, quiet and stiff. So my mind is wise.
+          Petrarch never did as much for Laura.
+          Your prose is like a willow, fox: flowing, of course, not frail.
+    [mind: wise | +3 | glory 9 of 24 | fox 6, magpie 3]
+
+    Magpie: Your feathers are like ink.
+    Crow: Ink! I have drunk it, as it were.
+          Ink is dark, flowing and glossy. So my feathers are dark.
+          Say it louder, there's a jackdaw in that elm.
+    [feathers: dark | +3 | glory 12 of 24 | fox 6, magpie 6]
+
+    Crow: A harp! David played one, and had a spear thrown at him.
+          A harp is flowing, graceful and ancient. Oh, don't spare me. I have
+          heard the whispers. You mean that my feet are ancient.
+          I have had kinder notices from scarecrows. A wren once called my feet
+          heavy, you know. Nobody ever says airy. Not that I think about it.
+          Your hopes of lunch are like a gazelle, fox: frail, and certainly not
+          graceful.
+    [feet: ancient | -2 | glory 10 of 24 | fox 4, magpie 6]
+    She consoles herself with exactly half of the cheese. She has read Zeno.
+
+    Magpie: Your eyes are like a cello.
+    Crow: A cello! A violin that has suffered.
+          A cello is deep, warm and heavy. Can you mean... you do mean that my
+          eyes are warm.
+          I would blush, if it showed. And to think that I lay awake because a
+          poet said cold! Excuse me. There is something in my eye.
+    [eyes: warm | +4 | glory 14 of 24 | fox 4, magpie 10]
+
+    Crow: A lion! I have seen how he divides a dinner.
+          A lion is regal, strong and loud. So my bearing is regal.
+          Oh! Oh, that is going on my tombstone. And to think that I lay awake
+          because a swan said lowly! Excuse me. There is something in my eye.
+          Your manners are like a rainbow, fox: graceful, of course, not fleeting.
+    [bearing: regal | +5 | glory 19 of 24 | fox 9, magpie 10]
+
+    Magpie: Your beak is like a fox.
+    Crow: A fox! I wondered when we'd come round to you.
+          A fox is sharp, swift and fickle. So my beak is sharp.
+          At last, a critic.
+    [beak: sharp | +3 | glory 22 of 24 | fox 9, magpie 13]
+
+    Crow: A mountain! Horace knew one that labored and brought forth a mouse.
+          A mountain is vast, regal and ancient. So my heart is vast.
+          I must sit down. I am sitting down.
+          Your future is like a sword, fox: bright, of course, not cold.
+    [heart: vast | +3 | glory 25 of 24 | fox 12, magpie 13]
+
+    She contemplates her self-portrait, and sees that it would be selfish to keep
+    such a creature from the world. She throws back her head, and sings:
+
+    ~ O my voice, flowing as a gown!
+    ~ O my feathers, dark as ink!
+    ~ O my eyes, warm as a cello!
+    ~ O my beak, sharp as a fox!
+    ~ O my wings, strong as leather!
+    ~ O my mind, wise as a book!
+    ~ O my heart, vast as a mountain!
+    ~ O my bearing, regal as a lion!
+    ~ CAW!
+
+    Down falls half of the cheese, and the magpie has it before it lands.
+
+    Moral: There is always a smoother tongue.
     """
 }
