@@ -151,7 +151,7 @@ pub fn Game.respond(edit self, line: Str) -> List<Text> {
   command = command_in(line) else return @converse(line)
   match command {
     :wait => narrated(["She waits, with her best side toward you."])
-    :help => narrated(scenes.help())
+    :help => narrated(scenes.help(@has_rival))
     :things => narrated(scenes.vocabulary())
     :mirror => narrated(scenes.mirror(@crow))
     :quit => {

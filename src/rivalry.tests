@@ -602,3 +602,12 @@ test "the magpie gets what's left of the cheese, even if she sings on the fox's 
     Moral: There is always a smoother tongue.
     """
 }
+
+test "help explains his turn, his choice and who wins, but only if he's there" {
+  help = new_game().respond("help").join(" ")
+  for topic in ["takes a turn", "only the obvious", "if his share is larger", "quit - slink away"] {
+    expect help.contains(topic)
+  }
+
+  expect not new_game(has_rival: false).respond("help").join(" ").contains("magpie")
+}

@@ -29,15 +29,34 @@ pub fn opening(crow: Crow, has_rival: Bool) -> List<Text> {
   paragraphs
 }
 
-pub fn help() -> List<Text> {
+const rules_of_rivalry: List<Text> = [
+  "The magpie takes a turn after each line of yours that gets a score line, unless she has sung. "
+    + "She reads his compliment as she would yours, but only your insults and contradictions cost "
+    + "cheese.",
+  "",
+  "He knows only the obvious. He chooses another thing from the realm of the one that you just "
+    + "offered, and never one that she has taken a reading of. He judges a thing by its first "
+    + "quality that can be said of a feature. Among the features that he can flatter that way, he "
+    + "takes the one with the fewest readings, and the thing that seems best for it. Ties go by "
+    + "the order of \"mirror\" and of \"things\".",
+  "",
+  "Each belief counts toward the share of whoever put it in her portrait, until it's contradicted. "
+    + "When she sings, he wins the cheese if his share is larger. Otherwise you do, even in a tie.",
+  "",
+]
+
+pub fn help(has_rival: Bool) -> List<Text> {
   features = listed(Feature.all.map(feature => "{feature.name}"), "or")
-  [
+  var paragraphs: List<Text> = [
     "Compare her {features} to something, as in \"your eyes are like stars\" or "
       + "\"your voice is as smooth as honey\".",
     "",
     "Mind her sore spots, and what you said last. Don't repeat or contradict yourself, and keep "
       + "each feature's images to one realm, such as the water or the heavens.",
     "",
+  ]
+  if has_rival { paragraphs += rules_of_rivalry }
+  paragraphs + [
     "things - list her vocabulary, realm by realm",
     "river - name any thing by itself, to ask what she knows of it",
     "mirror - see her self-portrait",

@@ -43,3 +43,5 @@ expect_text '[mind: clear | +3 | glory 3 of 24]'
 
 "$PROGRAM" --help > out
 expect_text usage
+expect_text --rival
+expect_text magpie
