@@ -125,7 +125,9 @@ fn embellished(feature: Feature, thing: Thing, edit rng: random.Rng) -> Complime
 }
 
 test "what she prints keeps the rules" (seed: u64, flattery: List<(Feature, Thing)>) {
-  var game = Game(insecurities.draw(seed), seed), referee = Referee(insecurities.draw(seed))
+  has_rival = each(false, true)
+  fears = insecurities.draw(seed)
+  var game = Game(fears, seed, has_rival), referee = Referee(fears, has_rival)
   var rng = random.new(seed)
   for (feature, thing) in flattery + flattery {
     if game.is_over { break }
@@ -139,7 +141,8 @@ test "a fox who harps on her sore spot keeps the rules" {
   var rng = random.new(each(0, 1)), things = Thing.all.map(thing => thing)
   rng.shuffle(edit things)
 
-  var game = Game([insecurity], 0), referee = Referee([insecurity])
+  has_rival = each(false, true)
+  var game = Game([insecurity], 0, has_rival), referee = Referee([insecurity], has_rival)
   for thing in things {
     if game.is_over { break }
     game.play(embellished(insecurity.feature, thing, edit rng), edit referee)
@@ -161,11 +164,12 @@ test "whatever follows an insult, she holds a grudge for just as long as she sho
 }
 
 test "a long, careless game keeps the rules, and can still be won" {
+  has_rival = each(false, true)
   var contradictions = 0
   for seed in 0..10 {
     var rng = random.new(seed)
     fears = insecurities.draw(rng.next())
-    var game = Game(fears, rng.next()), referee = Referee(fears)
+    var game = Game(fears, rng.next(), has_rival), referee = Referee(fears, has_rival)
     for _ in 0..200 {
       feature = Feature.all[rng.below(Feature.all.size)]
       thing = Thing.all[rng.below(Thing.all.size)]
@@ -207,6 +211,46 @@ test "every crow sings for one well chosen compliment on each feature" {
         }
 
         expect game.is_over and game.bites == 0
+      }
+    }
+  }
+}
+
+// Praise that costs no cheese and earns the most. Next he wants to be ahead once the magpie has
+// answered it, and then to bring her song nearer.
+fn best_against_rival(game: Game) -> Compliment {
+  feature = Feature.all.min_by(each => game.crow.heard.count(reading => reading.feature == each))
+    else panic("she has some features")
+  thing = Thing.all.max_by(each => {
+    var imagined = copy game.crow
+    is_costly = cheese.provokes_bite(imagined.hear(Compliment { feature, thing: each }))
+    if not imagined.will_sing() and magpie.choose(imagined.heard, each) is some(reply) {
+      _ = imagined.hear(reply, :magpie)
+    }
+
+    (
+      not is_costly,
+      imagined.share(:fox),
+      imagined.share(:fox) > imagined.share(:magpie),
+      imagined.glory(),
+    )
+  }) else panic("she knows some things")
+
+  Compliment { feature, thing }
+}
+
+test "whatever her insecurities, the fox can beat the magpie outright, with the cheese whole" {
+  for at, first in Insecurity.all {
+    for next, second in Insecurity.all[..at] {
+      for third in Insecurity.all[..next] {
+        fears: List<Insecurity> = [first, second, third]
+        var game = Game(fears, 0, has_rival: true), referee = Referee(fears, has_rival: true)
+        for _ in 0..20 {
+          if game.is_over { break }
+          game.play(best_against_rival(game), edit referee)
+        }
+
+        expect game.is_over and referee.bites == 0 and referee.share(:fox) > referee.share(:magpie)
       }
     }
   }

@@ -2,6 +2,7 @@
 // keeps his own score, from NOTES.md, and must never call the code that plays the game.
 import ./compliments { Compliment }
 import ./features { Feature }
+import ./flatterers { Flatterer }
 import ./insecurities { Insecurity }
 import ./qualities { Quality }
 import ./things { Thing }
@@ -29,19 +30,28 @@ test "she and the referee agree on opposites" {
 
 data Turn { feature: Feature, thing: Thing, quality: Quality }
 
+data Belief { glory: Int, owner: Flatterer }
+
 pub type Referee {
   insecurities: List<Insecurity>,
+  has_rival: Bool,
   turns: List<Turn> = [],
-  beliefs: Map<(Feature, Quality), Int> = Map(),
+  beliefs: Map<(Feature, Quality), Belief> = Map(),
   is_stung: Bool = false,
   flattered_in_a_row: Int = 0,
   pub readonly bites: Int = 0,
   pub readonly contradictions: Int = 0,
 }
 
-pub fn Referee.new(take insecurities: List<Insecurity>) -> Referee { Referee { insecurities } }
+pub fn Referee.new(take insecurities: List<Insecurity>, has_rival: Bool = false) -> Referee {
+  Referee { insecurities, has_rival }
+}
 
-fn Referee.glory(self) -> Int { @beliefs.values().sum() }
+fn Referee.glory(self) -> Int { @beliefs.values().sum(belief => belief.glory) }
+
+pub fn Referee.share(self, flatterer: Flatterer) -> Int {
+  @beliefs.values().filter(belief => belief.owner == flatterer).sum(belief => belief.glory)
+}
 
 // The quality that she's still waiting to hear of the feature.
 fn Referee.longing(self, feature: Feature) -> Quality? {
@@ -130,32 +140,42 @@ fn Referee.judge_style(self, compliment: Compliment, answer: Str) -> Bool {
 
 const affronts: [Str] = ["I did ask", "kinder notices", "in my memoirs", "Et tu"]
 
-fn Referee.judge_reading(edit self, compliment: Compliment, quality: Quality, answer: Str) {
+fn Referee.judge_reading(
+  edit self,
+  speaker: Flatterer,
+  compliment: Compliment,
+  quality: Quality,
+  answer: Str,
+) {
   Compliment { feature, thing, .. } = compliment
   worth = Int(quality.worth(feature))
   is_bad_style = @judge_style(compliment, answer)
-  contradicts = @beliefs.swap_remove((feature, antonym(quality))) is not none
+  struck = @beliefs.swap_remove((feature, antonym(quality)))
+  contradicts = struck is not none
   is_established = @beliefs.has((feature, quality))
   is_fresh_insult = worth < 0 and not contradicts and not is_established
   expect answer.contains("we had established that") == is_established
   expect affronts.any(affront => answer.contains(affront)) == is_fresh_insult
 
-  if contradicts {
+  if struck is some(belief) {
+    who: Text = if belief.owner == speaker { "you" } else { "the {belief.owner.name}" }
     expect @turns.any(turn => {
       turn.feature == feature
         and turn.quality == antonym(quality)
         and answer.contains(
-          "my {feature.name} to {turn.thing.phrase()}, and that meant {turn.quality.name}."
+          "But {who} likened my {feature.name} to {turn.thing.phrase()}, and that meant "
+            + "{turn.quality.name}. A contradiction, {speaker.name}!"
         )
     })
 
     @contradictions += 1
   } else if not is_established {
     earned = if is_bad_style { min(worth, worth / 2) } else { worth }
-    @beliefs[(feature, quality)] = if @longing(feature) == quality { earned + 2 } else { earned }
+    glory = if @longing(feature) == quality { earned + 2 } else { earned }
+    @beliefs[(feature, quality)] = Belief { glory, owner: speaker }
   }
 
-  if contradicts or worth < 0 { @bites += 1 }
+  if speaker is :fox and (contradicts or worth < 0) { @bites += 1 }
   @turns.push(Turn { feature, thing, quality })
 }
 
@@ -179,8 +199,7 @@ fn Referee.judge_song(self, answer: Str) {
   }
 }
 
-// Takes the compliment that the fox meant, and her whole answer with its wrapping undone.
-pub fn Referee.judge(edit self, compliment: Compliment, answer: Str) {
+fn Referee.judge_turn(edit self, speaker: Flatterer, compliment: Compliment, answer: Str) {
   Compliment { feature, thing, .. } = compliment
   (glory_before, bites_before, contradictions_before) = (@glory(), @bites, @contradictions)
   is_repeat = @turns.any(turn => turn.feature == feature and turn.thing == thing)
@@ -191,29 +210,73 @@ pub fn Referee.judge(edit self, compliment: Compliment, answer: Str) {
   } else {
     quality = quality_named(compliment, answer)
     @judge_choice(compliment, quality, answer)
-    @judge_reading(compliment, quality, answer)
+    @judge_reading(speaker, compliment, quality, answer)
     "{feature.name}: {quality.name}"
   }
 
-  judge_retort(answer)
+  if speaker is :fox { judge_retort(answer) } else { expect not answer.contains("Your ") }
+  expect not answer.contains(if speaker is :fox { ", magpie!" } else { ", fox" })
+  expect not answer.contains(if @has_rival { "magpie in that elm" } else { "jackdaw in that elm" })
 
   change = @glory() - glory_before
   sign = if change < 0 { "" } else { "+" }
-  expect answer.contains("[{summary} | {sign}{change} | glory {@glory()} of 24]")
+  shares = if @has_rival { " | fox {@share(:fox)}, magpie {@share(:magpie)}" } else { "" }
+  expect answer.contains("[{summary} | {sign}{change} | glory {@glory()} of 24{shares}]")
   expect answer.contains("contradiction") == (@contradictions > contradictions_before)
   expect answer.contains("She consoles herself") == (@bites > bites_before and @bites == 1)
   expect answer.contains("She eats half") == (@bites > bites_before and @bites > 1)
   expect answer.contains("CAW") == (@glory() >= 24)
   expect answer.contains("Down falls the whole cheese") == (@glory() >= 24 and @bites == 0)
+  is_lost = @share(:magpie) > @share(:fox)
+  expect answer.contains("the magpie has it before it lands") == (@glory() >= 24 and is_lost)
+  expect answer.contains("always a smoother tongue") == (@glory() >= 24 and is_lost)
+  expect answer.contains("you are under it") == (@glory() >= 24 and not is_lost)
   if @glory() >= 24 { @judge_song(answer) }
+}
+
+// Ranks every comparison that the magpie could make, and takes the first.
+fn Referee.magpie_choice(self, offered: Thing) -> Compliment? {
+  var ranked = List<((Int, Int, Int, Int), Compliment)>()
+  for place, thing in Thing.all {
+    if thing.realm != offered.realm or thing == offered { continue }
+    if @turns.any(turn => turn.thing == thing) { continue }
+    for row, feature in Feature.all {
+      worths = thing.qualities.map(quality => Int(quality.worth(feature))).filter(each => each != 0)
+      if worths.is_empty() or worths[0] < 0 { continue }
+      readings = @turns.count(turn => turn.feature == feature)
+      ranked.push(((readings, row, -worths[0], place), Compliment { feature, thing }))
+    }
+  }
+
+  ranked.sorted_by(entry => entry.0).first()?.1
+}
+
+// Takes the compliment that the fox meant, and all that followed, with its wrapping undone.
+pub fn Referee.judge(edit self, compliment: Compliment, answer: Str) {
+  (before_silence, silence) = answer.cut_text("  The magpie is lost for words.")
+  (to_fox, rivalry) = before_silence.cut_text("  Magpie: ")
+  @judge_turn(:fox, compliment, to_fox)
+  if not @has_rival or @glory() >= 24 {
+    expect to_fox == answer
+  } else if @magpie_choice(compliment.thing) is some(choice) {
+    (words, some(to_magpie)) =
+      (rivalry else "").cut_text(" Crow: ") else panic("he missed his turn")
+    expect words == "Your {choice.feature.name} {choice.feature.verb} like {choice.thing.phrase()}."
+    expect silence is none
+    @judge_turn(:magpie, choice, to_magpie)
+  } else {
+    expect silence == "" and rivalry is none
+  }
 }
 
 pub fn Referee.judge_mirror(self, mirror: Str) {
   expect mirror.contains("with {@glory()} glory of 24") and mirror.count("(") == @beliefs.size
-  for (feature, quality), glory in @beliefs {
+  for (feature, quality), belief in @beliefs {
     (_, some(rest)) = mirror.cut_text("- {feature.name}:") else panic("a feature is missing")
     row = rest.cut(':').0
     (_, some(stroke)) = row.cut_text(" {quality.name} as ") else panic("a belief is missing")
-    expect stroke.cut(')').0.cut('(').1?.to_int() == glory
+    (glory, mark) = (stroke.cut(')').0.cut('(').1 else "").cut_text(", ")
+    expect glory.to_int() == belief.glory
+    expect mark == if belief.owner is :magpie { some("magpie") } else { none }
   }
 }
