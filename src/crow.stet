@@ -74,9 +74,28 @@ pub fn Crow.glory(self) -> Int {
   @portrait.sum(stroke => Int(stroke.glory))
 }
 
+spec fn owned_by(strokes: [Stroke], flatterer: Flatterer) -> Int {
+  strokes.filter(stroke => stroke.owner == flatterer).sum(stroke => stroke.glory)
+}
+
 // The part of her glory that she owes to this flatterer.
 pub fn Crow.share(self, flatterer: Flatterer) -> Int {
+  claim result == owned_by(@portrait, flatterer)
+
   @portrait.sum(stroke => if stroke.owner == flatterer { Int(stroke.glory) } else { 0 })
+}
+
+// None of her glory goes uncounted, and none is counted for both.
+pub proof fn shares_add_up(crow: Crow) {
+  claim crow.share(:fox) + crow.share(:magpie) == crow.glory()
+
+  owners_divide(crow.portrait)
+}
+
+proof fn owners_divide(strokes: [Stroke]) {
+  claim owned_by(strokes, :fox) + owned_by(strokes, :magpie) == strokes.sum(stroke => stroke.glory)
+
+  if strokes.size > 0 { owners_divide(strokes[..strokes.size - 1]) }
 }
 
 pub fn Crow.will_sing(self) -> Bool { @glory() >= glory_to_sing }
@@ -203,7 +222,13 @@ spec fn Crow.glory_due(self, compliment: Compliment, reading: Reading) -> Int {
 }
 
 // Whether her portrait and her glory went from `before` to `after` as this reading deserves.
-pub spec fn is_scored(before: Crow, after: Crow, compliment: Compliment, reading: Reading) -> Bool {
+pub spec fn is_scored(
+  before: Crow,
+  after: Crow,
+  speaker: Flatterer,
+  compliment: Compliment,
+  reading: Reading,
+) -> Bool {
   if before.believes(reading.feature, reading.quality) { return after.portrait == before.portrait }
 
   if before.believes_opposite(reading) {
@@ -211,14 +236,17 @@ pub spec fn is_scored(before: Crow, after: Crow, compliment: Compliment, reading
       are_opposed(struck.reading, reading)
         and after.portrait == before.portrait.without(at)
         and after.glory() == before.glory() - struck.glory
+        and after.share(struck.owner) == before.share(struck.owner) - struck.glory
     }
   }
 
   stroke = after.portrait.last() else return false
   after.portrait == before.portrait + [stroke]
     and stroke.reading == reading
+    and stroke.owner == speaker
     and stroke.glory == before.glory_due(compliment, reading)
     and after.glory() == before.glory() + stroke.glory
+    and after.share(speaker) == before.share(speaker) + stroke.glory
 }
 
 pub fn Crow.hear(edit self, compliment: Compliment, speaker: Flatterer = :fox) -> Verdict {
@@ -226,6 +254,7 @@ pub fn Crow.hear(edit self, compliment: Compliment, speaker: Flatterer = :fox) -
   claim if result is :received(reception) {
     is_reading_of(reception.reading, compliment)
       and compliment.thing.qualities.has(reception.reading.quality)
+      and reception.speaker == speaker
   }
 
   // She remembers each reading, and nothing else. Without a reading, nothing changes.
@@ -246,7 +275,9 @@ pub fn Crow.hear(edit self, compliment: Compliment, speaker: Flatterer = :fox) -
 
   // She complains only of an earlier compliment that gave this feature the opposite quality.
   claim if result is :received(reception) and reception.effect is :contradicted(earlier) {
-    (old @heard).has(earlier.reading) and are_opposed(earlier.reading, reception.reading)
+    (old @heard).has(earlier.reading)
+      and (old @portrait).has(earlier)
+      and are_opposed(earlier.reading, reception.reading)
   }
 
   // She misses no contradiction of what she still believes.
@@ -256,7 +287,7 @@ pub fn Crow.hear(edit self, compliment: Compliment, speaker: Flatterer = :fox) -
 
   // A reading scores what it's worth, and the gain that she reacts to is the real one.
   claim if result is :received(reception) {
-    is_scored(old self, self, compliment, reception.reading)
+    is_scored(old self, self, speaker, compliment, reception.reading)
   }
 
   claim if result is :received(reception) and reception.effect is :painted(gained) {
@@ -274,7 +305,7 @@ pub fn Crow.hear(edit self, compliment: Compliment, speaker: Flatterer = :fox) -
     }
   }
 
-  // What she cites against the fox is something that he said.
+  // What she cites against a compliment is something that was said to her.
   claim if result is :received(reception) {
     match reception.flaw {
       some(:mixed_metaphor(other)) => compliment.trimmings.has(other)

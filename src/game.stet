@@ -7,6 +7,7 @@ import ./insecurities { Insecurity }
 import ./layout { narrated, spoken }
 import ./magpie
 import ./prose { signed }
+import ./readings { Reading }
 import ./retorts { Repertoire }
 import ./scenes
 import ./speech
@@ -36,9 +37,12 @@ pub type Game {
 }
   // The game never goes on once her portrait is glorious enough.
   claim @is_over or @crow.glory() < 24
+  // Without a rival, all that she believes is the fox's.
+  claim @has_rival or every stroke in @crow.portrait { stroke.owner is :fox }
 
 pub fn Game.new(take insecurities: List<Insecurity>, seed: u64, has_rival: Bool = false) -> Game {
   claim result.crow.heard.is_empty() and result.bites == 0 and not result.is_over
+  claim result.has_rival == has_rival
 
   Game { crow: Crow(insecurities), repertoire: Repertoire(seed), has_rival }
 }
@@ -58,6 +62,18 @@ fn score_line(verdict: Verdict, glory_before: Int, crow: Crow, has_rival: Bool) 
 }
 
 fn Game.flatter(edit self, compliment: Compliment, speaker: Flatterer) -> List<Text> {
+  proved require @has_rival or speaker is :fox
+  claim if speaker is :fox { is_foxs_turn(old self, self, compliment) }
+  claim if speaker is :magpie and (old self).owes_reading(compliment) {
+    is_played(old self, self, :magpie, compliment) and identical(@repertoire, old @repertoire)
+  }
+
+  claim if @crow.heard.size > (old @crow).heard.size and @crow.heard.last() is some(reading) {
+    begins_with_speech(result, reading) and has_speech(result, reading)
+  }
+
+  claim if @crow.glory() >= 24 { ends_fable(result, @crow) }
+
   glory_before = @crow.glory()
   verdict = @crow.hear(compliment, speaker)
   var answer: List<Text> = match verdict {
@@ -86,6 +102,14 @@ fn Game.flatter(edit self, compliment: Compliment, speaker: Flatterer) -> List<T
 }
 
 fn Game.let_magpie_speak(edit self, offered: Thing) -> List<Text> {
+  proved require @has_rival and not @is_over
+  claim is_magpies_turn(old self, self, magpie.choose((old @crow).heard, offered))
+  claim if @crow.heard.size > (old @crow).heard.size and @crow.heard.last() is some(reading) {
+    has_speech(result, reading)
+  }
+
+  claim if @crow.glory() >= 24 { ends_fable(result, @crow) }
+
   compliment = magpie.choose(@crow.heard, offered) else return ["", "The magpie is lost for words."]
   lines: List<Text> = ["", "Magpie: {magpie.words_for(compliment)}"]
   lines + @flatter(compliment, :magpie)
@@ -94,7 +118,10 @@ fn Game.let_magpie_speak(edit self, offered: Thing) -> List<Text> {
 fn Game.converse(edit self, line: Str) -> List<Text> {
   compliment = compliments.parse(line) catch muddle { return spoken([speech.on_muddle(muddle)]) }
   var lines = @flatter(compliment, :fox)
+  spec between = self
   if @has_rival and not @is_over { lines += @let_magpie_speak(compliment.thing) }
+  prove is_foxs_turn(old self, between, compliment)
+    and is_magpies_turn(between, self, magpie.choose(between.crow.heard, compliment.thing))
   lines
 }
 
@@ -105,14 +132,58 @@ spec fn Game.owes_reading(self, compliment: Compliment) -> Bool {
 }
 
 // Whether she took one reading of the compliment, and all that should follow from it did.
-spec fn is_played(before: Game, after: Game, compliment: Compliment) -> Bool {
+spec fn is_played(before: Game, after: Game, speaker: Flatterer, compliment: Compliment) -> Bool {
   reading = after.crow.heard.last() else return false
   is_upset = reading.quality.worth(compliment.feature) < 0 or before.crow.believes_opposite(reading)
   after.crow.heard == before.crow.heard + [reading]
     and is_reading_of(reading, compliment)
-    and is_scored(before.crow, after.crow, compliment, reading)
-    and after.bites == before.bites + (if is_upset { 1 } else { 0 })
+    and is_scored(before.crow, after.crow, speaker, compliment, reading)
+    and after.bites == before.bites + (if is_upset and speaker is :fox { 1 } else { 0 })
     and after.is_over == (before.is_over or after.crow.glory() >= 24)
+    and after.has_rival == before.has_rival
+}
+
+// A repeat, or a comparison in which nothing carries over, only uses up one of her retorts. Any
+// other is read and scored, and only an insult or a contradiction costs cheese.
+spec fn is_foxs_turn(before: Game, after: Game, compliment: Compliment) -> Bool {
+  if before.owes_reading(compliment) { return is_played(before, after, :fox, compliment) }
+  identical(after, Game { ..before, repertoire: after.repertoire })
+}
+
+// If the magpie is there, has a choice and she hasn't sung, his compliment is read and scored. It
+// costs no cheese and no retort. Otherwise nothing changes.
+spec fn is_magpies_turn(before: Game, after: Game, choice: Compliment?) -> Bool {
+  if before.has_rival and not before.is_over and choice is some(compliment) {
+    return before.owes_reading(compliment)
+      and is_played(before, after, :magpie, compliment)
+      and identical(after.repertoire, before.repertoire)
+  }
+
+  identical(after, before)
+}
+
+// Whether the answer begins with a speech of hers that says which quality she took.
+spec fn begins_with_speech(answer: [Text], reading: Reading) -> Bool {
+  any spoken(paragraphs) returned lines {
+    lines.is_prefix_of(answer) and any paragraph in paragraphs { speech.states(paragraph, reading) }
+  }
+}
+
+// Whether it has every line of such a speech.
+spec fn has_speech(answer: [Text], reading: Reading) -> Bool {
+  any spoken(paragraphs) returned lines {
+    lines.all(line => answer.has(line))
+      and any paragraph in paragraphs { speech.states(paragraph, reading) }
+  }
+}
+
+// Whether it ends with the cheese going to whoever has won it.
+spec fn ends_fable(answer: [Text], crow: Crow) -> Bool {
+  any narrated(paragraphs) returned lines {
+    lines.size <= answer.size
+      and answer[answer.size - lines.size..] == lines
+      and scenes.ends_fairly(paragraphs, crow)
+  }
 }
 
 pub fn Game.respond(edit self, line: Str) -> List<Text> {
@@ -126,27 +197,29 @@ pub fn Game.respond(edit self, line: Str) -> List<Text> {
     identical(self, old self)
   }
 
-  // A repeat, or a comparison in which nothing carries over, only uses up one of her retorts.
+  // Any other line is the fox's turn, and then the magpie's.
   claim if command_in(line) is none and compliments.parse(line) returns compliment {
-    (old self).owes_reading(compliment)
-      or identical(self, Game { ..old self, repertoire: @repertoire })
+    any between: Game {
+      is_foxs_turn(old self, between, compliment)
+        and is_magpies_turn(between, self, magpie.choose(between.crow.heard, compliment.thing))
+    }
   }
 
-  // Any other comparison is read and scored, and only an insult or a contradiction costs cheese.
-  claim if command_in(line) is none and compliments.parse(line) returns compliment {
-    if (old self).owes_reading(compliment) { is_played(old self, self, compliment) }
-  }
-
-  // Whenever she takes a reading, the answer begins with a speech that says which.
-  claim if @crow.heard.size > (old @crow).heard.size and @crow.heard.last() is some(reading) {
-    any spoken(paragraphs) returned lines {
-      lines.is_prefix_of(result)
-        and any paragraph in paragraphs { speech.states(paragraph, reading) }
+  // Whenever she takes a reading, the answer has a speech that says which. The fox's comes first.
+  claim every reading in @crow.heard[(old @crow).heard.size..] { has_speech(result, reading) }
+  claim if compliments.parse(line) returns compliment {
+    if @crow.heard.get((old @crow).heard.size) is some(reading)
+        and is_reading_of(reading, compliment) {
+      begins_with_speech(result, reading)
     }
   }
 
   // She sings on the very turn that her portrait becomes glorious enough.
   claim if not old @is_over { (scenes.song called) == (@crow.glory() >= 24) }
+
+  // She sings once, and the answer ends with the cheese going to whoever has won it.
+  claim scenes.song.calls.size <= 1
+  claim if not old @is_over and @crow.glory() >= 24 { ends_fable(result, @crow) }
 
   command = command_in(line) else return @converse(line)
   match command {

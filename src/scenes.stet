@@ -125,9 +125,22 @@ fn ending(crow: Crow, bites: Int) -> List<Text> {
   }
 }
 
+// Whether the fable ends with the magpie getting the cheese if his share is larger, or else the
+// fox.
+pub spec fn ends_fairly(paragraphs: [Text], crow: Crow) -> Bool {
+  [.., fall, _, moral] = paragraphs else return false
+  if crow.share(:magpie) > crow.share(:fox) {
+    fall.ends_with(", and the magpie has it before it lands.")
+      and moral == "Moral: There is always a smoother tongue."
+  } else {
+    fall.ends_with(", and you are under it.")
+  }
+}
+
 pub fn song(crow: Crow, bites: Int) -> List<Text> {
   // She sings only when her self-portrait is glorious enough.
   proved require crow.portrait.sum(stroke => Int(stroke.glory)) >= 24
+  claim ends_fairly(result, crow)
 
   var paragraphs: List<Text> = [
     "",
