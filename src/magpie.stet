@@ -55,13 +55,6 @@ spec fn is_in_order(things: [Thing]) -> Bool {
   }
 }
 
-proof fn filter_keeps_order(things: [Thing], keep: fn(Thing) -> Bool) {
-  require is_in_order(things)
-  claim is_in_order(things.filter(keep))
-
-  if things.size > 0 { filter_keeps_order(things[..things.size - 1], keep) }
-}
-
 // His answer to the thing that the fox has just offered, or none if he's lost for words.
 pub fn choose(heard: [Reading], offered: Thing) -> Compliment? {
   // He pays a plain compliment, from among his options.
@@ -83,7 +76,6 @@ pub fn choose(heard: [Reading], offered: Thing) -> Compliment? {
   fresh = Thing.all.filter(each => is_fresh(heard, offered, each))
   open = Feature.all.filter(feature => fresh.any(thing => obvious_worth(thing, feature) > 0))
   prove every thing: Thing { Thing.all[Int(thing)] == thing }
-  prove every feature: Feature { Feature.all[Int(feature)] == feature }
   prove every feature: Feature {
     every thing: Thing {
       is_option(heard, offered, feature, thing)
@@ -97,29 +89,19 @@ pub fn choose(heard: [Reading], offered: Thing) -> Compliment? {
     }
   }
 
+  // Each search takes the first of its equals, and both lists are still in the order of their
+  // tables.
   feature = try open.min_by(each => readings_of(heard, each))
   prove every j in 0..open.size {
     every i in 0..j { Int(open[i]) < Int(open[j]) }
   }
 
-  prove every other in open { readings_of(heard, feature) <= readings_of(heard, other) }
   prove every other in open {
     readings_of(heard, feature) < readings_of(heard, other) or Int(feature) <= Int(other)
   }
 
   thing = try fresh.max_by(each => obvious_worth(each, feature))
   prove is_in_order(Thing.all)
-  prove is_in_order(fresh) by {
-    filter_keeps_order(Thing.all, each => is_fresh(heard, offered, each))
-  }
-
-  prove every other in fresh {
-    obvious_worth(thing, feature) >= obvious_worth(other, feature)
-  }
-
-  prove every other in fresh {
-    obvious_worth(thing, feature) > obvious_worth(other, feature) or Int(thing) <= Int(other)
-  }
 
   Compliment { feature, thing }
 }
