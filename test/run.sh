@@ -41,6 +41,24 @@ expect_text 'My voice is like what?'
   tr '\n' ' ' | "$PROGRAM" --seed 4 > out
 expect_text '[mind: clear | +3 | glory 3 of 24]'
 
+# The magpie wins, and nothing more is read.
+"$PROGRAM" --seed 4 --rival > out <<'END'
+your wings are like leather
+your mind is like a book
+your feet are like a harp
+your bearing is like a lion
+your heart is like a mountain
+quit
+END
+expect_text '[heart: vast | +3 | glory 25 of 24 | fox 12, magpie 13]'
+expect_text 'Down falls half of the cheese, and the magpie has it before it lands.'
+if grep -q 'You slink away' out; then echo 'the game went on after the magpie won'; exit 1; fi
+
+# A very tedious fox outlasts him.
+{ echo 'your heart is like a sword'; yes 'your beak is like a sword' | head -n 20000; } |
+  "$PROGRAM" --seed 4 --rival | tail -n 4 > out
+expect_text '[repeated | +0 | glory 6 of 24 | fox 2, magpie 4]  The magpie is lost for words.'
+
 "$PROGRAM" --help > out
 expect_text usage
 expect_text --rival
