@@ -41,22 +41,50 @@ quality that you mean, say "as clear as ice", "clear, like ice" or "clearer than
 She misses subtle denials such as "hardly", and she can mistake which feature is meant or whose it
 is. Other small talk that has a feature and a thing is taken for a comparison.
 
+## The magpie
+With `--rival`, a magpie flatters her too, and you can lose. He takes a turn after each line of
+yours that gets a score line, unless she has sung. With `--seed 4 --rival`, "your bearing is like a
+queen" earns you 5, and then:
+
+    Magpie: Your voice is like a siren.
+    Crow: A siren! They were birds, originally. People forget.
+          A siren is sweet, wild and loud. So my voice is sweet.
+          I must sit down. I am sitting down.
+    [voice: sweet | +3 | glory 8 of 24 | fox 5, magpie 3]
+
+He knows only the obvious. He chooses another thing from the realm of the one that you just offered,
+never one that she has taken a reading of, and judges it by its first quality that can be said of a
+feature. Among the features that he can flatter that way, he takes the one with the fewest readings,
+and the thing that seems best for it.
+
+She hears you both with one memory and one mood, so your image can tilt his into an insult, and his
+insult stings her for your turn. Only your insults and contradictions cost cheese. Each belief counts
+toward the share of whoever put it in her portrait, until either of you contradicts it, and `mirror`
+marks his. When she sings, the cheese is his if his share is larger, and otherwise yours.
+
 ## What's proved
-These hold for every line of every game.
+These hold for every line of every game, and for the magpie's compliments as well as the fox's.
 - Every reading uses a quality that the compared thing has in her vocabulary, whichever the fox
   named, and her speech says which. She chooses her own comparisons from that vocabulary too.
 - A command or a refused line leaves the whole game as it was, except that `quit` ends it. So does
-  a repeated comparison, or one in which nothing carries over, except that it uses up a retort.
+  a repeated comparison, or one in which nothing carries over, except that it uses up a retort, and
+  the magpie then has his turn.
 - She reads every other comparison, and her glory changes as NOTES.md says: by the reading's worth,
   with the halving for bad style and the bonus for a cure; by nothing if she already believes it;
   and in a contradiction, by taking back what the struck-out quality had scored.
 - With each reading, she finds a mixed metaphor exactly when there is one, and failing that, a
-  secondhand image. The image that she holds against the fox is one that he used.
+  secondhand image. The image that she holds against a compliment is one that was said to her.
 - She finds a contradiction only when an earlier compliment gave the same feature the opposite
   quality, and always does if she still believes that compliment. The claims have their own list
   of opposites, which her table is proved to match.
-- An insult or a contradiction costs one bite of the cheese, and nothing else costs any.
+- An insult or a contradiction by the fox costs one bite of the cheese, and nothing else costs any.
 - She sings on the turn that her self-portrait reaches 24 glory, and no sooner. That ends the game.
+- With `--rival`, and never without, the magpie has one turn after each comparison of the fox's,
+  unless she has sung. He makes just the choice that NOTES.md gives, ties included, and passes only
+  if he has none. She always takes a reading of it, and uses up no retort.
+- A new belief belongs to whoever spoke, and stays his until it's struck out. Each share is what its
+  owner's beliefs scored, and the two add up to her glory.
+- The fable ends with the magpie getting the cheese exactly when she sings and his share is larger.
 - She refuses a line for praising two features in just the cases that rule 8 of NOTES.md lists.
 - In the lines that rule 7 covers, she hears the thing after "like", "as" or "than", whatever the
   verb, unless she refuses the line as negated or as praising two features.
@@ -75,16 +103,19 @@ about the turns that she finishes, and don't rule out a crash.
   line, finding a quality that the fox named. What's proved above is about those that she found.
 - That her whole answer to small talk is the one that an unknown word would get.
 - Which of a thing's qualities she takes: how insecurities, mood and earlier compliments tilt it.
-- The rest of her words, her song, the score line, the mirror, the cheese that falls, and wrapping
-  and printing. A referee in src/referee.tests keeps his own score from the text of generated games,
-  whose lines may name a quality or have several things. He predicts each reading too.
-- That each of the 84 sets of insecurities can be won with the cheese whole. Every set is tried.
+- The rest of her words, the magpie's words, her song, the score line with its shares, the mirror,
+  how much cheese falls, and wrapping and printing. A referee in src/referee.tests keeps his own
+  score from the text of generated games, with and without the magpie, whose lines may name a
+  quality or have several things. He predicts each reading, and each choice of the magpie's, too.
+- That each of the 84 sets of insecurities can be won with the cheese whole, both alone and with a
+  larger share than the magpie's. Every set is tried.
 
 That she has a retort to make, and a second quality to disown in it, is checked as she runs.
 
 ## The code
 A line goes through src/compliments.stet (what was said), src/readings.stet (what she takes it to
 mean), src/crow.stet (what that does to her) and src/speech.stet (her answer), which src/game.stet
-joins. src/small_talk.stet finds the things that she passes over. The claims about a whole turn are
-on `Game.respond`, and src/phrasing.stet defines the lines that rules 7 to 9 cover. To teach her a
-new thing, add a row to src/things.stet and one to src/asides.stet.
+joins. src/small_talk.stet finds the things that she passes over, and src/magpie.stet chooses the
+magpie's compliment. The claims about a whole turn are on `Game.respond`, and src/phrasing.stet
+defines the lines that rules 7 to 9 cover. To teach her a new thing, add a row to src/things.stet and
+one to src/asides.stet.
