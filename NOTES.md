@@ -1,13 +1,16 @@
 # Notes
 
 ## Open questions
-None.
+1. Should a withdrawn comparison be new again? The ticket for `sorry` has her carry on "as though she
+   had never heard it", but doesn't mention repeats, and SPEC.md says that a repeated comparison
+   earns nothing (rule 3). For now rule 3 wins: "your mind is like an owl", "sorry", and the same
+   line again is a repeat. The owl is still fresh for any other feature.
 
 ## Rules that must always hold
 1. She only reads into a compliment a quality that the thing really has in her vocabulary,
    however the fox names one.
 2. She always says which quality she took.
-3. A repeated comparison earns nothing.
+3. A repeated comparison earns nothing, even if the first was withdrawn.
 4. She complains of contradiction only when two compliments gave the same feature opposite qualities.
 5. She sings only when her self-portrait is glorious enough.
 6. Whatever her insecurities, she can be made to sing from the start of a game.
@@ -47,6 +50,10 @@ None.
 11. The magpie gets the cheese exactly when she sings and his share is larger.
 12. Rules 1 to 5 hold for the magpie's compliments too, and between his and the fox's.
 13. Whatever her insecurities, the fox can beat the magpie with the cheese whole.
+14. Straight after an apology that she accepts, `mirror` shows exactly what it would have shown just
+    before the withdrawn compliment, and the cheese is as it was before the apology.
+15. She accepts at most one apology in a game.
+16. An apology that she refuses changes nothing: it isn't used up, and gives the magpie no turn.
 
 In rules 7 to 9, a link is "is", "are", "like", "as" or "than". A feature has a "your" if it's the
 first after "your", "thy" or "thine", with no link between, and no turn to someone else. The feature
@@ -92,6 +99,20 @@ to someone else at "my", "his", "her", "its", "our" or "their", or at an "I", "h
   "nothing", "nowhere", "neither", "nor", "unlike", "cannot", or a word such as "isn't", with or
   without its apostrophe.
 - The game ends with her song, `quit` or the end of input, and exits with 0.
+
+### Saying `sorry`
+- It's a command only on a line by itself, as in "Sorry!". "Sorry, your eyes are like stars" is a
+  compliment.
+- She refuses it, with no score line, for the first reason that applies: the magpie is there, she has
+  already accepted one, or she hasn't taken a reading yet.
+- Otherwise it withdraws the last compliment that she took a reading of, whatever it scored.
+  Commands, refused lines, repeats and comparisons in which nothing carried over aren't readings.
+- Her portrait and glory go back to what they were just before it, with any belief that it struck
+  out in its old place. The score line gives the change, and she makes no comparison about the fox.
+- From then on it counts as a reading for none of the other rules: not for her mood, insecurities or
+  round of exclamations, nor to tilt a later image or make one mixed or secondhand. It only makes
+  the same comparison a repeat.
+- Cheese that she ate stays eaten, and retorts that she made stay used up.
 
 ### With `--rival`
 - The magpie takes a turn after each line of the fox's that gets a score line, even a repeat or one
