@@ -39,6 +39,7 @@ pub type Crow {
   pub readonly insecurities: List<Insecurity>,
   pub readonly heard: List<Reading> = [],
   pub readonly portrait: List<Stroke> = [],
+  pub readonly withdrawn: Reading? = none,  // What the fox has apologized for.
 }
   // All that she believes, a compliment told her.
   claim every stroke in @portrait { @heard.has(stroke.reading) }
@@ -108,8 +109,16 @@ fn Crow.mood(self) -> Mood {
   if pleasing == compliments_to_bask { :basking } else { :composed }
 }
 
+// A withdrawn reading counts for nothing, except that its comparison is still a repeat.
+pub fn Crow.with_withdrawn(self, reading: Reading) -> Crow { Crow { ..self, withdrawn: reading } }
+
+fn repeats(compliment: Compliment, earlier: Reading) -> Bool {
+  earlier.feature == compliment.feature and earlier.thing == compliment.thing
+}
+
 fn Crow.has_heard(self, compliment: Compliment) -> Bool {
-  @heard.any(reading => reading.feature == compliment.feature and reading.thing == compliment.thing)
+  if @withdrawn is some(earlier) and repeats(compliment, earlier) { return true }
+  @heard.any(earlier => repeats(compliment, earlier))
 }
 
 fn Crow.find_stroke(self, feature: Feature, quality: Quality) -> Size? {

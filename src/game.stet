@@ -15,7 +15,7 @@ import ./things { Thing }
 
 const punctuation = ascii_set(" \t.!\"")
 
-type Command = wait | help | things | mirror | quit
+type Command = wait | help | things | mirror | sorry | quit
 
 fn command_in(line: Str) -> Command? {
   match line.trim_chars(punctuation).lower_ascii() {
@@ -23,6 +23,7 @@ fn command_in(line: Str) -> Command? {
     "help" | "?" => :help
     "things" | "vocabulary" => :things
     "mirror" | "portrait" => :mirror
+    "sorry" => :sorry
     "quit" | "exit" => :quit
     else => none
   }
@@ -30,6 +31,7 @@ fn command_in(line: Str) -> Command? {
 
 pub type Game {
   crow: Crow,
+  earlier_crow: Crow,  // As she was just before her last reading. An apology takes her back there.
   repertoire: Repertoire,
   has_rival: Bool,
   bites: Int = 0,
@@ -44,18 +46,21 @@ pub fn Game.new(take insecurities: List<Insecurity>, seed: u64, has_rival: Bool 
   claim result.crow.heard.is_empty() and result.bites == 0 and not result.is_over
   claim result.has_rival == has_rival
 
-  Game { crow: Crow(insecurities), repertoire: Repertoire(seed), has_rival }
+  crow = Crow(insecurities)
+  Game { crow, earlier_crow: crow, repertoire: Repertoire(seed), has_rival }
 }
 
 pub fn Game.opening(self) -> List<Text> { narrated(scenes.opening(@crow, @has_rival)) }
 
-fn score_line(verdict: Verdict, glory_before: Int, crow: Crow, has_rival: Bool) -> Text {
-  summary: Text = match verdict {
+fn summary_of(verdict: Verdict) -> Text {
+  match verdict {
     :repeated => "repeated"
     :misfit => "nothing carries over"
     :received(reception) => "{reception.reading.feature.name}: {reception.reading.quality.name}"
   }
+}
 
+fn score_line(summary: Str, glory_before: Int, crow: Crow, has_rival: Bool) -> Text {
   glory = crow.glory()
   shares = if has_rival { " | fox {crow.share(:fox)}, magpie {crow.share(:magpie)}" } else { "" }
   "[{summary} | {signed(glory - glory_before)} | glory {glory} of {glory_to_sing}{shares}]"
@@ -74,8 +79,11 @@ fn Game.flatter(edit self, compliment: Compliment, speaker: Flatterer) -> List<T
 
   claim if @crow.glory() >= 24 { ends_fable(result, @crow) }
 
-  glory_before = @crow.glory()
+  before = @crow
+  glory_before = before.glory()
   verdict = @crow.hear(compliment, speaker)
+  if verdict is :received(_) { @earlier_crow = before }
+
   var answer: List<Text> = match verdict {
     :repeated => [speech.on_repeat(compliment)]
     :misfit => [speech.on_misfit(compliment)]
@@ -87,7 +95,7 @@ fn Game.flatter(edit self, compliment: Compliment, speaker: Flatterer) -> List<T
   }
 
   var lines = spoken(answer)
-  lines.push(score_line(verdict, glory_before, @crow, @has_rival))
+  lines.push(score_line(summary_of(verdict), glory_before, @crow, @has_rival))
   if cheese.provokes_bite(verdict) {
     @bites += 1
     lines += narrated([scenes.bite(@bites)])
@@ -123,6 +131,16 @@ fn Game.converse(edit self, line: Str) -> List<Text> {
   prove is_foxs_turn(old self, between, compliment)
     and is_magpies_turn(between, self, magpie.choose(between.crow.heard, compliment.thing))
   lines
+}
+
+fn Game.apologize(edit self) -> List<Text> {
+  if @has_rival { return spoken([speech.on_public_apology]) }
+  if @crow.withdrawn is not none { return spoken([speech.on_second_apology]) }
+  reading = @crow.heard.last() else return spoken([speech.on_needless_apology])
+
+  glory_before = @crow.glory()
+  @crow = @earlier_crow.with_withdrawn(reading)
+  spoken([speech.on_apology(reading)]) + [score_line("withdrawn", glory_before, @crow, @has_rival)]
 }
 
 // Whether the comparison is new, and has a quality that can be said of the feature.
@@ -227,6 +245,7 @@ pub fn Game.respond(edit self, line: Str) -> List<Text> {
     :help => narrated(scenes.help(@has_rival))
     :things => narrated(scenes.vocabulary())
     :mirror => narrated(scenes.mirror(@crow))
+    :sorry => @apologize()
     :quit => {
       @is_over = true
       narrated(scenes.retreat())

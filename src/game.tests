@@ -39,18 +39,21 @@ test "she muses on the thing, reads it, and answers with a comparison of her own
 }
 
 test command_in {
-  ""                               => :wait
-  " ... "                          => :wait
-  "HELP!"                          => :help
-  "?"                              => :help
-  "things"                         => :things
-  "\"vocabulary\""                 => :things
-  "\tmirror"                       => :mirror
-  "Portrait."                      => :mirror
-  "quit"                           => :quit
-  "exit"                           => :quit
-  "quite"                          => none
-  "help, your eyes are like stars" => none
+  ""                                => :wait
+  " ... "                           => :wait
+  "HELP!"                           => :help
+  "?"                               => :help
+  "things"                          => :things
+  "\"vocabulary\""                  => :things
+  "\tmirror"                        => :mirror
+  "Portrait."                       => :mirror
+  "sorry"                           => :sorry
+  "Sorry!"                          => :sorry
+  "Sorry, your eyes are like stars" => none
+  "quit"                            => :quit
+  "exit"                            => :quit
+  "quite"                           => none
+  "help, your eyes are like stars"  => none
 }
 
 test "commands and questions cost nothing" {

@@ -78,6 +78,14 @@ pub fn on_misfit(compliment: Compliment) -> Text {
     + "Is this modern poetry?"
 }
 
+pub fn on_apology(withdrawn: Reading) -> Text {
+  "My {withdrawn.feature.name}, {withdrawn.thing.phrase()}? I shall forget it, fox. Just this once."
+}
+
+pub const on_public_apology = "Not in front of the magpie, fox."
+pub const on_second_apology = "One apology is manners, fox. Two is a habit."
+pub const on_needless_apology = "Sorry for what, fox? You have said nothing of note."
+
 // Whether the paragraph ends on the reading, as in "my voice is cold."
 pub spec fn states(paragraph: Str, reading: Reading) -> Bool {
   paragraph.ends_with("my {reading.feature.name} {reading.feature.verb} {reading.quality.name}.")
