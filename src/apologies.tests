@@ -442,3 +442,12 @@ test "a compliment can begin with sorry" {
     - bearing: unsung
     """
 }
+
+test "help offers sorry just above quit, unless the magpie is there" {
+  expect transcript(["help"]).lines().last_items(3) == [
+    "mirror - see her self-portrait",
+    "sorry - take back your last compliment, once a game",
+    "quit - slink away",
+  ]
+  expect not transcript(["help"], has_rival: true).contains("sorry")
+}

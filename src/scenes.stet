@@ -56,12 +56,16 @@ pub fn help(has_rival: Bool) -> List<Text> {
     "",
   ]
   if has_rival { paragraphs += rules_of_rivalry }
-  paragraphs + [
+  paragraphs += [
     "things - list her vocabulary, realm by realm",
     "river - name any thing by itself, to ask what she knows of it",
     "mirror - see her self-portrait",
-    "quit - slink away",
   ]
+  if not has_rival {
+    paragraphs.push("sorry - take back your last compliment, once a game")
+  }
+
+  paragraphs + ["quit - slink away"]
 }
 
 pub fn vocabulary() -> List<Text> {
