@@ -194,6 +194,46 @@ test "a long, careless game keeps the rules, and can still be won" {
   expect contradictions > 0
 }
 
+fn Game.play_apology(edit self, edit referee: Referee) {
+  referee.judge_apology(@say("sorry"))
+  referee.judge_mirror(@say("mirror"))
+  expect @bites == referee.bites and not @is_over
+}
+
+// With so few features and things, there are many repeats, contradictions and secondhand images.
+test "a fox who says sorry at any time keeps the rules" (seed: u64) {
+  has_rival = each(false, true)
+  fears = insecurities.draw(seed)
+  var game = Game(fears, seed, has_rival), referee = Referee(fears, has_rival)
+  var rng = random.new(seed)
+  features = [fears[0].feature, Feature.all[rng.below(Feature.all.size)]]
+  things = rng.sample(Thing.all, 12)
+  for _ in 0..24 {
+    if game.is_over { break }
+    if rng.below(8) == 0 { game.play_apology(edit referee) }
+    (feature, thing) = (features[rng.below(features.size)], things[rng.below(things.size)])
+    game.play(embellished(feature, thing, edit rng), edit referee)
+  }
+}
+
+test "whatever a reading did to her portrait, an apology undoes it" {
+  var prepared = Game([:hoarse], 0), witness = Referee([:hoarse])
+  for thing in [Thing.gravel, :honey, :bell] {
+    prepared.play(Compliment { feature: :voice, thing }, edit witness)
+  }
+
+  mirror = prepared.show("mirror")
+  for thing in Thing.all {
+    var game = copy prepared, referee = copy witness
+    game.play(Compliment { feature: :voice, thing }, edit referee)
+    was_read = game.crow.heard.size > prepared.crow.heard.size
+    game.play_apology(edit referee)
+    if was_read { expect game.show("mirror") == mirror }
+    game.play(Compliment { feature: :voice, thing }, edit referee)
+    game.play(Compliment { feature: :mind, thing }, edit referee)
+  }
+}
+
 fn best_thing(crow: Crow, feature: Feature) -> Thing {
   Thing.all.max_by(thing => {
     var imagined = copy crow
@@ -338,6 +378,32 @@ fn game_after(seed: u64, flattery: [(Feature, Thing)]) -> Game {
   var game = Game(insecurities.draw(seed), seed)
   for (feature, thing) in flattery { _ = game.say(simile(feature, thing)) }
   game
+}
+
+// This covers her exclamations and confessions too, which the referee doesn't predict.
+test "after an apology she answers as if she had never heard it, but for cheese and retorts" (
+  seed: u64,
+  flattery: List<(Feature, Thing)>,
+  slip: (Feature, Thing),
+  later: List<(Feature, Thing)>,
+) {
+  var innocent = game_after(seed, flattery)
+  var forgiven = copy innocent
+  _ = forgiven.say(simile(slip.0, slip.1))
+  if forgiven.is_over or forgiven.crow.heard == innocent.crow.heard { return }
+
+  innocent.bites = forgiven.bites
+  innocent.repertoire = forgiven.repertoire
+  _ = forgiven.say("sorry")
+  expect forgiven.show("mirror") == innocent.show("mirror")
+  for (feature, thing) in later {
+    for next in [(slip.0, thing), (feature, slip.1), (feature, thing)] {
+      // The withdrawn comparison itself is a repeat.
+      if next == slip or innocent.is_over { continue }
+      line = simile(next.0, next.1)
+      expect forgiven.show(line) == innocent.show(line)
+    }
+  }
 }
 
 // Any of the words that she knows for a thing or a feature.

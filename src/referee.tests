@@ -32,6 +32,9 @@ data Turn { feature: Feature, thing: Thing, quality: Quality }
 
 data Belief { glory: Int, owner: Flatterer }
 
+// What a reading can change, besides adding a turn and costing cheese.
+data Standing { beliefs: Map<(Feature, Quality), Belief>, is_stung: Bool, flattered_in_a_row: Int }
+
 pub type Referee {
   insecurities: List<Insecurity>,
   has_rival: Bool,
@@ -39,6 +42,8 @@ pub type Referee {
   beliefs: Map<(Feature, Quality), Belief> = Map(),
   is_stung: Bool = false,
   flattered_in_a_row: Int = 0,
+  before_last_turn: Standing? = none,
+  withdrawn: (Feature, Thing)? = none,
   pub readonly bites: Int = 0,
   pub readonly contradictions: Int = 0,
 }
@@ -203,11 +208,18 @@ fn Referee.judge_turn(edit self, speaker: Flatterer, compliment: Compliment, ans
   Compliment { feature, thing, .. } = compliment
   (glory_before, bites_before, contradictions_before) = (@glory(), @bites, @contradictions)
   is_repeat = @turns.any(turn => turn.feature == feature and turn.thing == thing)
+    or @withdrawn == (feature, thing)
 
   summary: Text = if is_repeat or thing.qualities.all(quality => quality.worth(feature) == 0) {
     expect not answer.contains("my {feature.name} {feature.verb} ")
     if is_repeat { "repeated" } else { "nothing carries over" }
   } else {
+    @before_last_turn = Standing {
+      beliefs: @beliefs,
+      is_stung: @is_stung,
+      flattered_in_a_row: @flattered_in_a_row,
+    }
+
     quality = quality_named(compliment, answer)
     @judge_choice(compliment, quality, answer)
     @judge_reading(speaker, compliment, quality, answer)
@@ -266,6 +278,29 @@ pub fn Referee.judge(edit self, compliment: Compliment, answer: Str) {
     @judge_turn(:magpie, choice, to_magpie)
   } else {
     expect silence == "" and rivalry is none
+  }
+}
+
+pub fn Referee.judge_apology(edit self, answer: Str) {
+  if @has_rival {
+    expect answer == "Crow: Not in front of the magpie, fox."
+  } else if @withdrawn is not none {
+    expect answer == "Crow: One apology is manners, fox. Two is a habit."
+  } else if @before_last_turn is some(standing) {
+    Turn { feature, thing, .. } = @turns.pop() else panic("she has taken a reading")
+    glory_before = @glory()
+    @beliefs = standing.beliefs
+    @is_stung = standing.is_stung
+    @flattered_in_a_row = standing.flattered_in_a_row
+    @withdrawn = (feature, thing)
+
+    change = @glory() - glory_before
+    sign = if change < 0 { "" } else { "+" }
+    expect answer
+      == "Crow: My {feature.name}, {thing.phrase()}? I shall forget it, fox. Just this once. "
+        + "[withdrawn | {sign}{change} | glory {@glory()} of 24]"
+  } else {
+    expect answer == "Crow: Sorry for what, fox? You have said nothing of note."
   }
 }
 
