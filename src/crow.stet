@@ -63,7 +63,7 @@ spec fn are_opposed(a: Reading, b: Reading) -> Bool {
 }
 
 pub fn Crow.new(take insecurities: List<Insecurity>) -> Crow {
-  claim result.heard.is_empty() and result.portrait.is_empty()
+  claim result.heard.is_empty() and result.portrait.is_empty() and result.withdrawn is none
 
   Crow { insecurities }
 }
@@ -192,6 +192,12 @@ pub spec fn is_reading_of(reading: Reading, compliment: Compliment) -> Bool {
   reading.feature == compliment.feature and reading.thing == compliment.thing
 }
 
+// Whether she has ever taken a reading of this comparison, even one that was withdrawn.
+pub spec fn Crow.has_read(self, compliment: Compliment) -> Bool {
+  @heard.any(earlier => is_reading_of(earlier, compliment))
+    or (@withdrawn is some(reading) and is_reading_of(reading, compliment))
+}
+
 spec fn Crow.believes(self, feature: Feature, quality: Quality) -> Bool {
   any stroke in @portrait {
     stroke.reading.feature == feature and stroke.reading.quality == quality
@@ -274,7 +280,7 @@ pub fn Crow.hear(edit self, compliment: Compliment, speaker: Flatterer = :fox) -
   }
 
   // A repeated comparison earns nothing, and a new one is never taken for a repeat.
-  claim (result is :repeated) == (old @heard).any(earlier => is_reading_of(earlier, compliment))
+  claim (result is :repeated) == (old self).has_read(compliment)
   claim if result is :repeated { @glory() == (old self).glory() }
 
   // She reads every new comparison, unless none of its qualities can be said of the feature.
@@ -332,7 +338,7 @@ pub fn Crow.hear(edit self, compliment: Compliment, speaker: Flatterer = :fox) -
       == (old self).believes(compliment.feature, reception.reading.quality)
   }
 
-  claim @insecurities == old @insecurities
+  claim @insecurities == old @insecurities and @withdrawn == old @withdrawn
 
   if @has_heard(compliment) { return :repeated }
   leanings = Leanings {

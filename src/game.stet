@@ -41,10 +41,19 @@ pub type Game {
   claim @is_over or @crow.glory() < 24
   // Without a rival, all that she believes is the fox's.
   claim @has_rival or every stroke in @crow.portrait { stroke.owner is :fox }
+  claim @has_rival or every stroke in @earlier_crow.portrait { stroke.owner is :fox }
+  // With a rival, nothing is ever withdrawn.
+  claim if @has_rival { @crow.withdrawn is none }
+  // An apology never leaves her glorious enough to sing, even if it takes back an insult.
+  claim @is_over or @earlier_crow.glory() < 24
+  // It takes back her last reading, and no other.
+  claim if @crow.withdrawn is none and @crow.heard.last() is some(reading) {
+    @crow.heard == @earlier_crow.heard + [reading]
+  }
 
 pub fn Game.new(take insecurities: List<Insecurity>, seed: u64, has_rival: Bool = false) -> Game {
   claim result.crow.heard.is_empty() and result.bites == 0 and not result.is_over
-  claim result.has_rival == has_rival
+  claim result.has_rival == has_rival and result.crow.withdrawn is none
 
   crow = Crow(insecurities)
   Game { crow, earlier_crow: crow, repertoire: Repertoire(seed), has_rival }
@@ -134,6 +143,9 @@ fn Game.converse(edit self, line: Str) -> List<Text> {
 }
 
 fn Game.apologize(edit self) -> List<Text> {
+  // The mirror shows just what it did before the withdrawn compliment.
+  claim if (old self).owes_pardon() { scenes.mirror(@crow) == scenes.mirror(old @earlier_crow) }
+
   if @has_rival { return spoken([speech.on_public_apology]) }
   if @crow.withdrawn is not none { return spoken([speech.on_second_apology]) }
   reading = @crow.heard.last() else return spoken([speech.on_needless_apology])
@@ -145,7 +157,7 @@ fn Game.apologize(edit self) -> List<Text> {
 
 // Whether the comparison is new, and has a quality that can be said of the feature.
 spec fn Game.owes_reading(self, compliment: Compliment) -> Bool {
-  not @crow.heard.any(earlier => is_reading_of(earlier, compliment))
+  not @crow.has_read(compliment)
     and compliment.thing.qualities.any(quality => quality.worth(compliment.feature) != 0)
 }
 
@@ -159,6 +171,8 @@ spec fn is_played(before: Game, after: Game, speaker: Flatterer, compliment: Com
     and after.bites == before.bites + (if is_upset and speaker is :fox { 1 } else { 0 })
     and after.is_over == (before.is_over or after.crow.glory() >= 24)
     and after.has_rival == before.has_rival
+    and after.crow.withdrawn == before.crow.withdrawn
+    and identical(after.earlier_crow, before.crow)
 }
 
 // A repeat, or a comparison in which nothing carries over, only uses up one of her retorts. Any
@@ -178,6 +192,21 @@ spec fn is_magpies_turn(before: Game, after: Game, choice: Compliment?) -> Bool 
   }
 
   identical(after, before)
+}
+
+spec fn Game.owes_pardon(self) -> Bool {
+  not @has_rival and @crow.withdrawn is none and not @crow.heard.is_empty()
+}
+
+// Whether she went back to just before her last reading, and the apology was used up. The cheese
+// and her retorts stay as they were.
+spec fn is_pardoned(before: Game, after: Game) -> Bool {
+  reading = after.crow.withdrawn else return false
+  after.crow.heard + [reading] == before.crow.heard
+    and after.crow.portrait == before.earlier_crow.portrait
+    and after.crow.glory() == before.earlier_crow.glory()
+    and after.crow.insecurities == before.earlier_crow.insecurities
+    and identical(after, Game { ..before, crow: after.crow })
 }
 
 // Whether the answer begins with a speech of hers that says which quality she took.
@@ -205,8 +234,24 @@ spec fn ends_fable(answer: [Text], crow: Crow) -> Bool {
 }
 
 pub fn Game.respond(edit self, line: Str) -> List<Text> {
-  // A command changes nothing, except that "quit" ends the game.
-  claim if command_in(line) is some(command) {
+  // She accepts an apology just when she should, and one that she refuses changes nothing.
+  claim if command_in(line) is some(:sorry) {
+    if (old self).owes_pardon() { is_pardoned(old self, self) } else { identical(self, old self) }
+  }
+
+  // Once she has accepted one, no line renews it, or makes her forget another reading.
+  claim if (old @crow).withdrawn is not none {
+    @crow.withdrawn == (old @crow).withdrawn and (old @crow).heard.is_prefix_of(@crow.heard)
+  }
+
+  // No line brings back cheese, or lets a comparison be scored a second time.
+  claim @bites >= old @bites
+  claim every compliment: Compliment {
+    if (old @crow).has_read(compliment) { @crow.has_read(compliment) }
+  }
+
+  // Any other command changes nothing, except that "quit" ends the game.
+  claim if command_in(line) is some(command) and command is not :sorry {
     identical(self, Game { ..old self, is_over: old @is_over or command is :quit })
   }
 
@@ -224,7 +269,10 @@ pub fn Game.respond(edit self, line: Str) -> List<Text> {
   }
 
   // Whenever she takes a reading, the answer has a speech that says which. The fox's comes first.
-  claim every reading in @crow.heard[(old @crow).heard.size..] { has_speech(result, reading) }
+  claim every at, reading in @crow.heard {
+    if at >= (old @crow).heard.size { has_speech(result, reading) }
+  }
+
   claim if compliments.parse(line) returns compliment {
     if @crow.heard.get((old @crow).heard.size) is some(reading)
         and is_reading_of(reading, compliment) {
