@@ -41,6 +41,12 @@ expect_text 'My voice is like what?'
   tr '\n' ' ' | "$PROGRAM" --seed 4 > out
 expect_text '[mind: clear | +3 | glory 3 of 24]'
 
+# A very late apology, and a great many more.
+{ yes 'your eyes are like stars' | head -n 20000; yes 'Sorry!' | head -n 20000; } |
+  "$PROGRAM" --seed 1 > out
+expect_text 'Just this once. [withdrawn | -3 | glory 0 of 24]  Crow: One apology is manners'
+[ "$(grep -c 'Two is a habit' out)" -eq 19999 ] || { echo 'she should refuse the rest'; exit 1; }
+
 # The magpie wins, and nothing more is read.
 "$PROGRAM" --seed 4 --rival > out <<'END'
 your wings are like leather
