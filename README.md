@@ -28,7 +28,7 @@ Without `--seed`, you meet a crow with new insecurities each time. With it, you 
 
 Praise her voice, feathers, eyes, beak, wings, feet, mind, heart or bearing. Name a thing by itself
 to ask what she knows of it. `things` lists her vocabulary, `mirror` shows her self-portrait, and
-there are `help` and `quit`. NOTES.md has the scoring, which spoils the game a little.
+there are `sorry`, `help` and `quit`. NOTES.md has the scoring, which spoils the game a little.
 
 She has no real grammar, so an unusual sentence can be misread. She takes the first feature after
 "your" (or one such as "you sing") and the first thing that she knows after that, skipping ahead to
@@ -40,6 +40,22 @@ quality that you mean, say "as clear as ice", "clear, like ice" or "clearer than
 
 She misses subtle denials such as "hardly", and she can mistake which feature is meant or whose it
 is. Other small talk that has a feature and a thing is taken for a comparison.
+
+## Saying sorry
+Once a game, `sorry` on a line by itself withdraws the last compliment that she took a reading of,
+flattering or not, whatever you've typed since. After the river above:
+
+    sorry
+    Crow: My voice, a river? I shall forget it, fox. Just this once.
+    [withdrawn | +2 | glory 3 of 24]
+
+Her portrait and glory go back to what they were just before it, with any belief that it struck out.
+It no longer counts toward her mood or her insecurities, and its image doesn't tilt a later one, or
+make one mixed or secondhand. But cheese that she ate stays eaten, and the very same comparison is
+still a repeat, which earns nothing.
+
+She refuses with `--rival`, if she has already accepted an apology, or if she hasn't taken a reading
+yet. A refusal changes nothing, and doesn't use up your apology.
 
 ## The magpie
 With `--rival`, a magpie flatters her too, and you can lose. He takes a turn after each line of
@@ -66,9 +82,9 @@ marks his. When she sings, the cheese is his if his share is larger, and otherwi
 These hold for every line of every game, and for the magpie's compliments as well as the fox's.
 - Every reading uses a quality that the compared thing has in her vocabulary, whichever the fox
   named, and her speech says which. She chooses her own comparisons from that vocabulary too.
-- A command or a refused line leaves the whole game as it was, except that `quit` ends it. So does
-  a repeated comparison, or one in which nothing carries over, except that it uses up a retort, and
-  the magpie then has his turn.
+- A refused line, or a command other than `sorry`, leaves the whole game as it was, except that
+  `quit` ends it. So does a repeated comparison, withdrawn or not, or one in which nothing carries
+  over, except that it uses up a retort, and the magpie then has his turn.
 - She reads every other comparison, and her glory changes as NOTES.md says: by the reading's worth,
   with the halving for bad style and the bonus for a cure; by nothing if she already believes it;
   and in a contradiction, by taking back what the struck-out quality had scored.
@@ -79,6 +95,11 @@ These hold for every line of every game, and for the magpie's compliments as wel
   of opposites, which her table is proved to match.
 - An insult or a contradiction by the fox costs one bite of the cheese, and nothing else costs any.
 - She sings on the turn that her self-portrait reaches 24 glory, and no sooner. That ends the game.
+- She accepts an apology exactly when there's no magpie, she has accepted none before, and she has
+  taken a reading. So she accepts at most one. One that she refuses leaves the whole game as it was.
+- One that she accepts removes her last reading, and no other, from those that she goes by. Her
+  portrait, her glory and the mirror's paragraphs are then as they were just before that reading.
+  The cheese and her retorts are as they were before the apology, and it never makes her sing.
 - With `--rival`, and never without, the magpie has one turn after each comparison of the fox's,
   unless she has sung. He makes just the choice that NOTES.md gives, ties included, and passes only
   if he has none. She always takes a reading of it, and uses up no retort.
@@ -103,10 +124,13 @@ about the turns that she finishes, and don't rule out a crash.
   line, finding a quality that the fox named. What's proved above is about those that she found.
 - That her whole answer to small talk is the one that an unknown word would get.
 - Which of a thing's qualities she takes: how insecurities, mood and earlier compliments tilt it.
+- That after an apology, she answers other comparisons word for word as a crow would who had never
+  heard the withdrawn one, but had eaten the same cheese and made the same retorts.
 - The rest of her words, the magpie's words, her song, the score line with its shares, the mirror,
   how much cheese falls, and wrapping and printing. A referee in src/referee.tests keeps his own
   score from the text of generated games, with and without the magpie, whose lines may name a
-  quality or have several things. He predicts each reading, and each choice of the magpie's, too.
+  quality, have several things or say sorry. He predicts each reading, each choice of the magpie's,
+  and her answer to each apology, too.
 - That each of the 84 sets of insecurities can be won with the cheese whole, both alone and with a
   larger share than the magpie's. Every set is tried.
 
