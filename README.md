@@ -79,50 +79,68 @@ toward the share of whoever put it in her portrait, until either of you contradi
 marks his. When she sings, the cheese is his if his share is larger, and otherwise yours.
 
 ## What's proved
-These hold for every line of every game, and for the magpie's compliments as well as the fox's.
-- Every reading uses a quality that the compared thing has in her vocabulary, whichever the fox
-  named, and her speech says which. She chooses her own comparisons from that vocabulary too.
-- A refused line, or a command other than `sorry`, leaves the whole game as it was, except that
-  `quit` ends it. So does a repeated comparison, withdrawn or not, or one in which nothing carries
-  over, except that it uses up a retort, and the magpie then has his turn.
-- She reads every other comparison, and her glory changes as NOTES.md says: by the reading's worth,
-  with the halving for bad style and the bonus for a cure; by nothing if she already believes it;
-  and in a contradiction, by taking back what the struck-out quality had scored.
-- With each reading, she finds a mixed metaphor exactly when there is one, and failing that, a
-  secondhand image. The image that she holds against a compliment is one that was said to her.
+These hold for every line of every game, and for the magpie's compliments as well as the fox's. A
+reading is the quality that she takes a comparison to mean, and a retort is her own comparison about
+the fox. The numbered rules are in NOTES.md.
+
+Readings and glory:
+- Every reading is a quality that the thing has in her vocabulary, whichever the fox named, and she
+  says which. The quality that she means in a retort is one that its thing has, too.
+- A refused line, or a command other than `sorry`, changes nothing, except that `quit` ends the game.
+- A repeated comparison, even one that was withdrawn, changes nothing but her later retorts. Nor does
+  one in which no quality fits the feature. The magpie still has his turn after either.
+- She reads every other comparison. A new belief scores its worth, with flattery halved for bad
+  style, and 2 more if it quiets an insecurity. One that she already holds scores nothing. A
+  contradiction strikes out the earlier belief, and takes back what that had scored.
+- She finds a metaphor mixed exactly when its thing is from a different realm than a further thing
+  that she hears in the line, or than the thing in that feature's last reading. Failing that, she
+  finds it secondhand exactly when a reading of another feature has used the thing. The image that
+  she holds against a compliment is one that was said to her.
 - She finds a contradiction only when an earlier compliment gave the same feature the opposite
-  quality, and always does if she still believes that compliment. The claims have their own list
-  of opposites, which her table is proved to match.
+  quality, and always does if she still believes that compliment.
 - An insult or a contradiction by the fox costs one bite of the cheese, and nothing else costs any.
 - She sings on the turn that her self-portrait reaches 24 glory, and no sooner. That ends the game.
-- She accepts an apology exactly when there's no magpie, she has accepted none before, and she has
-  taken a reading. So she accepts at most one. One that she refuses leaves the whole game as it was.
-- One that she accepts removes her last reading, and no other, from those that she goes by. Her
-  portrait, her glory and the mirror's paragraphs are then as they were just before that reading.
-  The cheese and her retorts are as they were before the apology, and it never makes her sing.
-- With `--rival`, and never without, the magpie has one turn after each comparison of the fox's,
-  unless she has sung. He makes just the choice that NOTES.md gives, ties included, and passes only
-  if he has none. She always takes a reading of it, and uses up no retort.
+
+Apologies:
+- She accepts one exactly when there's no magpie, she has accepted none before, and she has taken a
+  reading. One that she refuses changes nothing.
+- One that she accepts withdraws her last reading, and no other. Her portrait, her glory and the
+  mirror are then as they were just before that reading. The cheese and her retorts stay as they were
+  before the apology, and it never makes her sing.
+
+The magpie:
+- With `--rival`, and never without, he has one turn after each comparison of the fox's, unless she
+  has sung. He makes just the choice that NOTES.md gives, ties included, and passes only if he has
+  none. She always takes a reading of it, and uses up no retort.
 - A new belief belongs to whoever spoke, and stays his until it's struck out. Each share is what its
   owner's beliefs scored, and the two add up to her glory.
-- The fable ends with the magpie getting the cheese exactly when she sings and his share is larger.
-- She refuses a line for praising two features in just the cases that rule 8 of NOTES.md lists.
-- In the lines that rule 7 covers, she hears the thing after "like", "as" or "than", whatever the
-  verb, unless she refuses the line as negated or as praising two features.
-- She never reads the small talk that rule 9 lists, unless it's the thing that rule 7 gives. The
-  further things that can mix a line's metaphor are just those after the one that she reads, up to a
-  "my" or a denial, that aren't small talk.
+- He gets the cheese exactly when she sings and his share is larger.
 
-The proofs begin once a line has been told from a command and split into words, and end where her
-paragraphs are wrapped. They take her vocabulary and the worth of each quality as given. They're
-about the turns that she finishes, and don't rule out a crash.
+How she hears a line:
+- She refuses a line for praising two features, such as "your eyes and beak are like gold", in just
+  the cases that rule 8 lists.
+- In a line such as "your wings dart like a swan", she compares the feature to the thing after
+  "like", "as" or "than", whatever the verb, unless she refuses the line as a denial or as praising
+  two features. Rule 7 says just which lines those are.
+- She never takes small talk, such as "my queen" or "drop the cheese" (rule 9), for the thing
+  compared, unless rule 7 makes it so, as in "sing, I would like some cheese".
+- The further things that she hears in a line are just those after the one that she reads, up to a
+  "my" or a denial, that aren't small talk. So "like fire, your voice is like a river" isn't mixed.
+
+The proofs begin once a line has been told from a command and split into words, and end before her
+answer is wrapped and printed. They take her vocabulary and the worth of each quality as given.
+They're about the turns that she finishes, and don't rule out a crash.
 
 ## What's only tested
 - Telling a command, splitting a line into words, the words for each feature and thing, and looking
   up a quality's worth.
-- Which thing she reads, and finding any denial, in a line that rule 7 doesn't cover, and in any
-  line, finding a quality that the fox named. What's proved above is about those that she found.
-- That her whole answer to small talk is the one that an unknown word would get.
+- Finding the feature, the thing and any denial in a line that rule 7 doesn't cover, such as "your
+  voice is honey". In any line, finding a quality that the fox named. What's proved above is about
+  those that she found.
+- That her whole answer to small talk is the one that an unknown word would get. REVIEWS.md has a
+  rare kind of line for which it isn't.
+- That she varies her retorts, and that the quality she disowns in one ("sweet, of course, not
+  fickle") belongs to its thing.
 - Which of a thing's qualities she takes: how insecurities, mood and earlier compliments tilt it.
 - That after an apology, she answers other comparisons word for word as a crow would who had never
   heard the withdrawn one, but had eaten the same cheese and made the same retorts.
