@@ -43,3 +43,64 @@ These follow README.md and NOTES.md as they stand, so they aren't counted as bug
    hardly gravel" each cost 3 and half of the cheese.
 5. A withdrawn comparison can't be tried again (NOTES.md, question 1). After README.md's river and
    `sorry`, the same line gets "I was there the first time", straight after "I shall forget it".
+
+## 2027-01-08, second review, at 2e2cd2e
+Two small bugs, both in how she hears a line. The code is the same as above, so bug 1 still stands.
+The numbers go on from that review's.
+
+### What was tried
+- 30,000 random lines against a separate model of how NOTES.md says she hears one: the feature, the
+  thing, the named quality, a mixed metaphor and each refusal. 56 differed, all by bug 3.
+- Each of the 541 words for things by itself, each of the 107 for features, and some 80 sentences
+  with digits, emoji, dashes, contractions and forms of address.
+- Her words in 1,500 random games, half with `--rival`: the reason given for a reading, the
+  compliment cited in a contradiction, the song's verses, both qualities in a retort, and the width
+  of each line. All were right.
+- Live play through pipes and a terminal: half a line, Ctrl-D, an interrupt, stopping and resuming, a
+  hang-up, closed and non-blocking input, and the least and greatest seeds. All were fine.
+
+Each input below is the first line of a game with `--seed 2`, unless it says otherwise.
+
+### Bug 2: a digit or an emoji acts as punctuation, which can cost cheese
+| Input | What she did |
+|-|-|
+| `Sing, my number one queen` | asks what her voice is like, and nothing changes |
+| `Sing, my number 1 queen` | voice: cold, -2, and half of the cheese |
+| `Sing, my 👑 queen` | the same, -2 and half of the cheese |
+| `my two eyes are like mud` | asks which feature is meant, and nothing changes |
+| `my 2 eyes are like mud` | eyes: murky, -2, and half of the cheese |
+
+None of these should change anything. By rule 9 of NOTES.md, a greeting is "bounded by punctuation or
+the line's ends", so she should pass over each queen. A line that has turned to someone else at "my"
+comes back only at "you", "thou" or punctuation, so those eyes aren't hers. Neither a digit nor an
+emoji is punctuation.
+
+### Bug 3: a line with "you're" or "thou art" is wrongly refused for praising two features
+| Input | What she did |
+|-|-|
+| `Your eyes sparkle, and you are a beauty, like a star` | eyes: bright, +3 |
+| `Your eyes sparkle, and you're a beauty, like a star` | "One part of me at a time, fox." |
+| `Your eyes sparkle, and thou art a beauty, like a star` | the same refusal |
+| `Your feathers shine when you are out and in flight, like silk` | feathers: smooth, +2 |
+| `Your feathers shine when you're out and in flight, like silk` | the same refusal |
+
+Each refused line should score as its "you are" line does. Rule 8 refuses "and" and a second feature
+only "before any link", and says that "you're" and "thou art" "count as links here", and that "no
+other line is refused for this". The refusal costs the player nothing. But README.md lists it as
+proved that she refuses "in just the cases that rule 8 lists", and for these lines that's untrue.
+
+### More known gaps that can hurt a player, for the owner to decide
+These follow README.md and NOTES.md as they stand, so they aren't counted as bugs.
+
+6. A greeting is only passed over if it begins with "my", "o" or "good", straight after punctuation
+   or at the line's start. "O my queen, sing!" costs nothing, but "Oh my queen, sing!" and "Sing for
+   me my queen" each cost 2 glory and half of the cheese. "Your voice is lovely this morning" is
+   taken for the dawn, and costs 1 and half.
+7. "Your Grace" is taken for her bearing. With `--seed 4`, "Your Grace, you sing like a nightingale"
+   makes her bearing drab, for -2 and half of the cheese, and "Good evening Your Grace" costs 1 and
+   half.
+8. "Than" is heard as "like", even where it sets her apart from the thing. "Your voice is smoother
+   than gravel" makes her voice rough, for -3 and half of the cheese. With `--seed 4`, so does "your
+   voice is less like gravel than honey".
+9. An en dash or a slash with no space joins two things into one, the last. With `--seed 4`, "your
+   eyes are like stars–diamonds" is a diamond alone, and "your voice is like honey/silk" is silk.
