@@ -1,0 +1,62 @@
+// Games with a courteous fox, word for word as they stand on the screen.
+import ./game { Game }
+import ./insecurities
+
+fn Game.show(edit self, line: Str) -> Text { @respond(line).join("\n") }
+
+const like_what = """
+  Crow: Yes? My voice is like what? It must be something that I have read about.
+        Say "things", and I shall be delighted to list them.
+  """
+
+test "small talk after a stray like or as isn't scored" {
+  var game = Game(insecurities.draw(2), 2)
+  expect game.show("Your voice is as lovely as ever, my queen") == like_what
+  expect game.show("Your voice is like a kazoo, my queen") == like_what
+  expect game.show("Your voice is as lovely as ever, now drop the cheese") == like_what
+  expect game.show("your voice is like, my queen, honey") == """
+    Crow: Honey! Bees left it on the infant Plato's lips. Unhygienic.
+          Honey is sweet, slow and smooth. Can you mean... you do mean that my
+          voice is smooth.
+          At last, a critic. And to think that I lay awake because a nightingale
+          said rough! Excuse me. There is something in my eye.
+          Your nature is like a violet, fox: sweet, of course, not lowly.
+    [voice: smooth | +4 | glory 4 of 24]
+    """
+  expect game.show("your heart is like my hearth") == """
+    Crow: A hearth! Hestia's department. She never got out much.
+          A hearth is warm, tame and steady. So my heart is warm.
+          I must sit down. I am sitting down.
+          Your insight is like a drum, fox: deep, of course, not loud.
+    [heart: warm | +3 | glory 7 of 24]
+    """
+}
+
+test "cheese that the fox would like isn't a comparison" {
+  var game = Game(insecurities.draw(2), 2)
+  expect game.show("Sing, I would like some cheese") == like_what
+  expect game.show("Your voice is honey, and I'd like the cheese") == """
+    Crow: Honey! Bees left it on the infant Plato's lips. Unhygienic.
+          Honey is sweet, slow and smooth. Can you mean... you do mean that my
+          voice is smooth.
+          At last, a critic. And to think that I lay awake because a nightingale
+          said rough! Excuse me. There is something in my eye.
+          Your nature is like a violet, fox: sweet, of course, not lowly.
+    [voice: smooth | +4 | glory 4 of 24]
+    """
+  expect game.show("your heart is like some cheese") == """
+    Crow: Cheese! Now, what can have put that into your head?
+          Cheese is precious, sour and ancient. So my heart is precious.
+          It will do for a footnote.
+          Your insight is like a drum, fox: deep, of course, not loud.
+    [heart: precious | +2 | glory 6 of 24]
+    """
+  expect game.show("your feet are as lovely as ever, like cheese") == """
+    Crow: Cheese again? A hand-me-down from my heart.
+          Cheese is precious, sour and ancient. So my feet are precious.
+          Accurate, if understated.
+          Your material is like a tortoise, fox: ancient, and certainly not
+          steady.
+    [feet: precious | +0 | glory 6 of 24]
+    """
+}
