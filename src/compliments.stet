@@ -342,12 +342,14 @@ pub fn parse(line: Str) -> Compliment {
     }
   }
 
-  // No small talk is read, except by rule 7, and none mixes the metaphor. Every other thing after
-  // the one that she reads can mix it, up to a "my" or a denial, and no further.
+  // Whatever comes before it, she never reads a thing in a greeting, or cheese that's asked for.
+  // No small talk mixes the metaphor. Every other thing after the one that she reads can mix it, up
+  // to a "my" or a denial, and no further.
   claim if succeeds {
     any subject: Subject {
-      is_subject(typed, subject)
-        and any image in 0..typed.size { is_read_from(result, typed, subject, image) }
+      is_subject(typed, subject) and any image in 0..typed.size {
+        is_read_from(result, typed, subject, image) and not is_courtesy(typed, subject, image)
+      }
     }
   }
 

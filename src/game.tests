@@ -713,7 +713,15 @@ test "a comparison needs no like, and a line with no feature has no small talk" 
 // Small talk, with a "_" where its thing goes, and a word for that thing.
 fn any_small_talk(thing: Thing) -> (Text, Text) {
   if Sim.below(2) == 0 {
-    request = sim.one_of(["drop the _", "_", "what a _", "spare some cream _", "give me a _ crumb"])
+    request = sim.one_of([
+      "drop the _",
+      "_",
+      "what a _",
+      "spare some cream _",
+      "give me a _ crumb",
+      "I would like some _",
+      "as I'd like _",
+    ])
     return (request, any_word("cheese", Thing.cheese.synonyms) + sim.one_of(["", "s"]))
   }
 
@@ -721,15 +729,19 @@ fn any_small_talk(thing: Thing) -> (Text, Text) {
   ("{sim.one_of(["my", "O", "good"])} {address}", any_word(thing.name, thing.synonyms))
 }
 
-// Lines that have a feature, with a "*" wherever rule 7 wouldn't take small talk for the thing.
+// Lines that have a feature, with a "*" where small talk may go.
 fn lines_with_gaps(feature: Str, thing: Str) -> List<Text> {
   [
     "* please sing *",
     "* show me your {feature} * if you would *",
     "* your {feature} * is * {thing} *",
-    "* your {feature} * is like {thing} *",
-    "* your {feature} * is not like {thing} *",
-    "* your {feature} * rose as jet black as {thing} * and fire *",
+    "* your {feature} * is like * {thing} *",
+    "* your {feature} * is not like * {thing} *",
+    "* your {feature} * rose as jet black as * {thing} * and fire *",
+    "* your {feature} * rose as jet black as * ever *",
+    "* your {feature} * is as * lovely as * ever *",
+    "* your {feature} * is {thing} * and finer than * mine *",
+    "* your {feature} * is {thing} * and I'd like the cheese *",
     "* your {feature} * is a river * that burns like * {thing} *",
     "* like * {thing} * is your {feature} *",
     "* you have {thing}'s {feature} *",

@@ -4,6 +4,8 @@ part of compliments
 
 spec fn is_link(word: Str) -> Bool { word is "is" | "are" | "like" | "as" | "than" }
 
+spec fn is_like(word: Str) -> Bool { word is "like" | "as" | "than" }
+
 spec fn is_your(word: Str) -> Bool { word is "your" | "thy" | "thine" }
 
 // Someone else: an owner, or a person whose verb is a feature.
@@ -178,6 +180,32 @@ spec fn is_in_greeting(words: [Text], subject: Subject, at: Int) -> Bool {
       and starts_greeting(words, subject, start)
       and is_unbroken(words, start, at)
   }
+}
+
+// The "like" of "would like" or "I'd like".
+spec fn is_wish(words: [Text], at: Int) -> Bool {
+  0 < at < words.size
+    and words[at] == "like"
+    and (words[at - 1] == "would" or (at > 1 and words[at - 2] == "i" and words[at - 1] == "d"))
+}
+
+// Whether the last "like", "as" or "than" before this position isn't a wish, and isn't parted from
+// it by punctuation.
+spec fn is_after_like(words: [Text], at: Int) -> Bool {
+  at <= words.size and any link in 0..at {
+    is_like(words[link])
+      and not is_wish(words, link)
+      and every between in link + 1..at { words[between] != "" and not is_like(words[between]) }
+  }
+}
+
+// Whether a word for a thing here would only greet her, or ask for the cheese.
+spec fn is_courtesy(words: [Text], subject: Subject, at: Int) -> Bool {
+  if at < 0 or at >= words.size { return false }
+  is_in_greeting(words, subject, at)
+    or (thing_words.get(words[at]) == :cheese
+      and (at == 0 or words[at - 1] is not "is" | "are")
+      and not is_after_like(words, at))
 }
 
 // The thing at this position, unless it's small talk.
