@@ -25,6 +25,9 @@
      and its "like", "as" or "than". So "your wings dart through the air like a swan" is an arrow.
      So is "like a swan your wings dart", where no "like" follows the feature. A thing that she
      passes over doesn't count here, so "your beak, with the cheese, is like cheese" is covered.
+   - It gives way to rule 9 for a thing in a greeting, always. It does for cheese too, unless that
+     comes straight after "is" or "are", if the last "like", "as" or "than" before the cheese is
+     parted from it by punctuation, or is the "like" of "would like" or "I'd like".
 8. A line that praises two features in one of these ways is refused, and changes nothing: not her
    glory, memory or mood, or the cheese.
    - Each has a "your".
@@ -43,9 +46,10 @@
      with "my", "o" or "good", and has no word for a feature and no link. A "you're", "you look" or
      "thou art" that gives the line its feature is such a word.
 
-   She never passes over the thing that rule 7 gives, or a word by which that rule finds it: one in
-   the same row, or the thing after an "as" that doesn't count. So "like a silver cheese knife" is
-   a dagger, and "as cheddar gold as the sun" is the sun.
+   She never reads a thing in a greeting, whatever comes before it. But she doesn't pass over cheese
+   that rule 7 gives, or by which that rule finds its thing: in the same row, or after an "as" that
+   doesn't count. So "like some cheese" is cheese, "like a silver cheese knife" is a dagger, and "as
+   cheddar gold as the sun" is the sun.
 10. With `--rival`, the fox's share and the magpie's always add up to her glory.
 11. The magpie gets the cheese exactly when she sings and his share is larger.
 12. Rules 1 to 5 hold for the magpie's compliments too, and between his and the fox's.

@@ -35,8 +35,8 @@ She has no real grammar, so an unusual sentence can be misread. She takes the fi
 a "like", "as" or "than" that has a thing after it, unless she has already heard a thing with "a",
 "an" or "the", as in "your voice is a river that burns like fire". If no thing, "is" or "like"
 follows the feature, she takes the first thing before it. She passes over the cheese in "drop the
-cheese and sing", and the things in greetings such as "my queen" and "good morning". To name the
-quality that you mean, say "as clear as ice", "clear, like ice" or "clearer than ice".
+cheese and sing" or "sing, I'd like some cheese", and the things in greetings such as "my queen" and
+"good morning", even after a "like". To name the quality that you mean, say "as clear as ice", "clear, like ice" or "clearer than ice".
 
 She misses subtle denials such as "hardly", and she can mistake which feature is meant or whose it
 is. Other small talk that has a feature and a thing is taken for a comparison.
@@ -122,8 +122,9 @@ How she hears a line:
 - In a line such as "your wings dart like a swan", she compares the feature to the thing after
   "like", "as" or "than", whatever the verb, unless she refuses the line as a denial or as praising
   two features. Rule 7 says just which lines those are.
-- She never takes small talk, such as "my queen" or "drop the cheese" (rule 9), for the thing
-  compared, unless rule 7 makes it so, as in "sing, I would like some cheese".
+- She never reads a thing in a greeting, such as "my queen" (rule 9), whatever comes before it. She
+  reads cheese only straight after "is" or "are", or if the last "like", "as" or "than" before it
+  isn't parted from it by punctuation, and isn't the "like" of "would like" or "I'd like".
 - The further things that she hears in a line are just those after the one that she reads, up to a
   "my" or a denial, that aren't small talk. So "like fire, your voice is like a river" isn't mixed.
 

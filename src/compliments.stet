@@ -204,16 +204,14 @@ fn images_in(named: [Thing?]) -> List<Image> {
   images
 }
 
-// The first image from `start` on, even if it's small talk.
-fn first_image(words: [Text], start: Size) -> Image? {
-  claim every at in start..(result?.at else words.size) { not is_image(words, at) }
+// The first image from `start` on.
+fn first_image(named: [Thing?], start: Size) -> Image? {
+  claim every at in start..(result?.at else named.size) { not ends_row(named, at) }
   claim if result is some(image) {
-    start <= image.at
-      and is_image(words, image.at)
-      and thing_words.get(words[image.at]) == image.thing
+    start <= image.at and ends_row(named, image.at) and named[image.at] == image.thing
   }
 
-  images_in(words.map(word => thing_words.get(word))).first_where(image => image.at >= start)
+  images_in(named).first_where(image => image.at >= start)
 }
 
 // Whether the words begin as "shine as jet black as" does, whose first "as" compares nothing.
@@ -226,15 +224,16 @@ fn opens_as_pair(words: [Text]) -> Bool {
 }
 
 // The position of the first "like", "as" or "than" that compares the subject to something.
-fn comparing_word(subject: Subject, words: [Text]) -> Size? {
-  claim if result is some(link) { subject.at < link and is_comparing(words, link) }
+fn comparing_word(subject: Subject, words: [Text], offered: [Thing?]) -> Size? {
+  proved require are_offered(offered, words, subject, words.size)
+  claim if result is some(link) { subject.at < link and is_comparing(words, subject, link) }
   claim every at in subject.at + 1..words.size {
-    if is_comparing(words, at) and has_thing(words, at + 1, words.size) {
+    if is_comparing(words, subject, at) and offers_thing(words, subject, at + 1) {
       result is some(link) and link <= at
     }
   }
 
-  last_thing = try words.find_last_where(word => thing_words.has(word))
+  last_thing = try offered.find_last_where(thing => thing is not none)
   for at in subject.at + 1..last_thing {
     if words[at] is "like" | "as" | "than" and not opens_as_pair(words[at - 1..last_thing]) {
       return at
@@ -253,13 +252,14 @@ fn likeness(subject: Subject, words: [Text], heard: [Thing?]) -> Image? {
     is_likeness(words, subject, image.at) and thing_words.get(words[image.at]) == image.thing
   }
 
-  link_at = try comparing_word(subject, words)
+  offered = things_offered(subject, words, heard)
+  link_at = try comparing_word(subject, words, offered)
   if words[subject.at..link_at].find_where(word => articles.has(word)) is some(offset)
       and heard[subject.at + offset + 1..link_at].any(thing => thing is not none) {
     return none
   }
 
-  image = try first_image(words, link_at + 1)
+  image = try first_image(offered, link_at + 1)
   prove likens(words, subject, link_at, image.at)
   image
 }
@@ -356,7 +356,7 @@ pub fn parse(line: Str) -> Compliment {
   words = split_words(line)
   owned = owned_subjects(words)
   subject = owned.first() else implied_subject(words) else {
-    image = first_image(words, 0) else fail Muddle.nothing_known
+    image = first_image(words.map(word => thing_words.get(word)), 0) else fail Muddle.nothing_known
     fail Muddle.no_feature(image.thing)
   }
 

@@ -66,7 +66,25 @@ test "she never passes over the thing that rule 7 gives" {
   expect imagery("your beak is like a silver cheese knife") == [:dagger]
   expect imagery("your beak, with the cheese, is like cheese") == [:cheese]
   expect imagery("your eyes are as cheddar gold as the sun") == [:sun]
-  expect imagery("your voice is like a kazoo, my queen") == [:queen]
+}
+
+test "rule 7 gives no thing in a greeting, and no cheese that's asked for" {
+  line = each(
+    "your voice is like a kazoo, my queen",
+    "your voice is like, cheese",
+    "your voice is as lovely as ever, now drop the cheese",
+    "sing as I would like cheese",
+    "sing, for I’d like brie",
+  )
+  expect parse(line) fails Muddle.no_thing(:voice)
+}
+
+test "only the last like, as or than before the cheese decides whether it's asked for" {
+  expect imagery("your voice, I would like to say, is like cheese") == [:cheese]
+  expect imagery("your voice I'd like better than cheese") == [:cheese]
+  expect imagery("your voice, as I would like it, is cheese") == [:cheese]
+  expect imagery("your voice would, like cheese, ripen") == [:cheese]
+  expect imagery("sing, I'd like cream cheese") == [:cream]
 }
 
 test "a greeting starts and ends at punctuation, and has no feature or link" {

@@ -760,7 +760,14 @@ test "a thing in small talk does just what an unknown word would" (
   (talk, word) = any_small_talk(mentioned)
   pause = sim.one_of([",", ";", "!", "...", " - ", "—"])
   for line in lines_with_gaps(feature.name, sim.one_of([thing, :cheese]).phrase()) {
-    chatty = line.words()
+    // A feature with no "your" has to come before any link, so a wish can't open such a line.
+    gaps = if talk.contains("like") and not line.contains("your") {
+      line.trim_prefix("*")
+    } else {
+      line
+    }
+
+    chatty = gaps.words()
       .map(each => if each == "*" { sim.one_of(["{pause}{talk}{pause}", ""]) } else { "{each}" })
       .join(" ")
 

@@ -114,19 +114,27 @@ spec fn praises_two(words: [Text], subject: Subject) -> Bool {
   owns_another or heads_list(words, subject) or follows_you
 }
 
-spec fn has_thing(words: [Text], from: Int, to: Int) -> Bool {
-  0 <= from and to <= words.size and any at in from..to { thing_words.has(words[at]) }
+// The thing at this position, for rule 7.
+spec fn offered_at(words: [Text], subject: Subject, at: Int) -> Thing? {
+  if at < 0 or at >= words.size or is_courtesy(words, subject, at) { return none }
+  thing_words.get(words[at])
+}
+
+spec fn are_offered(offered: [Thing?], words: [Text], subject: Subject, count: Int) -> Bool {
+  offered.size == count and every at in 0..count { offered[at] == offered_at(words, subject, at) }
+}
+
+spec fn offers_thing(words: [Text], subject: Subject, from: Int) -> Bool {
+  any at in from..words.size { offered_at(words, subject, at) is not none }
 }
 
 // A word for a thing, unless another follows at once, as in "a silver bell".
-spec fn is_image(words: [Text], at: Int) -> Bool {
-  0 <= at < words.size
-    and thing_words.has(words[at])
-    and (at + 1 == words.size or not thing_words.has(words[at + 1]))
+spec fn is_image(words: [Text], subject: Subject, at: Int) -> Bool {
+  offered_at(words, subject, at) is not none and offered_at(words, subject, at + 1) is none
 }
 
 // The first "as" of "as crystal clear as a bell".
-spec fn is_opening_as(words: [Text], at: Int) -> Bool {
+spec fn is_opening_as(words: [Text], subject: Subject, at: Int) -> Bool {
   0 < at
     and at + 3 < words.size
     and Quality.from_name(words[at - 1]) is none
@@ -134,21 +142,21 @@ spec fn is_opening_as(words: [Text], at: Int) -> Bool {
     and thing_words.has(words[at + 1])
     and words[at + 2] is not "" | "and" | "or" | "but" | "yet"
     and words[at + 3] == "as"
-    and has_thing(words, at + 4, words.size)
+    and offers_thing(words, subject, at + 4)
 }
 
-spec fn is_comparing(words: [Text], at: Int) -> Bool {
-  0 <= at < words.size and words[at] is "like" | "as" | "than" and not is_opening_as(words, at)
+spec fn is_comparing(words: [Text], subject: Subject, at: Int) -> Bool {
+  0 <= at < words.size and is_like(words[at]) and not is_opening_as(words, subject, at)
 }
 
 // Whether the line says that the subject is like the thing at `image`, by the word at `link`. Any
 // words may stand before the link, except an article and then a thing that isn't small talk.
 spec fn likens(words: [Text], subject: Subject, link: Int, image: Int) -> Bool {
   subject.at < link < image < words.size
-    and is_comparing(words, link)
-    and is_image(words, image)
-    and every at in subject.at + 1..link { not is_comparing(words, at) }
-    and every at in link + 1..image { not is_image(words, at) }
+    and is_comparing(words, subject, link)
+    and is_image(words, subject, image)
+    and every at in subject.at + 1..link { not is_comparing(words, subject, at) }
+    and every at in link + 1..image { not is_image(words, subject, at) }
     and every at in subject.at..link {
       if words[at] is "a" | "an" | "the" {
         every later in at + 1..link { heard_at(words, subject, later) is none }

@@ -35,3 +35,24 @@ fn things_heard(subject: Subject, words: [Text]) -> List<Thing?> {
 
   heard
 }
+
+// The things that rule 7 can find: those that she heard, and the cheese of "like some cheese". It
+// can't find that of "I'd like some cheese", or of "as ever, drop the cheese".
+fn things_offered(subject: Subject, words: [Text], heard: [Thing?]) -> List<Thing?> {
+  proved require are_heard(heard, words, subject, words.size)
+  claim are_offered(result, words, subject, words.size)
+
+  var offered = List<Thing?>(), follows_like = false
+  for at, word in words {
+    invariant are_offered(offered, words, subject, at)
+    invariant follows_like == is_after_like(words, at)
+
+    offered.push(if follows_like { thing_words.get(word) } else { heard[at] })
+    if word == "" { follows_like = false }
+    if word is "like" | "as" | "than" {
+      follows_like = words[..at + 1] is not [.., "would", "like"] | [.., "i", "d", "like"]
+    }
+  }
+
+  offered
+}
