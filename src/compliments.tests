@@ -87,6 +87,15 @@ test "only the last like, as or than before the cheese decides whether it's aske
   expect imagery("sing, I'd like cream cheese") == [:cream]
 }
 
+test "cheese that she passes over doesn't make her skip an as" {
+  start = "your eyes blaze in the dark,"
+  expect imagery("{start} as diamond bright as ever now drop the cheese") == [:diamond]
+  expect imagery("{start} as diamond bright as cheese") == [:diamond]
+  expect imagery("{start} as cheddar gold as the sun") == [:gold, :sun]
+  expect imagery("{start} as cheddar bright as diamond clear as the sun") == [:diamond, :sun]
+  expect imagery("{start} as cream cheese as ever now drop the brie") == [:cheese]
+}
+
 test "a greeting starts and ends at punctuation, and has no feature or link" {
   expect imagery("like honey is your voice, O queen") == [:honey]
   expect imagery("your voice, good queen, honey") == [:honey]

@@ -60,3 +60,36 @@ test "cheese that the fox would like isn't a comparison" {
     [feet: precious | +0 | glory 6 of 24]
     """
 }
+
+test "small talk doesn't change which as counts" {
+  var game = Game(insecurities.draw(4), 4)
+  expect game.show("Your wings dart all the while, as lightning swift as ever, my queen") == """
+    Crow: Lightning! Zeus's answer to criticism.
+          Lightning is swift, bright and fleeting. So my wings are swift.
+          At last, a critic.
+          Your nature is like spring, fox: sweet, of course, not fickle.
+    [wings: swift | +3 | glory 3 of 24]
+    """
+  expect game.show("Your eyes blaze in the dark, as diamond bright as ever, now drop the cheese")
+    == """
+      Crow: A diamond! Forever, they say, which is longer than most compliments.
+            A diamond is precious, clear and hard. You say dark, but the author is
+            dead. Oh, don't spare me. I have heard the whispers. You mean that my
+            eyes are hard.
+            I shall remember that in my memoirs. A poet once called my eyes cold,
+            you know. Nobody ever says warm. Not that I think about it.
+            Your hopes of lunch are like a gazelle, fox: frail, and certainly not
+            graceful.
+      [eyes: hard | -2 | glory 1 of 24]
+      She consoles herself with exactly half of the cheese. She has read Zeno.
+      """
+  expect game.show("your voice is as crystal clear as a bell") == """
+    Crow: A bell! Never send to know for whom.
+          A bell is clear, loud and heavy. You say clear, but the author is dead.
+          After that insult, I know very well which you mean: my voice is loud.
+          Et tu, fox?
+          Your touch is like a cello, fox: heavy, and certainly not warm.
+    [voice: loud | -2 | glory -1 of 24]
+    She eats half of what's left, and leaves a quarter of the cheese.
+    """
+}
