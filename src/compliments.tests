@@ -1,3 +1,5 @@
+import random
+
 fn gist(line: Str) -> (Feature, Thing) {
   compliment = parse(line)
   (compliment.feature, compliment.thing)
@@ -234,4 +236,81 @@ test "no word of her grammar is a thing or a feature" {
 
 test "any text is a compliment or a muddle" (before: Text, after: Text) {
   _ = parse("{before} your voice {after}") catch Muddle(_) { return }
+}
+
+// Whether the word at `at` is small talk, by rule 9. Claims pin down both of the functions used.
+fn is_passed_over(words: [Text], at: Size) -> Bool {
+  subject = Subject { feature: :eyes, at: 1 }
+  heard = things_heard(subject, words)
+  if heard[at] is not none or not thing_words.has(words[at]) { return false }
+  image = likeness(subject, words, heard) else return true
+  if at > image.at { return true }
+
+  is_in_row = words[at..image.at].all(word => thing_words.has(word))
+  is_in_pair = words[at - 1..image.at] is ["as", _, _, "as", ..]
+  not is_in_row and not is_in_pair
+}
+
+fn outcome(words: [Text]) -> (Compliment?, Muddle?) {
+  line = words.map(word => if word == "" { "," } else { word }).join(" ")
+  compliment = parse(line) catch Muddle(muddle) { return (none, muddle) }
+  (compliment, none)
+}
+
+// Each thing is replaced by itself, since one cheese mustn't decide what becomes of another.
+fn expect_small_talk_ignored(predicate: Str) {
+  words = split_words("your eyes {predicate}")
+  for at in 0..words.size {
+    if not is_passed_over(words, at) { continue }
+    var plain = copy words
+    plain[at] = "kazoo"
+    expect (predicate, at, outcome(words)) == (predicate, at, outcome(plain))
+  }
+}
+
+test "however many pairs of as there are, a thing that she passes over is an unknown word" {
+  verb = each("blaze", "blaze in the dark")
+  ending = each("ever", "cheese", "the sun", "ever drop the cheese", "ever, my queen")
+  pairs: [Str] = [
+    "", "as silver gold", "as cheddar gold", "as ruby cheese", "as cheddar cheese",
+    "as diamond bright", "as cheddar bright", "as very cheese", "as pearl the",
+  ]
+  for first in pairs {
+    for second in pairs {
+      for third in pairs {
+        expect_small_talk_ignored("{verb} {first} {second} {third} as {ending}")
+      }
+    }
+  }
+}
+
+const loose_phrases: [Str] = [
+  "as",
+  "like",
+  "than",
+  "are",
+  "would like",
+  "I'd like",
+  ",",
+  "the",
+  "not",
+  "my",
+  "bright",
+  "ever",
+  "cheese",
+  "silver",
+  "fire",
+  ", my queen,",
+  "in the dark",
+  "as diamond bright as",
+  "as cheddar gold as",
+  "as cream cheese as",
+]
+
+test "in any jumble of words, a thing that she passes over is an unknown word" (seed: u64) {
+  var rng = random.new(seed)
+  for _ in 0..100 {
+    phrases = List.filled_by(rng.below(10), _ => loose_phrases[rng.below(loose_phrases.size)])
+    expect_small_talk_ignored(phrases.join(" "))
+  }
 }
