@@ -50,6 +50,10 @@
    that rule 7 gives, or by which that rule finds its thing: in the same row, or after an "as" that
    doesn't count. So "like some cheese" is cheese, "like a silver cheese knife" is a dagger, and "as
    cheddar gold as the sun" is the sun.
+
+   Cheese never takes a line out of rule 7 by making her skip an "as". If it would, the last "as"
+   that she'd skip only for cheese counts after all, and she passes over cheese straight after it.
+   So "your eyes blaze in the dark, as diamond bright as cheese" is a diamond.
 10. With `--rival`, the fox's share and the magpie's always add up to her glory.
 11. The magpie gets the cheese exactly when she sings and his share is larger.
 12. Rules 1 to 5 hold for the magpie's compliments too, and between his and the fox's.

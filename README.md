@@ -138,8 +138,7 @@ They're about the turns that she finishes, and don't rule out a crash.
 - Finding the feature, the thing and any denial in a line that rule 7 doesn't cover, such as "your
   voice is honey". In any line, finding a quality that the fox named. What's proved above is about
   those that she found.
-- That her whole answer to small talk is the one that an unknown word would get. REVIEWS.md has a
-  rare kind of line for which it isn't.
+- That her whole answer to small talk is the one that an unknown word would get.
 - That she varies her retorts, and that the quality she disowns in one ("sweet, of course, not
   fickle") belongs to its thing.
 - Which of a thing's qualities she takes: how insecurities, mood and earlier compliments tilt it.

@@ -214,37 +214,78 @@ fn first_image(named: [Thing?], start: Size) -> Image? {
   images_in(named).first_where(image => image.at >= start)
 }
 
-// Whether the words begin as "shine as jet black as" does, whose first "as" compares nothing.
-// In "sweet as honey smooth as silk" and "black as coal yet as bright", it does compare.
-fn opens_as_pair(words: [Text]) -> Bool {
-  [before, "as", modifier, adjective, "as", ..] = words else return false
-  thing_words.has(modifier)
+// Whether this is the first "as" of "as jet black as night", which compares nothing. In "sweet as
+// honey smooth as silk" and "black as coal yet as bright", it does compare.
+fn opens_as_pair(words: [Text], named: [Thing?], at: Size) -> Bool {
+  [before, "as", _, adjective, "as", ..] = words[at - 1..] else return false
+  named[at + 1] is not none
     and Quality.from_name(before) is none
     and adjective is not "" | "and" | "or" | "but" | "yet"
+    and named[at + 4..].any(thing => thing is not none)
 }
 
-// The position of the first "like", "as" or "than" that compares the subject to something.
-fn comparing_word(subject: Subject, words: [Text], offered: [Thing?]) -> Size? {
-  proved require are_offered(offered, words, subject, words.size)
-  claim if result is some(link) { subject.at < link and is_comparing(words, subject, link) }
-  claim every at in subject.at + 1..words.size {
-    if is_comparing(words, subject, at) and offers_thing(words, subject, at + 1) {
-      result is some(link) and link <= at
-    }
+// Where she stops looking for rule 7's link. That's the line's end, or else just after the first
+// thing that an article marks, as in "is a river that burns like fire".
+fn link_limit(subject: Subject, words: [Text], heard: [Thing?]) -> Size {
+  proved require are_heard(heard, words, subject, words.size)
+  claim result <= words.size
+  claim every at in subject.at..words.size { is_within_reach(words, subject, at) == (at < result) }
+
+  var has_article = false
+  for at in subject.at..words.size {
+    invariant has_article == any earlier in subject.at..at { words[earlier] is "a" | "an" | "the" }
+    invariant is_within_reach(words, subject, at)
+
+    if has_article and heard[at] is not none { return at + 1 }
+    if articles.has(words[at]) { has_article = true }
   }
 
-  last_thing = try offered.find_last_where(thing => thing is not none)
-  for at in subject.at + 1..last_thing {
-    if words[at] is "like" | "as" | "than" and not opens_as_pair(words[at - 1..last_thing]) {
+  words.size
+}
+
+// The position of the "like", "as" or "than" that compares the subject to something. If she'd skip
+// them all, it's the last "as" that she'd skip only for cheese, which she then passes over.
+fn comparing_word(subject: Subject, words: [Text], heard: [Thing?], offered: [Thing?]) -> Size? {
+  proved require are_heard(heard, words, subject, words.size)
+  proved require are_offered(offered, words, subject, words.size)
+  claim every link in 0..words.size { (result == link) == is_counted(words, subject, link) }
+  claim if result is some(link) { link < words.size }
+
+  var last_resort: Size? = none
+  for at in subject.at + 1..link_limit(subject, words, heard) {
+    invariant every earlier in subject.at + 1..at { not is_comparing(words, subject, earlier) }
+    invariant if last_resort is some(link) {
+      subject.at < link < at and is_opened_by_cheese(words, subject, link)
+    }
+
+    invariant every later in (last_resort else subject.at) + 1..at {
+      not is_opened_by_cheese(words, subject, later)
+    }
+
+    if words[at] is not "like" | "as" | "than" { continue }
+    prove is_within_reach(words, subject, at)
+    prove opens_as_pair(words, offered, at) == is_opening_as(words, subject, at)
+    if not opens_as_pair(words, offered, at) {
+      prove is_comparing(words, subject, at)
+      prove every earlier in subject.at + 1..at { not is_last_resort(words, subject, earlier) }
       return at
     }
+
+    if not opens_as_pair(words, heard, at) { last_resort = at }
   }
 
-  none
+  prove every link in subject.at + 1..words.size {
+    if is_within_reach(words, subject, link) { not is_comparing(words, subject, link) }
+  }
+
+  prove if last_resort is some(link) {
+    is_within_reach(words, subject, link) and is_last_resort(words, subject, link)
+  }
+
+  last_resort
 }
 
-// The thing that rule 7 gives, which is the swan in "your wings dart like a swan". There's none if
-// an article marks an earlier thing that she heard: "is a river that burns like fire".
+// The thing that rule 7 gives, which is the swan in "your wings dart like a swan".
 fn likeness(subject: Subject, words: [Text], heard: [Thing?]) -> Image? {
   proved require are_heard(heard, words, subject, words.size)
   claim keeps_to_likeness(result, words, subject)
@@ -253,13 +294,11 @@ fn likeness(subject: Subject, words: [Text], heard: [Thing?]) -> Image? {
   }
 
   offered = things_offered(subject, words, heard)
-  link_at = try comparing_word(subject, words, offered)
-  if words[subject.at..link_at].find_where(word => articles.has(word)) is some(offset)
-      and heard[subject.at + offset + 1..link_at].any(thing => thing is not none) {
-    return none
-  }
+  link_at = try comparing_word(subject, words, heard, offered)
 
-  image = try first_image(offered, link_at + 1)
+  // Read as a thing, the cheddar of "as cheddar gold as the sun" would make her skip this "as".
+  skips_cheese = opens_as_pair(words, offered, link_at) and heard[link_at + 1] is none
+  image = try first_image(offered, if skips_cheese { link_at + 2 } else { link_at + 1 })
   prove likens(words, subject, link_at, image.at)
   image
 }

@@ -139,29 +139,58 @@ spec fn is_opening_as(words: [Text], subject: Subject, at: Int) -> Bool {
     and at + 3 < words.size
     and Quality.from_name(words[at - 1]) is none
     and words[at] == "as"
-    and thing_words.has(words[at + 1])
+    and offered_at(words, subject, at + 1) is not none
     and words[at + 2] is not "" | "and" | "or" | "but" | "yet"
     and words[at + 3] == "as"
     and offers_thing(words, subject, at + 4)
+}
+
+// Whether only cheese makes it one: that straight after it, or that after the second "as".
+spec fn is_opened_by_cheese(words: [Text], subject: Subject, at: Int) -> Bool {
+  is_opening_as(words, subject, at)
+    and (heard_at(words, subject, at + 1) is none
+      or every later in at + 4..words.size { heard_at(words, subject, later) is none })
 }
 
 spec fn is_comparing(words: [Text], subject: Subject, at: Int) -> Bool {
   0 <= at < words.size and is_like(words[at]) and not is_opening_as(words, subject, at)
 }
 
-// Whether the line says that the subject is like the thing at `image`, by the word at `link`. Any
-// words may stand before the link, except an article and then a thing that isn't small talk.
-spec fn likens(words: [Text], subject: Subject, link: Int, image: Int) -> Bool {
-  subject.at < link < image < words.size
-    and is_comparing(words, subject, link)
-    and is_image(words, subject, image)
-    and every at in subject.at + 1..link { not is_comparing(words, subject, at) }
-    and every at in link + 1..image { not is_image(words, subject, at) }
-    and every at in subject.at..link {
-      if words[at] is "a" | "an" | "the" {
-        every later in at + 1..link { heard_at(words, subject, later) is none }
-      }
+// Any words may stand before rule 7's link, except an article and then a thing that she hears.
+spec fn is_within_reach(words: [Text], subject: Subject, link: Int) -> Bool {
+  every at in subject.at..link {
+    if at < words.size and words[at] is "a" | "an" | "the" {
+      every later in at + 1..link { heard_at(words, subject, later) is none }
     }
+  }
+}
+
+// An "as" that counts after all, since skipping it for the sake of cheese would leave no link
+// within reach.
+spec fn is_last_resort(words: [Text], subject: Subject, link: Int) -> Bool {
+  is_opened_by_cheese(words, subject, link) and every later in link + 1..words.size {
+    if is_within_reach(words, subject, later) {
+      not is_comparing(words, subject, later) and not is_opened_by_cheese(words, subject, later)
+    }
+  }
+}
+
+// The "like", "as" or "than" that counts for rule 7.
+spec fn is_counted(words: [Text], subject: Subject, link: Int) -> Bool {
+  subject.at < link
+    and is_within_reach(words, subject, link)
+    and (is_comparing(words, subject, link) or is_last_resort(words, subject, link))
+    and every at in subject.at + 1..link { not is_comparing(words, subject, at) }
+}
+
+// Whether the line says that the subject is like the thing at `image`, by the word at `link`.
+spec fn likens(words: [Text], subject: Subject, link: Int, image: Int) -> Bool {
+  skips_cheese = is_opening_as(words, subject, link) and heard_at(words, subject, link + 1) is none
+  start = if skips_cheese { link + 2 } else { link + 1 }
+  is_counted(words, subject, link)
+    and start <= image
+    and is_image(words, subject, image)
+    and every at in start..image { not is_image(words, subject, at) }
 }
 
 spec fn is_likeness(words: [Text], subject: Subject, image: Int) -> Bool {
