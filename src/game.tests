@@ -995,3 +995,34 @@ test "each quality is named in just those ways, and only between the feature and
     expect compliments.parse("your mind is {way} ice").meant is none
   }
 }
+
+test "wherever it stands, Your Grace is heard as Your Majesty is" (
+  seed: u64,
+  earlier: List<(Feature, Thing)>,
+  feature: Feature,
+  thing: Thing,
+) {
+  start = game_after(seed, earlier.first_items(5))
+  title = sim.one_of(["Your Grace", "your grace", "YOUR  GRACE"])
+  lead = sim.one_of(["", ", ", ", good evening ", ", my queen "])
+  for line in lines_with_gaps(feature.name, thing.phrase()) {
+    mark = sim.one_of([",", "!", "...", " - ", "—", "-", "–", ")", "\"", "’s", " ,", "👑"])
+    addressed = line.trim_suffix("*")
+        .words()
+        .map(each => if each == "*" { sim.one_of(["{lead}_{mark}", ""]) } else { "{each}" })
+        .join(" ")
+      + sim.one_of(["", " _", " _ ", ", _."])
+
+    var grace = copy start, majesty = copy start
+    expect grace.say(addressed.replace("_", title))
+      == majesty.say(addressed.replace("_", "Your Majesty"))
+    expect grace.crow == majesty.crow and grace.bites == majesty.bites
+  }
+}
+
+test "any other grace is still her bearing" (thing: Thing) {
+  opening = each("your _ is", "Your _ shines", "thy _,", "your own _,", "what _,", "your _s,")
+  line = "{opening} like {thing.phrase()}"
+  var grace = Game([], 0), poise = Game([], 0)
+  expect grace.say(line.replace("_", "grace")) == poise.say(line.replace("_", "poise"))
+}
