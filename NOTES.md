@@ -101,6 +101,8 @@ to someone else at "my", "his", "her", "its", "our" or "their", or at an "I", "h
 - An insult or a contradiction by the fox makes her eat half of the cheese that's left, whoever's
   compliment is struck out. It never runs out. The magpie's cost no cheese.
 - Two words for the same feature are one feature.
+- "Your grace", in any capitals, is heard as "your majesty" if punctuation or the line's end comes
+  straight after it. Here even an apostrophe or a hyphen counts, as in "Your Grace's voice".
 - A comma or any of `;:.!?—…` reads the same with or without a space after it.
 - A line that's negated or lacks a word that she knows costs nothing.
 - A line is negated if one of these comes before its thing or its feature: "not", "no", "never",

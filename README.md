@@ -38,6 +38,9 @@ follows the feature, she takes the first thing before it. She passes over the ch
 cheese and sing" or "sing, I'd like some cheese", and the things in greetings such as "my queen" and
 "good morning", even after a "like". To name the quality that you mean, say "as clear as ice", "clear, like ice" or "clearer than ice".
 
+"Your Grace" is her title when punctuation or the line's end comes straight after it. So "your grace
+is like a swan" praises her bearing, but "your grace, like a swan" is taken for the title.
+
 She misses subtle denials such as "hardly", and she can mistake which feature is meant or whose it
 is. Other small talk that has a feature and a thing is taken for a comparison.
 

@@ -70,6 +70,11 @@ fn plural(noun: Str) -> Text {
 // Unicode counts this apostrophe as a letter.
 fn parts_words(c: Char) -> Bool { c == 'ʼ' or not unicode.is_letter(c) }
 
+// Before a mark or the line's end, "your grace" is her title and not her bearing.
+fn hear_title(edit words: List<Text>) {
+  if words is [.., "your", "grace"] { words[words.size - 1] = "majesty" }
+}
+
 // Punctuation leaves an empty word behind, so that "ice, fire" isn't taken for one compound noun.
 fn split_words(line: Str) -> List<Text> {
   var words = List<Text>(), spaced = unicode.lower(line)
@@ -78,9 +83,14 @@ fn split_words(line: Str) -> List<Text> {
   }
 
   for chunk in unicode.words(spaced) {
-    for word in unicode.split_where(chunk, parts_words) { words.push(word) }
+    for at, word in unicode.split_where(chunk, parts_words) {
+      follows_mark = at > 0 or word == ""
+      if follows_mark { hear_title(edit words) }
+      words.push(word)
+    }
   }
 
+  hear_title(edit words)
   words
 }
 
