@@ -134,3 +134,22 @@ test "Your Grace is a title, unless it's the feature compared" {
     [bearing: regal | +5 | glory 11 of 24]
     """
 }
+
+test "a number isn't punctuation, though an emoji is" {
+  var game = Game(insecurities.draw(2), 2)
+  expect game.show("Sing, my number 1 queen") == like_what
+  expect game.show("my 2 eyes are like mud") == """
+    Crow: Mud! Your betters were made of it, by their own account. Mud is murky,
+          lowly and soft. But is that my voice, feathers, eyes, beak, wings, feet,
+          mind, heart or bearing?
+    """
+  expect game.show("Sing, my 1st queen") == like_what
+  expect game.show("Sing 🎵 my queen") == like_what
+  expect game.show("your 2 eyes are like 1000 stars✨") == """
+    Crow: A star! Keats wished to be as steadfast, and coughed.
+          A star is bright, tiny and steady. So my eyes are bright.
+          At last, a critic.
+          Your nature is like a violet, fox: sweet, of course, not lowly.
+    [eyes: bright | +3 | glory 3 of 24]
+    """
+}
