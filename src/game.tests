@@ -1026,3 +1026,29 @@ test "any other grace is still her bearing" (thing: Thing) {
   var grace = Game([], 0), poise = Game([], 0)
   expect grace.say(line.replace("_", "grace")) == poise.say(line.replace("_", "poise"))
 }
+
+test "a word with a digit in it is an unknown word, wherever it stands" (
+  seed: u64,
+  feature: Feature,
+  thing: Thing,
+  number: u16,
+) {
+  start = game_after(seed, [])
+  numeral = sim.one_of(["_", "_st", "no_", "_{thing.name}", "like_"]).replace("_", "{number}")
+  line = sim.one_of([
+    "sing, my dear queen",
+    "my poor {feature.name} is like {thing.phrase()}",
+    "your {feature.name} is clear like some cheese",
+    "your {feature.name} is as jet black as {thing.phrase()}",
+    "your voice eyes and song are like {thing.phrase()}",
+    "your grace is like {thing.phrase()}",
+  ])
+
+  words = line.words().map(word => "{word}")
+  for at in 0..=words.size {
+    gapped = (words[..at] + ["_"] + words[at..]).join(" ")
+    var counted = copy start, unknown = copy start
+    expect counted.say(gapped.replace("_", numeral)) == unknown.say(gapped.replace("_", "kazoo"))
+    expect counted.crow == unknown.crow and counted.bites == unknown.bites
+  }
+}
