@@ -41,6 +41,9 @@ cheese and sing" or "sing, I'd like some cheese", and the things in greetings su
 "Your Grace" is her title when punctuation or the line's end comes straight after it. So "your grace
 is like a swan" praises her bearing, but "your grace, like a swan" is taken for the title.
 
+The digits 0 to 9 are parts of words, so "2" and "1st" are words that she doesn't know. An emoji
+counts as punctuation, since players end phrases with them.
+
 She misses subtle denials such as "hardly", and she can mistake which feature is meant or whose it
 is. Other small talk that has a feature and a thing is taken for a comparison.
 

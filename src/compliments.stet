@@ -67,8 +67,8 @@ fn plural(noun: Str) -> Text {
   if noun.strip_suffix("y") is some(stem) { "{stem}ies" } else { "{noun}s" }
 }
 
-// Unicode counts this apostrophe as a letter.
-fn parts_words(c: Char) -> Bool { c == 'ʼ' or not unicode.is_letter(c) }
+// Words are made of letters and the digits 0 to 9. Unicode counts this apostrophe as a letter.
+fn parts_words(c: Char) -> Bool { c == 'ʼ' or not (unicode.is_letter(c) or c.is_digit()) }
 
 // Before a mark or the line's end, "your grace" is her title and not her bearing.
 fn hear_title(edit words: List<Text>) {

@@ -159,6 +159,7 @@ test split_words {
   "ice,fire"               => ["ice", "", "fire"]
   "you’re jet-black"       => ["you", "re", "jet", "black"]
   "isn't (rosé)"           => ["isn", "t", "", "rosé", ""]
+  "my 1st 90 stars✨"      => ["my", "1st", "90", "stars", ""]
 }
 
 test "a pause in a list needs no space after it" {
