@@ -153,3 +153,32 @@ test "a number isn't punctuation, though an emoji is" {
     [eyes: bright | +3 | glory 3 of 24]
     """
 }
+
+test "you're and thou art end a list of features, as you are does" {
+  var game = Game(insecurities.draw(2), 2)
+  expect game.show("Your eyes sparkle, and you're a beauty, like a star") == """
+    Crow: A star! Keats wished to be as steadfast, and coughed.
+          A star is bright, tiny and steady. So my eyes are bright.
+          At last, a critic.
+          Your nature is like a violet, fox: sweet, of course, not lowly.
+    [eyes: bright | +3 | glory 3 of 24]
+    """
+  expect game.show("Your feathers shine when you're out and in flight, like silk") == """
+    Crow: Silk! When Julia went in it, Herrick had to lie down.
+          Silk is smooth, glossy and frail. So my feathers are smooth.
+          It will do for a footnote.
+          Your insight is like a drum, fox: deep, of course, not loud.
+    [feathers: smooth | +2 | glory 5 of 24]
+    """
+  expect game.show("Your mind sparkles, and thou art a beauty, like an owl") == """
+    Crow: An owl! A reputation built entirely on staring.
+          An owl is wise, quiet and ancient. So my mind is wise.
+          Petrarch never did as much for Laura. An owl once called my mind
+          shallow, you know. Nobody ever says deep. Not that I think about it.
+          Your coat is like summer, fox: warm, of course, not fleeting.
+    [mind: wise | +3 | glory 8 of 24]
+    """
+  expect game.show("your eyes and beak are like gold") == """
+    Crow: One part of me at a time, fox. I like to savor.
+    """
+}
