@@ -510,6 +510,21 @@ test "a list of features is refused, and changes nothing, unless they're all the
   expect game.say(simile(praised[1], thing)) == plain.say(simile(praised[1], thing))
 }
 
+test "after a feature, you're and thou art get the answer that you are does" (
+  feature: Feature,
+  other: Feature,
+  thing: Thing,
+) {
+  subject = sim.one_of(["your _ shines", "you _", "what _,"]).replace("_", feature.name)
+  clause = sim.one_of(["and * a _,", "when * out and in _,", "or so, * all _ and _,", "and _, *"])
+  ending = sim.one_of(["like", "and your {feature.name} is like"])
+  line = "{subject} {clause.replace("_", other.name)} {ending} {thing.phrase()}"
+  for short in ["you're", "you’re", "thou art"] {
+    var game = Game([], 0), plain = Game([], 0)
+    expect game.say(line.replace("*", short)) == plain.say(line.replace("*", "you are"))
+  }
+}
+
 test "a denial isn't taken for the insult that it denies" {
   line = each(
     "your voice is neither like ice nor like gravel",

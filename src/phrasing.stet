@@ -90,13 +90,16 @@ spec fn ends_list(words: [Text], subject: Subject, last: Int) -> Bool {
     and lists_another(words, subject, last + 1)
 }
 
+// A link, or the "you're" or "thou art" that rule 8 counts as one.
+spec fn cuts_list(words: [Text], at: Int) -> Bool {
+  0 <= at < words.size
+    and (is_link(words[at]) or words[at..] is ["you", "re", ..] | ["thou", "art", ..])
+}
+
 spec fn heads_list(words: [Text], subject: Subject) -> Bool {
-  subject.at < words.size
-    and words[subject.at..] is not ["you", "re", ..] | ["thou", "art", ..]
-    and any last in subject.at..words.size {
-      ends_list(words, subject, last)
-        and every at in subject.at..last + 1 { not is_link(words[at]) }
-    }
+  any last in subject.at..words.size {
+    ends_list(words, subject, last) and every at in subject.at..last + 1 { not cuts_list(words, at) }
+  }
 }
 
 spec fn praises_two(words: [Text], subject: Subject) -> Bool {
