@@ -159,13 +159,10 @@ fn implied_subject(words: [Text]) -> Subject? {
   none
 }
 
-// Whether "and" or "or" joins the subject to a different feature, before its link. In "your
+// Whether "and" or "or" joins the subject to a different feature, before any link. In "your
 // feathers, wings and tail", that's the one after the comma.
 fn is_joined_to_another(subject: Subject, words: [Text]) -> Bool {
   claim result == heads_list(words, subject)
-
-  // Here the link is the next word, in disguise.
-  if words[subject.at..] is ["you", "re", ..] | ["thou", "art", ..] { return false }
 
   var is_list = false, is_joined = false, has_another = false
   for at in subject.at..words.size {
@@ -173,11 +170,11 @@ fn is_joined_to_another(subject: Subject, words: [Text]) -> Bool {
     invariant is_joined == has_conjunction(words, subject.at, at)
     invariant has_another == lists_another(words, subject, at)
     invariant every earlier in subject.at..at {
-      not is_link(words[earlier]) and not ends_list(words, subject, earlier)
+      not cuts_list(words, earlier) and not ends_list(words, subject, earlier)
     }
 
     word = words[at]
-    if links.has(word) { break }
+    if links.has(word) or words[at..] is ["you", "re", ..] | ["thou", "art", ..] { break }
     if word is "" | "and" | "or" { is_list = true }
     if word is "and" | "or" { is_joined = true }
     feature = feature_words.get(word) else continue

@@ -98,7 +98,8 @@ spec fn cuts_list(words: [Text], at: Int) -> Bool {
 
 spec fn heads_list(words: [Text], subject: Subject) -> Bool {
   any last in subject.at..words.size {
-    ends_list(words, subject, last) and every at in subject.at..last + 1 { not cuts_list(words, at) }
+    ends_list(words, subject, last)
+      and every at in subject.at..last + 1 { not cuts_list(words, at) }
   }
 }
 
