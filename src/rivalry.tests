@@ -573,7 +573,7 @@ test "the magpie gets what's left of the cheese, even if she sings on the fox's 
     [bearing: regal | +5 | glory 19 of 24 | fox 9, magpie 10]
 
     Magpie: Your beak is like a fox.
-    Crow: A fox! I wondered when we'd come round to you.
+    Crow: A fox! I wondered when we'd come round to him.
           A fox is sharp, swift and fickle. So my beak is sharp.
           At last, a critic.
     [beak: sharp | +3 | glory 22 of 24 | fox 9, magpie 13]
