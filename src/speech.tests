@@ -41,3 +41,32 @@ test "she says whose compliment is contradicted" {
 
 expect raptures(false).has("Say it louder, there's a magpie in that elm.")
 expect raptures(true).has("Say it louder, there's a jackdaw in that elm.")
+
+// An aside is written for the fox, so its "you" may mean a fox. Those of these things suit any
+// flatterer, except the wolf's, which is an open question in NOTES.md.
+const things_with_a_you: [Thing] = [
+  :brook,
+  :moon,
+  :breeze,
+  :summer,
+  :ruby,
+  :mud,
+  :swan,
+  :goose,
+  :wolf,
+  :wine,
+  :butter,
+  :cheese,
+  :oil,
+  :poem,
+]
+
+test "she says you to the magpie only in the asides that have been checked for him" {
+  spoken_to = Thing.all.filter(
+    thing => musing(thing, :magpie)
+      .lower_ascii()
+      .split_in(ascii_set(" ,.?!'"))
+      .any(word => word is "you" | "your" | "yours" | "yourself")
+  )
+  expect spoken_to == things_with_a_you
+}
