@@ -1,10 +1,8 @@
 # Notes
 
 ## Open questions
-1. Should a withdrawn comparison be new again? The ticket for `sorry` has her carry on "as though she
-   had never heard it", but doesn't mention repeats, and SPEC.md says that a repeated comparison
-   earns nothing (rule 3). For now rule 3 wins: "your mind is like an owl", "sorry", and the same
-   line again is a repeat. The owl is still fresh for any other feature.
+1. When the magpie likens her to a wolf, she asks him, as she does the fox, "A relation of yours?"
+   Should he get other words? For now he doesn't.
 
 ## Rules that must always hold
 1. She only reads into a compliment a quality that the thing really has in her vocabulary,
@@ -139,6 +137,7 @@ to someone else at "my", "his", "her", "its", "our" or "their", or at an "I", "h
   insecurities and portrait. So his comparison in the fox's mouth is a repeat.
 - She makes no comparison about him, and uses up no retort. She calls him "magpie" wherever she'd say
   "fox" to the fox, and the magpie "in that elm" is a jackdaw, whoever she's answering.
+- When he likens her to a fox, she wondered when they'd "come round to him", and not "to you".
 - When one contradicts the other, she says "But the fox likened" or "But the magpie likened".
 - Each belief, with all that it scored, belongs to whoever put it in her portrait. Saying it again
   doesn't transfer it. A contradiction takes it back from its owner, whoever spoke.

@@ -1,6 +1,9 @@
 // What the crow's reading has taught her about each thing. None of it affects the rules.
 import ./things { Thing }
 
+// What she says of a fox to the magpie, who isn't one.
+pub const aside_about_the_fox = "I wondered when we'd come round to him."
+
 pub table aside(thing: Thing) -> Str {
   :river       => "Heraclitus says that one can't step into it twice. I'd remember that."
   :sea         => "Wine-dark, says Homer, who can't have looked."

@@ -1,5 +1,5 @@
 // What the crow says. The rules are elsewhere, and this only puts their results into words.
-import ./asides { aside }
+import ./asides { aside, aside_about_the_fox }
 import ./compliments { Compliment, Muddle }
 import ./crow { Flaw, Nerve, Reception, Stroke }
 import ./features { Feature }
@@ -49,7 +49,8 @@ fn definition(thing: Thing) -> Text {
 }
 
 fn musing(thing: Thing, listener: Flatterer) -> Text {
-  "{capitalized(thing.phrase())}! {addressed(aside(thing), listener)}"
+  remark = if thing is :fox and listener is :magpie { aside_about_the_fox } else { aside(thing) }
+  "{capitalized(thing.phrase())}! {addressed(remark, listener)}"
 }
 
 // "my voice is"

@@ -13,8 +13,11 @@ test "she never calls the magpie a fox, and otherwise answers him as she would t
       to_magpie = answer(edit his, :magpie, Compliment { feature, thing }, turn)
       to_fox = answer(edit mine, :fox, Compliment { feature, thing }, turn)
 
-      // The fox in her vocabulary is a fox to both.
-      expect to_magpie == to_fox.replace("fox", "magpie").replace("A magpie", "A fox")
+      // The fox in her vocabulary is a fox to both, and "you" only to the fox.
+      expect to_magpie == to_fox
+        .replace("fox", "magpie")
+        .replace("A magpie", "A fox")
+        .replace("round to you", "round to him")
       transcript += to_magpie
     }
   }
