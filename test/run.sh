@@ -41,6 +41,11 @@ expect_text 'My voice is like what?'
   tr '\n' ' ' | "$PROGRAM" --seed 4 > out
 expect_text '[mind: clear | +3 | glory 3 of 24]'
 
+# A great many pairs of "as", before a request for the cheese.
+{ echo 'Your Grace, your eyes blaze'; yes 'as cheddar black' | head -n 200000
+  echo "as the stars, and I'd like the cheese"; } | tr '\n' ' ' | "$PROGRAM" --seed 1 > out
+expect_text '[eyes: bright | +3 | glory 3 of 24]'
+
 # A very late apology, and a great many more.
 { yes 'your eyes are like stars' | head -n 20000; yes 'Sorry!' | head -n 20000; } |
   "$PROGRAM" --seed 1 > out
