@@ -3,6 +3,9 @@
 ## Open questions
 1. When the magpie likens her to a wolf, she asks him, as she does the fox, "A relation of yours?"
    Should he get other words? For now he doesn't.
+2. Should "you're" and "thou art" be links in all of rule 8, and not just in its lists? For now they
+   aren't. So in "Your Majesty, you're a beauty, and your eyes are like stars", the beauty has a
+   "your" and the line is refused, though with "you are" it's scored.
 
 ## Rules that must always hold
 1. She only reads into a compliment a quality that the thing really has in her vocabulary,

@@ -36,7 +36,8 @@ a "like", "as" or "than" that has a thing after it, unless she has already heard
 "an" or "the", as in "your voice is a river that burns like fire". If no thing, "is" or "like"
 follows the feature, she takes the first thing before it. She passes over the cheese in "drop the
 cheese and sing" or "sing, I'd like some cheese", and the things in greetings such as "my queen" and
-"good morning", even after a "like". To name the quality that you mean, say "as clear as ice", "clear, like ice" or "clearer than ice".
+"good morning", even after a "like". To name the quality that you mean, say "as clear as ice",
+"clear, like ice" or "clearer than ice".
 
 "Your Grace" is her title when punctuation or the line's end comes straight after it. So "your grace
 is like a swan" praises her bearing, but "your grace, like a swan" is taken for the title.
@@ -44,8 +45,15 @@ is like a swan" praises her bearing, but "your grace, like a swan" is taken for 
 The digits 0 to 9 are parts of words, so "2" and "1st" are words that she doesn't know. An emoji
 counts as punctuation, since players end phrases with them.
 
-She misses subtle denials such as "hardly", and she can mistake which feature is meant or whose it
-is. Other small talk that has a feature and a thing is taken for a comparison.
+These limits can cost you glory and cheese:
+- A greeting has to begin with "my", "o" or "good", straight after punctuation or at the line's
+  start. Other small talk that has a feature and a thing is taken for a comparison, as in "Oh my
+  queen, sing!", "sing for me my queen" and "your voice is lovely this morning".
+- She can take a describing word for the thing, such as the crystal of "like crystal-clear pools".
+- She can mistake which feature is meant, or whose it is, as in "the raven's voice is like gravel".
+- She misses subtle denials, such as "hardly" and "anything but".
+- She hears "than" as "like", so "smoother than gravel" likens her to gravel.
+- An en dash or a slash with no space joins two things into the last, so "honey/silk" is silk.
 
 ## Saying sorry
 Once a game, `sorry` on a line by itself withdraws the last compliment that she took a reading of,
@@ -139,8 +147,8 @@ answer is wrapped and printed. They take her vocabulary and the worth of each qu
 They're about the turns that she finishes, and don't rule out a crash.
 
 ## What's only tested
-- Telling a command, splitting a line into words, the words for each feature and thing, and looking
-  up a quality's worth.
+- Telling a command, splitting a line into words (with its digits, emoji and "Your Grace"), the words
+  for each feature and thing, and looking up a quality's worth.
 - Finding the feature, the thing and any denial in a line that rule 7 doesn't cover, such as "your
   voice is honey". In any line, finding a quality that the fox named. What's proved above is about
   those that she found.

@@ -1,5 +1,8 @@
 # Reviews
 
+Bugs 1 to 3 and gaps 1 and 7 below have since been fixed, and gap 5 is settled as built. README.md
+gives the other gaps as limits.
+
 ## 2027-01-08, at 84d44cc
 One small bug, in small talk. None found in `sorry`, the magpie or the scoring.
 
