@@ -95,6 +95,7 @@ test "cheese that she passes over doesn't make her skip an as" {
   expect imagery("{start} as diamond bright as cheese") == [:diamond]
   expect imagery("{start} as cheddar gold as the sun") == [:gold, :sun]
   expect imagery("{start} as cheddar bright as diamond clear as the sun") == [:diamond, :sun]
+  expect imagery("{start} as cheddar yellow as diamond clear as the sun") == [:diamond, :sun]
   expect imagery("{start} as cream cheese as ever now drop the brie") == [:cheese]
 }
 
@@ -239,16 +240,18 @@ test "any text is a compliment or a muddle" (before: Text, after: Text) {
   _ = parse("{before} your voice {after}") catch Muddle(_) { return }
 }
 
-// Whether the word at `at` is small talk, by rule 9. Claims pin down both of the functions used.
+// Whether the word at `at` is small talk, by rule 9. Claims pin down the functions that it uses.
 fn is_passed_over(words: [Text], at: Size) -> Bool {
   subject = Subject { feature: :eyes, at: 1 }
   heard = things_heard(subject, words)
   if heard[at] is not none or not thing_words.has(words[at]) { return false }
   image = likeness(subject, words, heard) else return true
+  link = comparing_word(subject, words, heard, things_offered(subject, words, heard))
+    else panic("rule 7 gave a thing")
   if at > image.at { return true }
 
   is_in_row = words[at..image.at].all(word => thing_words.has(word))
-  is_in_pair = words[at - 1..image.at] is ["as", _, _, "as", ..]
+  is_in_pair = at < link and words[at - 1] == "as"
   not is_in_row and not is_in_pair
 }
 
@@ -274,7 +277,8 @@ test "however many pairs of as there are, a thing that she passes over is an unk
   ending = each("ever", "cheese", "the sun", "ever drop the cheese", "ever, my queen")
   pairs: [Str] = [
     "", "as silver gold", "as cheddar gold", "as ruby cheese", "as cheddar cheese",
-    "as diamond bright", "as cheddar bright", "as very cheese", "as pearl the",
+    "as diamond bright", "as cheddar bright", "as jet black", "as cheddar yellow", "as very cheese",
+    "as pearl the",
   ]
   for first in pairs {
     for second in pairs {
@@ -305,6 +309,7 @@ const loose_phrases: [Str] = [
   "in the dark",
   "as diamond bright as",
   "as cheddar gold as",
+  "as cheddar yellow",
   "as cream cheese as",
 ]
 
