@@ -272,21 +272,8 @@ fn comparing_word(subject: Subject, words: [Text], heard: [Thing?], offered: [Th
     if words[at] is not "like" | "as" | "than" { continue }
     prove is_within_reach(words, subject, at)
     prove opens_as_pair(words, offered, at) == is_opening_as(words, subject, at)
-    if not opens_as_pair(words, offered, at) {
-      prove is_comparing(words, subject, at)
-      prove every earlier in subject.at + 1..at { not is_last_resort(words, subject, earlier) }
-      return at
-    }
-
+    if not opens_as_pair(words, offered, at) { return at }
     if not opens_as_pair(words, heard, at) { last_resort = at }
-  }
-
-  prove every link in subject.at + 1..words.size {
-    if is_within_reach(words, subject, link) { not is_comparing(words, subject, link) }
-  }
-
-  prove if last_resort is some(link) {
-    is_within_reach(words, subject, link) and is_last_resort(words, subject, link)
   }
 
   last_resort
