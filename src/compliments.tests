@@ -140,6 +140,7 @@ test "lines that praise two features" {
 test "lines that praise one feature, and only mention another" {
   expect gist("your wing feathers are like silk") == (:wings, :silk)
   expect gist("your voice, my beauty, is like honey") == (:voice, :honey)
+  expect gist("your heart, your grace, heart and heart are like a cello") == (:heart, :cello)
   expect gist("your voice soars and sings like a lark") == (:voice, :lark)
   expect gist("your voice is like honey and the wings of a dove") == (:voice, :honey)
   expect gist("with grace and wit your voice flows like a river") == (:voice, :river)

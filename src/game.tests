@@ -500,8 +500,16 @@ test "a list of features is refused, and changes nothing, unless they're all the
 
   var game = copy start, plain = copy start
   answer = game.say("your {subjects} {link} {thing.phrase()}")
-  if praised.all(feature => feature == praised[0]) {
-    expect answer == plain.say(simile(praised[0], thing))
+
+  // "Your grace" before a comma is her title, and no feature.
+  var named = List<Feature>()
+  for at, word in words {
+    is_title = at < words.size - 2 and (word == "your grace" or (at == 0 and word == "grace"))
+    if not is_title { named.push(praised[at]) }
+  }
+
+  if named.all(feature => feature == named[0]) {
+    expect answer == plain.say(simile(named[0], thing))
   } else {
     expect answer == one_at_a_time
   }
