@@ -1,12 +1,5 @@
 # Notes
 
-## Open questions
-1. When the magpie likens her to a wolf, she asks him, as she does the fox, "A relation of yours?"
-   Should he get other words? For now he doesn't.
-2. Should "you're" and "thou art" be links in all of rule 8, and not just in its lists? For now they
-   aren't. So in "Your Majesty, you're a beauty, and your eyes are like stars", the beauty has a
-   "your" and the line is refused, though with "you are" it's scored.
-
 ## Rules that must always hold
 1. She only reads into a compliment a quality that the thing really has in her vocabulary,
    however the fox names one.
@@ -141,6 +134,7 @@ to someone else at "my", "his", "her", "its", "our" or "their", or at an "I", "h
 - She makes no comparison about him, and uses up no retort. She calls him "magpie" wherever she'd say
   "fox" to the fox, and the magpie "in that elm" is a jackdaw, whoever she's answering.
 - When he likens her to a fox, she wondered when they'd "come round to him", and not "to you".
+- When he likens her to a wolf, she asks him, as she does the fox, "A relation of yours?"
 - When one contradicts the other, she says "But the fox likened" or "But the magpie likened".
 - Each belief, with all that it scored, belongs to whoever put it in her portrait. Saying it again
   doesn't transfer it. A contradiction takes it back from its owner, whoever spoke.

@@ -54,6 +54,10 @@ These limits can cost you glory and cheese:
 - She misses subtle denials, such as "hardly" and "anything but".
 - She hears "than" as "like", so "smoother than gravel" likens her to gravel.
 - An en dash or a slash with no space joins two things into the last, so "honey/silk" is silk.
+- Only "would like" and "I'd like" ask for the cheese, so "Sing, we'd like some cheese" is scored.
+
+She also refuses "Your Majesty, you're a beauty, and your eyes are like stars" as praising two
+features, though she scores it with "you are". A refusal costs nothing.
 
 ## Saying sorry
 Once a game, `sorry` on a line by itself withdraws the last compliment that she took a reading of,

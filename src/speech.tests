@@ -46,7 +46,7 @@ expect raptures(false).has("Say it louder, there's a magpie in that elm.")
 expect raptures(true).has("Say it louder, there's a jackdaw in that elm.")
 
 // An aside is written for the fox, so its "you" may mean a fox. Those of these things suit any
-// flatterer, except the wolf's, which is an open question in NOTES.md.
+// flatterer, except the wolf's, which NOTES.md says that the magpie gets too.
 const things_with_a_you: [Thing] = [
   :brook,
   :moon,
