@@ -1,11 +1,5 @@
 // Games in which the fox says sorry, word for word as they stand on the screen.
-import ./game { Game }
-import ./insecurities
-
-fn transcript(lines: [Str], has_rival: Bool = false) -> Text {
-  var game = Game(insecurities.draw(4), 4, has_rival)
-  lines.map(line => game.respond(line).join("\n")).join("\n\n")
-}
+import ./helpers { new_game, transcript }
 
 test "an apology takes back an insult, which no longer stings" {
   lines: [Str] = [
@@ -15,7 +9,7 @@ test "an apology takes back an insult, which no longer stings" {
     "mirror",
     "your wings are like the wind",
   ]
-  expect transcript(lines) == """
+  expect transcript(new_game(4), lines) == """
     Crow: Snow! Where are those of yesteryear? Villon never found out.
           Snow is soft, cold, quiet and bright. So my feathers are soft.
           At last, a critic.
@@ -64,7 +58,7 @@ test "she accepts one apology, and one that comes too soon isn't used up" {
     "sorry",
     "mirror",
   ]
-  expect transcript(lines) == """
+  expect transcript(new_game(4), lines) == """
     Crow: Sorry for what, fox? You have said nothing of note.
 
     Crow: An owl! A reputation built entirely on staring.
@@ -101,7 +95,7 @@ test "she accepts one apology, and one that comes too soon isn't used up" {
 
 test "she refuses an apology in front of the magpie, who gets no turn" {
   lines: [Str] = ["sorry", "your bearing is like a queen", "sorry", "mirror"]
-  expect transcript(lines, has_rival: true) == """
+  expect transcript(new_game(4, has_rival: true), lines) == """
     Crow: Not in front of the magpie, fox.
 
     Crow: A queen! Off with a head or two before breakfast. I see the appeal.
@@ -134,10 +128,14 @@ test "she refuses an apology in front of the magpie, who gets no turn" {
 
 test "a withdrawn comparison is still a repeat, however it's worded and whatever came between" {
   again = each("your mind is like an owl", "Thy mind is as quiet as an OWL!")
-  expect transcript(["your mind is like an owl", "sorry", again])
+  expect transcript(new_game(4), ["your mind is like an owl", "sorry", again])
     .ends_with("[repeated | +0 | glory 0 of 24]")
-  expect transcript(["your mind is like an owl", "sorry", "your wings are like the wind", again])
-    .ends_with("[repeated | +0 | glory 3 of 24]")
+  expect transcript(new_game(4), [
+    "your mind is like an owl",
+    "sorry",
+    "your wings are like the wind",
+    again,
+  ]).ends_with("[repeated | +0 | glory 3 of 24]")
 }
 
 test "a belief that was struck out returns to its old place" {
@@ -149,7 +147,7 @@ test "a belief that was struck out returns to its old place" {
     "Sorry!",
     "mirror",
   ]
-  expect transcript(lines) == """
+  expect transcript(new_game(4), lines) == """
     Crow: Snow! Where are those of yesteryear? Villon never found out.
           Snow is soft, cold, quiet and bright. So my feathers are soft.
           At last, a critic.
@@ -201,7 +199,7 @@ test "a belief that was struck out returns to its old place" {
 
 test "a withdrawn cure leaves her insecure again" {
   lines: [Str] = ["your bearing is like a queen", "sorry", "your bearing is like a swan", "mirror"]
-  expect transcript(lines) == """
+  expect transcript(new_game(4), lines) == """
     Crow: A queen! Off with a head or two before breakfast. I see the appeal.
           A queen is regal, stiff and cold. So my bearing is regal.
           At last, a critic. And to think that I lay awake because a swan said
@@ -246,7 +244,7 @@ test "an apology reaches past a repeat and other lines, and leaves no image behi
     "your wings are like the wind",
     "your heart is like snow",
   ]
-  expect transcript(lines) == """
+  expect transcript(new_game(4), lines) == """
     Crow: An owl! A reputation built entirely on staring.
           An owl is wise, quiet and ancient. So my mind is wise.
           At last, a critic.
@@ -320,7 +318,7 @@ test "the cheese that she ate stays eaten" {
     "your heart is like the sun",
     "your mind is like a sword",
   ]
-  expect transcript(lines) == """
+  expect transcript(new_game(4), lines) == """
     Crow: A queen! Off with a head or two before breakfast. I see the appeal.
           A queen is regal, stiff and cold. So my bearing is regal.
           At last, a critic. And to think that I lay awake because a swan said
@@ -414,7 +412,7 @@ test "a compliment can begin with sorry" {
     "sorry",
     "mirror",
   ]
-  expect transcript(lines) == """
+  expect transcript(new_game(4), lines) == """
     Crow: An owl! A reputation built entirely on staring.
           An owl is wise, quiet and ancient. So my mind is wise.
           At last, a critic.
@@ -444,10 +442,10 @@ test "a compliment can begin with sorry" {
 }
 
 test "help offers sorry just above quit, unless the magpie is there" {
-  expect transcript(["help"]).lines().last_items(3) == [
+  expect transcript(new_game(4), ["help"]).lines().last_items(3) == [
     "mirror - see her self-portrait",
     "sorry - take back your last compliment, once a game",
     "quit - slink away",
   ]
-  expect not transcript(["help"], has_rival: true).contains("sorry")
+  expect not transcript(new_game(4, has_rival: true), ["help"]).contains("sorry")
 }

@@ -1,4 +1,5 @@
 import random
+import ./helpers { simile }
 
 fn gist(line: Str) -> (Feature, Thing) {
   compliment = parse(line)
@@ -175,9 +176,7 @@ expect parse("as smooth as honey is your voice").meant == :smooth
 
 test "she understands every feature compared to every thing" {
   for feature in Feature.all {
-    for thing in Thing.all {
-      expect gist("your {feature.name} {feature.verb} like {thing.phrase()}") == (feature, thing)
-    }
+    for thing in Thing.all { expect gist(simile(feature, thing)) == (feature, thing) }
   }
 }
 

@@ -1,8 +1,5 @@
 // Games with a courteous fox, word for word as they stand on the screen.
-import ./game { Game }
-import ./insecurities
-
-fn Game.show(edit self, line: Str) -> Text { @respond(line).join("\n") }
+import ./helpers { new_game, show }
 
 const like_what = """
   Crow: Yes? My voice is like what? It must be something that I have read about.
@@ -10,11 +7,11 @@ const like_what = """
   """
 
 test "small talk after a stray like or as isn't scored" {
-  var game = Game(insecurities.draw(2), 2)
-  expect game.show("Your voice is as lovely as ever, my queen") == like_what
-  expect game.show("Your voice is like a kazoo, my queen") == like_what
-  expect game.show("Your voice is as lovely as ever, now drop the cheese") == like_what
-  expect game.show("your voice is like, my queen, honey") == """
+  var game = new_game(2)
+  expect show(edit game, "Your voice is as lovely as ever, my queen") == like_what
+  expect show(edit game, "Your voice is like a kazoo, my queen") == like_what
+  expect show(edit game, "Your voice is as lovely as ever, now drop the cheese") == like_what
+  expect show(edit game, "your voice is like, my queen, honey") == """
     Crow: Honey! Bees left it on the infant Plato's lips. Unhygienic.
           Honey is sweet, slow and smooth. Can you mean... you do mean that my
           voice is smooth.
@@ -23,7 +20,7 @@ test "small talk after a stray like or as isn't scored" {
           Your nature is like a violet, fox: sweet, of course, not lowly.
     [voice: smooth | +4 | glory 4 of 24]
     """
-  expect game.show("your heart is like my hearth") == """
+  expect show(edit game, "your heart is like my hearth") == """
     Crow: A hearth! Hestia's department. She never got out much.
           A hearth is warm, tame and steady. So my heart is warm.
           I must sit down. I am sitting down.
@@ -33,9 +30,9 @@ test "small talk after a stray like or as isn't scored" {
 }
 
 test "cheese that the fox would like isn't a comparison" {
-  var game = Game(insecurities.draw(2), 2)
-  expect game.show("Sing, I would like some cheese") == like_what
-  expect game.show("Your voice is honey, and I'd like the cheese") == """
+  var game = new_game(2)
+  expect show(edit game, "Sing, I would like some cheese") == like_what
+  expect show(edit game, "Your voice is honey, and I'd like the cheese") == """
     Crow: Honey! Bees left it on the infant Plato's lips. Unhygienic.
           Honey is sweet, slow and smooth. Can you mean... you do mean that my
           voice is smooth.
@@ -44,14 +41,14 @@ test "cheese that the fox would like isn't a comparison" {
           Your nature is like a violet, fox: sweet, of course, not lowly.
     [voice: smooth | +4 | glory 4 of 24]
     """
-  expect game.show("your heart is like some cheese") == """
+  expect show(edit game, "your heart is like some cheese") == """
     Crow: Cheese! Now, what can have put that into your head?
           Cheese is precious, sour and ancient. So my heart is precious.
           It will do for a footnote.
           Your insight is like a drum, fox: deep, of course, not loud.
     [heart: precious | +2 | glory 6 of 24]
     """
-  expect game.show("your feet are as lovely as ever, like cheese") == """
+  expect show(edit game, "your feet are as lovely as ever, like cheese") == """
     Crow: Cheese again? A hand-me-down from my heart.
           Cheese is precious, sour and ancient. So my feet are precious.
           Accurate, if understated.
@@ -62,28 +59,31 @@ test "cheese that the fox would like isn't a comparison" {
 }
 
 test "small talk doesn't change which as counts" {
-  var game = Game(insecurities.draw(4), 4)
-  expect game.show("Your wings dart all the while, as lightning swift as ever, my queen") == """
-    Crow: Lightning! Zeus's answer to criticism.
-          Lightning is swift, bright and fleeting. So my wings are swift.
-          At last, a critic.
-          Your nature is like spring, fox: sweet, of course, not fickle.
-    [wings: swift | +3 | glory 3 of 24]
-    """
-  expect game.show("Your eyes blaze in the dark, as diamond bright as ever, now drop the cheese")
+  var game = new_game(4)
+  expect show(edit game, "Your wings dart all the while, as lightning swift as ever, my queen")
     == """
-      Crow: A diamond! Forever, they say, which is longer than most compliments.
-            A diamond is precious, clear and hard. You say dark, but the author is
-            dead. Oh, don't spare me. I have heard the whispers. You mean that my
-            eyes are hard.
-            I shall remember that in my memoirs. A poet once called my eyes cold,
-            you know. Nobody ever says warm. Not that I think about it.
-            Your hopes of lunch are like a gazelle, fox: frail, and certainly not
-            graceful.
-      [eyes: hard | -2 | glory 1 of 24]
-      She consoles herself with exactly half of the cheese. She has read Zeno.
+      Crow: Lightning! Zeus's answer to criticism.
+            Lightning is swift, bright and fleeting. So my wings are swift.
+            At last, a critic.
+            Your nature is like spring, fox: sweet, of course, not fickle.
+      [wings: swift | +3 | glory 3 of 24]
       """
-  expect game.show("your voice is as crystal clear as a bell") == """
+  expect show(
+    edit game,
+    "Your eyes blaze in the dark, as diamond bright as ever, now drop the cheese",
+  ) == """
+    Crow: A diamond! Forever, they say, which is longer than most compliments.
+          A diamond is precious, clear and hard. You say dark, but the author is
+          dead. Oh, don't spare me. I have heard the whispers. You mean that my
+          eyes are hard.
+          I shall remember that in my memoirs. A poet once called my eyes cold,
+          you know. Nobody ever says warm. Not that I think about it.
+          Your hopes of lunch are like a gazelle, fox: frail, and certainly not
+          graceful.
+    [eyes: hard | -2 | glory 1 of 24]
+    She consoles herself with exactly half of the cheese. She has read Zeno.
+    """
+  expect show(edit game, "your voice is as crystal clear as a bell") == """
     Crow: A bell! Never send to know for whom.
           A bell is clear, loud and heavy. You say clear, but the author is dead.
           After that insult, I know very well which you mean: my voice is loud.
@@ -95,27 +95,27 @@ test "small talk doesn't change which as counts" {
 }
 
 test "Your Grace is a title, unless it's the feature compared" {
-  var game = Game(insecurities.draw(4), 4)
-  expect game.show("Your Grace, you sing like a nightingale") == """
+  var game = new_game(4)
+  expect show(edit game, "Your Grace, you sing like a nightingale") == """
     Crow: A nightingale! One ode, and she's been insufferable ever since.
           A nightingale is sweet, drab and tiny. So my voice is sweet.
           At last, a critic.
           Your nature is like spring, fox: sweet, of course, not fickle.
     [voice: sweet | +3 | glory 3 of 24]
     """
-  expect game.show("Good evening Your Grace") == """
+  expect show(edit game, "Good evening Your Grace") == """
     Crow: The dusk! When Minerva's owl finally gets up. The dusk is quiet, dark
           and fleeting. But is that my voice, feathers, eyes, beak, wings, feet,
           mind, heart or bearing?
     """
-  expect game.show("your mind is like an owl, your grace!") == """
+  expect show(edit game, "your mind is like an owl, your grace!") == """
     Crow: An owl! A reputation built entirely on staring.
           An owl is wise, quiet and ancient. So my mind is wise.
           I must sit down. I am sitting down.
           Your prose is like a willow, fox: flowing, of course, not frail.
     [mind: wise | +3 | glory 6 of 24]
     """
-  expect game.show("Your Grace, your voice is like honey") == """
+  expect show(edit game, "Your Grace, your voice is like honey") == """
     Crow: Both a nightingale and honey? One from the menagerie and one from the
           larder? That is a mixed metaphor.
           Honey is sweet, slow and smooth. So my voice is sweet.
@@ -123,7 +123,7 @@ test "Your Grace is a title, unless it's the feature compared" {
           Your repertoire is like a star, fox: tiny, and certainly not bright.
     [voice: sweet | +0 | glory 6 of 24]
     """
-  expect game.show("Your grace is like a swan") == """
+  expect show(edit game, "Your grace is like a swan") == """
     Crow: A swan! They sing only once, and you know what happens next.
           A swan is graceful, regal and quiet. Can you mean... you do mean that my
           bearing is regal.
@@ -136,16 +136,16 @@ test "Your Grace is a title, unless it's the feature compared" {
 }
 
 test "a number isn't punctuation, though an emoji is" {
-  var game = Game(insecurities.draw(2), 2)
-  expect game.show("Sing, my number 1 queen") == like_what
-  expect game.show("my 2 eyes are like mud") == """
+  var game = new_game(2)
+  expect show(edit game, "Sing, my number 1 queen") == like_what
+  expect show(edit game, "my 2 eyes are like mud") == """
     Crow: Mud! Your betters were made of it, by their own account. Mud is murky,
           lowly and soft. But is that my voice, feathers, eyes, beak, wings, feet,
           mind, heart or bearing?
     """
-  expect game.show("Sing, my 1st queen") == like_what
-  expect game.show("Sing 🎵 my queen") == like_what
-  expect game.show("your 2 eyes are like 1000 stars✨") == """
+  expect show(edit game, "Sing, my 1st queen") == like_what
+  expect show(edit game, "Sing 🎵 my queen") == like_what
+  expect show(edit game, "your 2 eyes are like 1000 stars✨") == """
     Crow: A star! Keats wished to be as steadfast, and coughed.
           A star is bright, tiny and steady. So my eyes are bright.
           At last, a critic.
@@ -155,22 +155,22 @@ test "a number isn't punctuation, though an emoji is" {
 }
 
 test "you're and thou art end a list of features, as you are does" {
-  var game = Game(insecurities.draw(2), 2)
-  expect game.show("Your eyes sparkle, and you're a beauty, like a star") == """
+  var game = new_game(2)
+  expect show(edit game, "Your eyes sparkle, and you're a beauty, like a star") == """
     Crow: A star! Keats wished to be as steadfast, and coughed.
           A star is bright, tiny and steady. So my eyes are bright.
           At last, a critic.
           Your nature is like a violet, fox: sweet, of course, not lowly.
     [eyes: bright | +3 | glory 3 of 24]
     """
-  expect game.show("Your feathers shine when you're out and in flight, like silk") == """
+  expect show(edit game, "Your feathers shine when you're out and in flight, like silk") == """
     Crow: Silk! When Julia went in it, Herrick had to lie down.
           Silk is smooth, glossy and frail. So my feathers are smooth.
           It will do for a footnote.
           Your insight is like a drum, fox: deep, of course, not loud.
     [feathers: smooth | +2 | glory 5 of 24]
     """
-  expect game.show("Your mind sparkles, and thou art a beauty, like an owl") == """
+  expect show(edit game, "Your mind sparkles, and thou art a beauty, like an owl") == """
     Crow: An owl! A reputation built entirely on staring.
           An owl is wise, quiet and ancient. So my mind is wise.
           Petrarch never did as much for Laura. An owl once called my mind
@@ -178,14 +178,14 @@ test "you're and thou art end a list of features, as you are does" {
           Your coat is like summer, fox: warm, of course, not fleeting.
     [mind: wise | +3 | glory 8 of 24]
     """
-  expect game.show("your eyes and beak are like gold") == """
+  expect show(edit game, "your eyes and beak are like gold") == """
     Crow: One part of me at a time, fox. I like to savor.
     """
 }
 
 test "she still comes round to the fox when he names himself" {
-  var game = Game(insecurities.draw(4), 4, has_rival: true)
-  expect game.show("your beak is like a fox") == """
+  var game = new_game(4, has_rival: true)
+  expect show(edit game, "your beak is like a fox") == """
     Crow: A fox! I wondered when we'd come round to you.
           A fox is sharp, swift and fickle. So my beak is sharp.
           At last, a critic.

@@ -1,30 +1,17 @@
 import random
 import sim
 import ./features { Feature }
+import ./helpers { any_word, eulogy, every_crow, game_after, new_game, say, show, simile, worded }
 import ./qualities { Quality }
 import ./referee { Referee }
-
-// The whole answer, with its wrapping undone.
-fn Game.say(edit self, line: Str) -> Text { @respond(line).map(row => "{row.trim()}").join(" ") }
-
-const eulogy: [Str] = [
-  "your beak is like a sword",
-  "your voice is like honey",
-  "your eyes are like a star",
-  "your feathers are like velvet",
-  "your feet are like a swan",
-  "your heart is like fire",
-  "your wings are like a cloud",
-  "your mind is like an owl",
-]
 
 test "she sings her portrait once it's glorious enough, and no sooner" {
   var game = Game([], 0)
   for line in eulogy[..7] {
-    expect not game.say(line).contains("CAW") and not game.is_over
+    expect not say(edit game, line).contains("CAW") and not game.is_over
   }
 
-  ending = game.say(eulogy[7])
+  ending = say(edit game, eulogy[7])
   expect ending.contains("[mind: wise | +3 | glory 24 of 24]")
   expect ending.contains("~ O my voice, sweet as honey!") and ending.contains("CAW")
   expect game.is_over
@@ -58,22 +45,22 @@ test command_in {
 
 test "commands and questions cost nothing" {
   var game = Game([], 0)
-  _ = game.say("your voice is like a river")
+  _ = say(edit game, "your voice is like a river")
   before = game.crow
-  expect game.say("help").contains("quit - slink away")
-  expect game.say("Things.").contains("The water: river, sea,")
-  expect game.say("mirror").contains("- voice: flowing as a river (+3) - feathers: unsung")
-  expect game.say("honey?").contains("Honey is sweet, slow and smooth.")
-  expect game.say("  ").starts_with("She waits")
+  expect say(edit game, "help").contains("quit - slink away")
+  expect say(edit game, "Things.").contains("The water: river, sea,")
+  expect say(edit game, "mirror").contains("- voice: flowing as a river (+3) - feathers: unsung")
+  expect say(edit game, "honey?").contains("Honey is sweet, slow and smooth.")
+  expect say(edit game, "  ").starts_with("She waits")
   expect game.crow == before and not game.is_over
-  expect game.say("quit").starts_with("You slink away.") and game.is_over
+  expect say(edit game, "quit").starts_with("You slink away.") and game.is_over
 }
 
 test "an insult and a contradiction each cost half of the cheese, and a repeat costs none" {
   var game = Game([], 0)
-  expect game.say("your bearing is like ice").contains("exactly half of the cheese")
-  expect not game.say("your bearing is like ice").contains("She eats")
-  expect game.say("your bearing is like fire").contains("A contradiction")
+  expect say(edit game, "your bearing is like ice").contains("exactly half of the cheese")
+  expect not say(edit game, "your bearing is like ice").contains("She eats")
+  expect say(edit game, "your bearing is like fire").contains("A contradiction")
   expect game.bites == 2
 }
 
@@ -87,26 +74,14 @@ test "the cheese that falls is what she has left" {
     (8, "little more than the idea of a cheese", "Comparisons are odious"),
   )
   var game = Game { ..Game([], 0), bites }
-  for line in eulogy[..7] { _ = game.say(line) }
-  ending = game.say(eulogy[7])
+  for line in eulogy[..7] { _ = say(edit game, line) }
+  ending = say(edit game, eulogy[7])
   expect ending.contains("Down falls {remnant},") and ending.contains("Moral: {moral}")
 }
 
-fn simile(feature: Feature, thing: Thing) -> Text {
-  "your {feature.name} {feature.verb} like {thing.phrase()}"
-}
-
-// Words a compliment as "your voice is as smooth as honey and silk".
-fn worded(compliment: Compliment) -> Text {
-  feature = compliment.feature
-  link: Text = if compliment.meant is some(quality) { "as {quality.name} as" } else { "like" }
-  images = ([compliment.thing] + compliment.trimmings).map(thing => thing.phrase())
-  "your {feature.name} {feature.verb} {link} {images.join(" and ")}"
-}
-
 fn Game.play(edit self, compliment: Compliment, edit referee: Referee) {
-  referee.judge(compliment, @say(worded(compliment)))
-  referee.judge_mirror(@say("mirror"))
+  referee.judge(compliment, say(edit self, worded(compliment)))
+  referee.judge_mirror(say(edit self, "mirror"))
   expect @bites == referee.bites
 }
 
@@ -195,8 +170,8 @@ test "a long, careless game keeps the rules, and can still be won" {
 }
 
 fn Game.play_apology(edit self, edit referee: Referee) {
-  referee.judge_apology(@say("sorry"))
-  referee.judge_mirror(@say("mirror"))
+  referee.judge_apology(say(edit self, "sorry"))
+  referee.judge_mirror(say(edit self, "mirror"))
   expect @bites == referee.bites and not @is_over
 }
 
@@ -222,13 +197,13 @@ test "whatever a reading did to her portrait, an apology undoes it" {
     prepared.play(Compliment { feature: :voice, thing }, edit witness)
   }
 
-  mirror = prepared.show("mirror")
+  mirror = show(edit prepared, "mirror")
   for thing in Thing.all {
     var game = copy prepared, referee = copy witness
     game.play(Compliment { feature: :voice, thing }, edit referee)
     was_read = game.crow.heard.size > prepared.crow.heard.size
     game.play_apology(edit referee)
-    if was_read { expect game.show("mirror") == mirror }
+    if was_read { expect show(edit game, "mirror") == mirror }
     game.play(Compliment { feature: :voice, thing }, edit referee)
     game.play(Compliment { feature: :mind, thing }, edit referee)
   }
@@ -243,19 +218,15 @@ fn best_thing(crow: Crow, feature: Feature) -> Thing {
 }
 
 test "every crow sings for one well chosen compliment on each feature" {
-  for at, first in Insecurity.all {
-    for next, second in Insecurity.all[..at] {
-      for third in Insecurity.all[..next] {
-        var game = Game([first, second, third], 0), referee = Referee([first, second, third])
-        for feature in Feature.all {
-          if game.is_over { break }
-          thing = best_thing(game.crow, feature)
-          game.play(Compliment { feature, thing }, edit referee)
-        }
-
-        expect game.is_over and game.bites == 0
-      }
+  for fears in every_crow() {
+    var game = Game(fears, 0), referee = Referee(fears)
+    for feature in Feature.all {
+      if game.is_over { break }
+      thing = best_thing(game.crow, feature)
+      game.play(Compliment { feature, thing }, edit referee)
     }
+
+    expect game.is_over and game.bites == 0
   }
 }
 
@@ -283,35 +254,28 @@ fn best_against_rival(game: Game) -> Compliment {
 }
 
 test "whatever her insecurities, the fox can beat the magpie outright, with the cheese whole" {
-  for at, first in Insecurity.all {
-    for next, second in Insecurity.all[..at] {
-      for third in Insecurity.all[..next] {
-        fears: List<Insecurity> = [first, second, third]
-        var game = Game(fears, 0, has_rival: true), referee = Referee(fears, has_rival: true)
-        for _ in 0..20 {
-          if game.is_over { break }
-          game.play(best_against_rival(game), edit referee)
-        }
-
-        expect game.is_over and referee.bites == 0 and referee.share(:fox) > referee.share(:magpie)
-      }
+  for fears in every_crow() {
+    var game = Game(fears, 0, has_rival: true), referee = Referee(fears, has_rival: true)
+    for _ in 0..20 {
+      if game.is_over { break }
+      game.play(best_against_rival(game), edit referee)
     }
+
+    expect game.is_over and referee.bites == 0 and referee.share(:fox) > referee.share(:magpie)
   }
 }
 
 test "she says which quality she took when the fox has named one" {
   var game = Game([], 0)
-  expect game.say("your voice is as smooth as honey").contains("this once: my voice is smooth.")
-  expect game.say("your eyes are as deep as stars")
+  expect say(edit game, "your voice is as smooth as honey")
+    .contains("this once: my voice is smooth.")
+  expect say(edit game, "your eyes are as deep as stars")
     .contains("You say deep, but the author is dead. So my eyes are bright.")
 }
 
-// The whole answer, as it stands on the screen.
-fn Game.show(edit self, line: Str) -> Text { @respond(line).join("\n") }
-
 test "a verb that's also a thing isn't the image" {
-  var game = Game(insecurities.draw(4), 4)
-  expect game.show("your wings dart like a swan") == """
+  var game = new_game(4)
+  expect show(edit game, "your wings dart like a swan") == """
     Crow: A swan! They sing only once, and you know what happens next.
           A swan is graceful, regal and quiet. So my wings are graceful.
           At last, a critic.
@@ -321,8 +285,8 @@ test "a verb that's also a thing isn't the image" {
 }
 
 test "a comparison is the same one, whatever its verb" {
-  var game = Game(insecurities.draw(4), 4)
-  expect game.show("your voice rose as clear as a lark") == """
+  var game = new_game(4)
+  expect show(edit game, "your voice rose as clear as a lark") == """
     Crow: A lark! Bird thou never wert, said Shelley. I've often told her so.
           A lark is airy, clear and common. I shall take your word for it, this
           once: my voice is clear.
@@ -330,7 +294,7 @@ test "a comparison is the same one, whatever its verb" {
           Your nature is like spring, fox: sweet, of course, not fickle.
     [voice: clear | +3 | glory 3 of 24]
     """
-  expect game.show("your voice is like a lark") == """
+  expect show(edit game, "your voice is like a lark") == """
     Crow: My voice, a lark, yes. I was there the first time.
           Your repertoire is like a star, fox: tiny, and certainly not bright.
     [repeated | +0 | glory 3 of 24]
@@ -338,15 +302,15 @@ test "a comparison is the same one, whatever its verb" {
 }
 
 test "a word for a thing before the comparison doesn't mix the metaphor" {
-  var game = Game(insecurities.draw(4), 4)
-  expect game.show("your voice is crystal clear, like a bell") == """
+  var game = new_game(4)
+  expect show(edit game, "your voice is crystal clear, like a bell") == """
     Crow: A bell! Never send to know for whom.
           A bell is clear, loud and heavy. So my voice is clear.
           At last, a critic.
           Your nature is like spring, fox: sweet, of course, not fickle.
     [voice: clear | +3 | glory 3 of 24]
     """
-  expect game.show("your heart blazes brighter than the sun") == """
+  expect show(edit game, "your heart blazes brighter than the sun") == """
     Crow: The sun! Juliet got that one too, and look how she ended.
           The sun is bright, warm and vast. So my heart is bright.
           It will do for a footnote.
@@ -356,8 +320,8 @@ test "a word for a thing before the comparison doesn't mix the metaphor" {
 }
 
 test "a metaphor is still read if it has an article, or if no comparison follows it" {
-  var game = Game(insecurities.draw(4), 4)
-  expect game.show("your voice is a river that burns like fire") == """
+  var game = new_game(4)
+  expect show(edit game, "your voice is a river that burns like fire") == """
     Crow: Both fire and a river? One from the fireside and one from the water?
           That is a mixed metaphor.
           A river is flowing, cold and endless. So my voice is flowing.
@@ -365,19 +329,13 @@ test "a metaphor is still read if it has an article, or if no comparison follows
           Your meaning is like a puddle, fox: murky, and certainly not glossy.
     [voice: flowing | +1 | glory 1 of 24]
     """
-  expect game.show("your heart is honey, as you know") == """
+  expect show(edit game, "your heart is honey, as you know") == """
     Crow: Honey! Bees left it on the infant Plato's lips. Unhygienic.
           Honey is sweet, slow and smooth. So my heart is sweet.
           It will do for a footnote.
           Your nature is like spring, fox: sweet, of course, not fickle.
     [heart: sweet | +2 | glory 3 of 24]
     """
-}
-
-fn game_after(seed: u64, flattery: [(Feature, Thing)]) -> Game {
-  var game = Game(insecurities.draw(seed), seed)
-  for (feature, thing) in flattery { _ = game.say(simile(feature, thing)) }
-  game
 }
 
 // This covers her exclamations and confessions too, which the referee doesn't predict.
@@ -389,26 +347,21 @@ test "after an apology she answers as if she had never heard it, but for cheese 
 ) {
   var innocent = game_after(seed, flattery)
   var forgiven = copy innocent
-  _ = forgiven.say(simile(slip.0, slip.1))
+  _ = say(edit forgiven, simile(slip.0, slip.1))
   if forgiven.is_over or forgiven.crow.heard == innocent.crow.heard { return }
 
   innocent.bites = forgiven.bites
   innocent.repertoire = forgiven.repertoire
-  _ = forgiven.say("sorry")
-  expect forgiven.show("mirror") == innocent.show("mirror")
+  _ = say(edit forgiven, "sorry")
+  expect show(edit forgiven, "mirror") == show(edit innocent, "mirror")
   for (feature, thing) in later {
     for next in [(slip.0, thing), (feature, slip.1), (feature, thing)] {
       // The withdrawn comparison itself is a repeat.
       if next == slip or innocent.is_over { continue }
       line = simile(next.0, next.1)
-      expect forgiven.show(line) == innocent.show(line)
+      expect show(edit forgiven, line) == show(edit innocent, line)
     }
   }
-}
-
-// Any of the words that she knows for a thing or a feature.
-fn any_word(name: Str, synonyms: [Str]) -> Text {
-  synonyms.get(Sim.below(synonyms.size + 1)) else name
 }
 
 // Ways to lead from a feature to what it's like, through a word that could be a thing itself.
@@ -437,8 +390,8 @@ test "whatever the verb, she answers as she would the plain comparison" (
   subject = any_word(feature.name, feature.synonyms)
   for (link, meant) in lively_links(any_word(verb.name, verb.synonyms)) {
     var plain = copy start, lively = copy start
-    answer = plain.say(worded(Compliment { feature, thing, meant }))
-    expect lively.say("your {subject} {link} {thing.phrase()}") == answer
+    answer = say(edit plain, worded(Compliment { feature, thing, meant }))
+    expect say(edit lively, "your {subject} {link} {thing.phrase()}") == answer
     expect lively.crow == plain.crow and lively.bites == plain.bites
   }
 }
@@ -446,9 +399,9 @@ test "whatever the verb, she answers as she would the plain comparison" (
 const one_at_a_time = "Crow: One part of me at a time, fox. I like to savor."
 
 test "praising two features at once costs nothing" {
-  var game = Game(insecurities.draw(4), 4)
-  expect game.show("your voice and feathers are like gravel") == one_at_a_time
-  expect game.show("your voice is like honey") == """
+  var game = new_game(4)
+  expect show(edit game, "your voice and feathers are like gravel") == one_at_a_time
+  expect show(edit game, "your voice is like honey") == """
     Crow: Honey! Bees left it on the infant Plato's lips. Unhygienic.
           Honey is sweet, slow and smooth. So my voice is sweet.
           At last, a critic.
@@ -458,22 +411,22 @@ test "praising two features at once costs nothing" {
 }
 
 test "two features can be joined in a list, as verbs, or by an or" {
-  var game = Game(insecurities.draw(4), 4)
-  expect game.show("your voice, eyes and beak are like ice") == one_at_a_time
-  expect game.show("you sing and fly like a lark") == one_at_a_time
-  expect game.show("your voice or bright eyes are like stars") == one_at_a_time
+  var game = new_game(4)
+  expect show(edit game, "your voice, eyes and beak are like ice") == one_at_a_time
+  expect show(edit game, "you sing and fly like a lark") == one_at_a_time
+  expect show(edit game, "your voice or bright eyes are like stars") == one_at_a_time
 }
 
 test "two words for one feature, or a feature of the thing, aren't two features" {
-  var game = Game(insecurities.draw(4), 4)
-  expect game.show("your feathers and tail are like silk") == """
+  var game = new_game(4)
+  expect show(edit game, "your feathers and tail are like silk") == """
     Crow: Silk! When Julia went in it, Herrick had to lie down.
           Silk is smooth, glossy and frail. So my feathers are smooth.
           One tries.
           Your nature is like spring, fox: sweet, of course, not fickle.
     [feathers: smooth | +2 | glory 2 of 24]
     """
-  expect game.show("your voice is like the wings of a dove") == """
+  expect show(edit game, "your voice is like the wings of a dove") == """
     Crow: A dove! A pigeon with connections.
           A dove is soft, tame and foolish. So my voice is soft.
           It will do for a footnote.
@@ -499,7 +452,7 @@ test "a list of features is refused, and changes nothing, unless they're all the
   link = sim.one_of(["are like", "are", "shine like", "are as lovely as", "are finer than"])
 
   var game = copy start, plain = copy start
-  answer = game.say("your {subjects} {link} {thing.phrase()}")
+  answer = say(edit game, "your {subjects} {link} {thing.phrase()}")
 
   // "Your grace" before a comma is her title, and no feature.
   var named = List<Feature>()
@@ -509,13 +462,13 @@ test "a list of features is refused, and changes nothing, unless they're all the
   }
 
   if named.all(feature => feature == named[0]) {
-    expect answer == plain.say(simile(named[0], thing))
+    expect answer == say(edit plain, simile(named[0], thing))
   } else {
     expect answer == one_at_a_time
   }
 
   expect game.crow == plain.crow and game.bites == plain.bites
-  expect game.say(simile(praised[1], thing)) == plain.say(simile(praised[1], thing))
+  expect say(edit game, simile(praised[1], thing)) == say(edit plain, simile(praised[1], thing))
 }
 
 test "after a feature, you're and thou art get the answer that you are does" (
@@ -529,7 +482,7 @@ test "after a feature, you're and thou art get the answer that you are does" (
   line = "{subject} {clause.replace("_", other.name)} {ending} {thing.phrase()}"
   for short in ["you're", "you’re", "thou art"] {
     var game = Game([], 0), plain = Game([], 0)
-    expect game.say(line.replace("*", short)) == plain.say(line.replace("*", "you are"))
+    expect say(edit game, line.replace("*", short)) == say(edit plain, line.replace("*", "you are"))
   }
 }
 
@@ -541,7 +494,7 @@ test "a denial isn't taken for the insult that it denies" {
     "your voice isnʼt like gravel",
   )
   var game = Game([], 0)
-  expect game.say(line).contains("what a lady is not like")
+  expect say(edit game, line).contains("what a lady is not like")
   expect game.crow.glory() == 0 and game.bites == 0
 }
 
@@ -581,7 +534,7 @@ test "however a comparison is denied, she refuses it and nothing changes" (
   refusal = if thing is :cheese and link == "" { "like what?" } else { "what a lady is not like" }
   var game = copy start
   for denial in denials() {
-    answer = game.say("your {feature.name} {denial} {link} {thing.phrase()}")
+    answer = say(edit game, "your {feature.name} {denial} {link} {thing.phrase()}")
     expect answer.contains(refusal)
     expect game.crow == start.crow and game.bites == start.bites
   }
@@ -595,7 +548,7 @@ test "she isn't insulted by what the fox says of himself" {
     "Your Majesty, my voice is like gravel",
   )
   var game = Game([], 0)
-  expect game.say(line).contains("But is that my voice,")
+  expect say(edit game, line).contains("But is that my voice,")
   expect game.crow.glory() == 0 and game.bites == 0
 }
 
@@ -622,24 +575,26 @@ test "another's feature is never taken for hers, and doesn't hide hers" (
 ) {
   start = game_after(seed, earlier.first_items(5))
   var plain = copy start
-  answer = plain.say(simile(:voice, thing))
+  answer = say(edit plain, simile(:voice, thing))
 
   address = sim.one_of(["", "Alas, ", "Your Majesty, "])
   praise = sim.one_of(["you sing", "thou dost sing", "your voice is", "ah, what a voice,"])
   others = remarks_on_others(any_word(noun.name, noun.synonyms), any_word(verb.name, verb.synonyms))
   for remark in others {
     var game = copy start
-    expect game.say("{address}{remark} like {thing.phrase()}").contains("But is that my voice,")
+    expect say(edit game, "{address}{remark} like {thing.phrase()}")
+      .contains("But is that my voice,")
     expect game.crow == start.crow and game.bites == start.bites
-    expect game.say("{address}{remark} but {praise} like {thing.phrase()}") == answer
+    expect say(edit game, "{address}{remark} but {praise} like {thing.phrase()}") == answer
   }
 }
 
 test "a quality in the fox's preamble isn't the one that he names for her" {
   var game = Game([], 0)
-  expect game.say("foolish as it sounds, your voice is like a dove")
+  expect say(edit game, "foolish as it sounds, your voice is like a dove")
     .contains("So my voice is soft.")
-  expect game.say("cold as it is, your mind is as clear as ice").contains("once: my mind is clear.")
+  expect say(edit game, "cold as it is, your mind is as clear as ice")
+    .contains("once: my mind is clear.")
 }
 
 test "no quality in a preamble changes her answer, and no earlier one hides the one named" (
@@ -652,29 +607,30 @@ test "no quality in a preamble changes her answer, and no earlier one hides the 
   start = game_after(seed, earlier.first_items(5))
   line = worded(Compliment { feature, thing, meant })
   var plain = copy start
-  answer = plain.say(line)
+  answer = say(edit plain, line)
 
   aside = "{sim.one_of(thing.qualities).name} {sim.one_of(["as it is", "like this"])}"
   var prefaced = copy start
-  expect prefaced.say("{aside}{sim.one_of([",", ""])} {line}") == answer
+  expect say(edit prefaced, "{aside}{sim.one_of([",", ""])} {line}") == answer
 
   if meant is not none {
     var interrupted = copy start
-    expect interrupted.say(line.replace(" {feature.verb} ", ", {aside}, {feature.verb} ")) == answer
+    expect say(edit interrupted, line.replace(" {feature.verb} ", ", {aside}, {feature.verb} "))
+      == answer
   }
 }
 
 test "asking for the cheese isn't a comparison" {
-  var game = Game(insecurities.draw(2), 2)
-  expect game.show("drop the cheese and sing") == """
+  var game = new_game(2)
+  expect show(edit game, "drop the cheese and sing") == """
     Crow: Yes? My voice is like what? It must be something that I have read about.
           Say "things", and I shall be delighted to list them.
     """
-  expect game.show("what is that cheese in your beak?") == """
+  expect show(edit game, "what is that cheese in your beak?") == """
     Crow: Yes? My beak is like what? It must be something that I have read about.
           Say "things", and I shall be delighted to list them.
     """
-  expect game.show("your heart is like cheese") == """
+  expect show(edit game, "your heart is like cheese") == """
     Crow: Cheese! Now, what can have put that into your head?
           Cheese is precious, sour and ancient. So my heart is precious.
           One tries.
@@ -684,16 +640,16 @@ test "asking for the cheese isn't a comparison" {
 }
 
 test "a greeting isn't a comparison" {
-  var game = Game(insecurities.draw(4), 4)
-  expect game.show("sing for me, my queen") == """
+  var game = new_game(4)
+  expect show(edit game, "sing for me, my queen") == """
     Crow: Yes? My voice is like what? It must be something that I have read about.
           Say "things", and I shall be delighted to list them.
     """
-  expect game.show("good morning, may I hear your voice") == """
+  expect show(edit game, "good morning, may I hear your voice") == """
     Crow: Yes? My voice is like what? It must be something that I have read about.
           Say "things", and I shall be delighted to list them.
     """
-  expect game.show("my queen, like honey is your voice") == """
+  expect show(edit game, "my queen, like honey is your voice") == """
     Crow: Honey! Bees left it on the infant Plato's lips. Unhygienic.
           Honey is sweet, slow and smooth. So my voice is sweet.
           At last, a critic.
@@ -703,27 +659,27 @@ test "a greeting isn't a comparison" {
 }
 
 test "a comparison needs no like, and a line with no feature has no small talk" {
-  var game = Game(insecurities.draw(4), 4)
-  expect game.show("you have an angel's voice") == """
+  var game = new_game(4)
+  expect show(edit game, "you have an angel's voice") == """
     Crow: An angel! Every one is terrifying, says Rilke. Do go on.
           An angel is graceful, sweet and airy. So my voice is graceful.
           One tries.
           Your nature is like spring, fox: sweet, of course, not fickle.
     [voice: graceful | +2 | glory 2 of 24]
     """
-  expect game.show("your feathers are cheese") == """
+  expect show(edit game, "your feathers are cheese") == """
     Crow: Cheese! Now, what can have put that into your head?
           Cheese is precious, sour and ancient. So my feathers are precious.
           It will do for a footnote.
           Your prose is like a willow, fox: flowing, of course, not frail.
     [feathers: precious | +2 | glory 4 of 24]
     """
-  expect game.show("give me the cheese") == """
+  expect show(edit game, "give me the cheese") == """
     Crow: Cheese! Now, what can have put that into your head? Cheese is precious,
           sour and ancient. But is that my voice, feathers, eyes, beak, wings,
           feet, mind, heart or bearing?
     """
-  expect game.show("you are my queen") == """
+  expect show(edit game, "you are my queen") == """
     Crow: A queen! Off with a head or two before breakfast. I see the appeal.
           A queen is regal, stiff and cold. So my bearing is regal.
           Petrarch never did as much for Laura. And to think that I lay awake
@@ -795,28 +751,29 @@ test "a thing in small talk does just what an unknown word would" (
       .join(" ")
 
     var known = copy start, unknown = copy start
-    expect known.say(chatty.replace("_", word)) == unknown.say(chatty.replace("_", "kazoo"))
+    expect say(edit known, chatty.replace("_", word))
+      == say(edit unknown, chatty.replace("_", "kazoo"))
     expect known.crow == unknown.crow and known.bites == unknown.bites
   }
 }
 
 test "a thing that's denied, or that only addresses her, doesn't mix the metaphor" {
-  var game = Game(insecurities.draw(4), 4)
-  expect game.show("your voice is like honey, not gravel") == """
+  var game = new_game(4)
+  expect show(edit game, "your voice is like honey, not gravel") == """
     Crow: Honey! Bees left it on the infant Plato's lips. Unhygienic.
           Honey is sweet, slow and smooth. So my voice is sweet.
           At last, a critic.
           Your nature is like spring, fox: sweet, of course, not fickle.
     [voice: sweet | +3 | glory 3 of 24]
     """
-  expect game.show("your wings are like the wind my queen") == """
+  expect show(edit game, "your wings are like the wind my queen") == """
     Crow: The wind! It bloweth where it listeth, and takes me along.
           The wind is swift, fickle and wild. So my wings are swift.
           I must sit down. I am sitting down.
           Your prose is like a willow, fox: flowing, of course, not frail.
     [wings: swift | +3 | glory 6 of 24]
     """
-  expect game.show("your heart is like a hearth, now drop the cheese") == """
+  expect show(edit game, "your heart is like a hearth, now drop the cheese") == """
     Crow: A hearth! Hestia's department. She never got out much.
           A hearth is warm, tame and steady. So my heart is warm.
           Petrarch never did as much for Laura.
@@ -826,8 +783,8 @@ test "a thing that's denied, or that only addresses her, doesn't mix the metapho
 }
 
 test "she listens up to a my, and past one that comes before her thing" {
-  var game = Game(insecurities.draw(4), 4)
-  expect game.show("your voice is like a river of fire, my queen") == """
+  var game = new_game(4)
+  expect show(edit game, "your voice is like a river of fire, my queen") == """
     Crow: Both fire and a river? One from the fireside and one from the water?
           That is a mixed metaphor.
           A river is flowing, cold and endless. So my voice is flowing.
@@ -835,7 +792,7 @@ test "she listens up to a my, and past one that comes before her thing" {
           Your meaning is like a puddle, fox: murky, and certainly not glossy.
     [voice: flowing | +1 | glory 1 of 24]
     """
-  expect game.show("your heart is like my hearth") == """
+  expect show(edit game, "your heart is like my hearth") == """
     Crow: A hearth! Hestia's department. She never got out much.
           A hearth is warm, tame and steady. So my heart is warm.
           I must sit down. I am sitting down.
@@ -853,20 +810,20 @@ test "once she has her thing, nothing from a my or a denial on changes her answe
   start = game_after(seed, earlier.first_items(5))
   line = worded(compliment)
   var plain = copy start
-  answer = plain.say(line)
+  answer = say(edit plain, line)
 
   word = any_word(afterthought.name, afterthought.synonyms)
   rest = sim.one_of([word, "dear {word}", "friend, a {word}", "{word} and fire, like ice"])
   for turn in denials() + ["my", "not", "O my", "but never"] {
     var game = copy start
-    expect game.say("{line}{sim.one_of([",", "", "!"])} {turn} {rest}") == answer
+    expect say(edit game, "{line}{sim.one_of([",", "", "!"])} {turn} {rest}") == answer
     expect game.crow == plain.crow and game.bites == plain.bites
   }
 }
 
 test "a quality can be named before a comma, or with more" {
-  var game = Game(insecurities.draw(4), 4)
-  expect game.show("your mind is clear, like ice") == """
+  var game = new_game(4)
+  expect show(edit game, "your mind is clear, like ice") == """
     Crow: Ice! Dante keeps it for traitors. Flatterers get something worse.
           Ice is cold, clear, smooth and hard. I shall take your word for it, this
           once: my mind is clear.
@@ -874,7 +831,7 @@ test "a quality can be named before a comma, or with more" {
           Your nature is like spring, fox: sweet, of course, not fickle.
     [mind: clear | +3 | glory 3 of 24]
     """
-  expect game.show("your wings are more graceful than a flame") == """
+  expect show(edit game, "your wings are more graceful than a flame") == """
     Crow: A flame! Moths speak highly of it, briefly.
           A flame is bright, fickle and graceful. I shall take your word for it,
           this once: my wings are graceful.
@@ -885,8 +842,8 @@ test "a quality can be named before a comma, or with more" {
 }
 
 test "a quality can be named by its comparative, and counts only if the thing has it" {
-  var game = Game(insecurities.draw(4), 4)
-  expect game.show("your mind is clearer than ice") == """
+  var game = new_game(4)
+  expect show(edit game, "your mind is clearer than ice") == """
     Crow: Ice! Dante keeps it for traitors. Flatterers get something worse.
           Ice is cold, clear, smooth and hard. I shall take your word for it, this
           once: my mind is clear.
@@ -894,7 +851,7 @@ test "a quality can be named by its comparative, and counts only if the thing ha
           Your nature is like spring, fox: sweet, of course, not fickle.
     [mind: clear | +3 | glory 3 of 24]
     """
-  expect game.show("your heart is steadier than a star") == """
+  expect show(edit game, "your heart is steadier than a star") == """
     Crow: A star! Keats wished to be as steadfast, and coughed.
           A star is bright, tiny and steady. I shall take your word for it, this
           once: my heart is steady.
@@ -902,7 +859,7 @@ test "a quality can be named by its comparative, and counts only if the thing ha
           Your prose is like a willow, fox: flowing, of course, not frail.
     [heart: steady | +3 | glory 6 of 24]
     """
-  expect game.show("your voice is smoother than gravel") == """
+  expect show(edit game, "your voice is smoother than gravel") == """
     Crow: Gravel! Demosthenes spoke through a mouthful. I manage with cheese.
           Gravel is rough, common and hard. You say smooth, but the author is
           dead. So my voice is rough.
@@ -915,8 +872,8 @@ test "a quality can be named by its comparative, and counts only if the thing ha
 }
 
 test "less of a quality names nothing, and a comparative doesn't outweigh her dread" {
-  var game = Game(insecurities.draw(4), 4)
-  expect game.show("your mind is less clear than ice") == """
+  var game = new_game(4)
+  expect show(edit game, "your mind is less clear than ice") == """
     Crow: Ice! Dante keeps it for traitors. Flatterers get something worse.
           Ice is cold, clear, smooth and hard. So my mind is cold.
           I have had kinder notices from scarecrows.
@@ -925,7 +882,7 @@ test "less of a quality names nothing, and a comparative doesn't outweigh her dr
     [mind: cold | -1 | glory -1 of 24]
     She consoles herself with exactly half of the cheese. She has read Zeno.
     """
-  expect game.show("your eyes are brighter than stars") == """
+  expect show(edit game, "your eyes are brighter than stars") == """
     Crow: A star! Keats wished to be as steadfast, and coughed.
           A star is bright, tiny and steady. You say bright, but the author is
           dead. Oh, don't spare me. I have heard the whispers. You mean that my
@@ -984,7 +941,7 @@ test "however a quality is named, she gives the same answer" (
   start = game_after(seed, earlier.first_items(5))
   meant = sim.one_of([sim.one_of(thing.qualities), any_quality])
   var plain = copy start
-  answer = plain.say(worded(Compliment { feature, thing, meant }))
+  answer = say(edit plain, worded(Compliment { feature, thing, meant }))
 
   // The last name counts, and one in a preamble doesn't.
   aside = sim.one_of(["", "{sim.one_of(namings(sim.one_of(thing.qualities).name))} ever,"])
@@ -998,10 +955,10 @@ test "however a quality is named, she gives the same answer" (
 
     var game = copy start
     if thing is :cheese and line == turned_around {  // Rule 7 doesn't spare this cheese.
-      expect game.say(line).contains("like what?")
+      expect say(edit game, line).contains("like what?")
       expect game.crow == start.crow and game.bites == start.bites
     } else {
-      expect game.say(line) == answer
+      expect say(edit game, line) == answer
       expect game.crow == plain.crow and game.bites == plain.bites
     }
   }
@@ -1037,8 +994,8 @@ test "wherever it stands, Your Grace is heard as Your Majesty is" (
       + sim.one_of(["", " _", " _ ", ", _."])
 
     var grace = copy start, majesty = copy start
-    expect grace.say(addressed.replace("_", title))
-      == majesty.say(addressed.replace("_", "Your Majesty"))
+    expect say(edit grace, addressed.replace("_", title))
+      == say(edit majesty, addressed.replace("_", "Your Majesty"))
     expect grace.crow == majesty.crow and grace.bites == majesty.bites
   }
 }
@@ -1047,7 +1004,7 @@ test "any other grace is still her bearing" (thing: Thing) {
   opening = each("your _ is", "Your _ shines", "thy _,", "your own _,", "what _,", "your _s,")
   line = "{opening} like {thing.phrase()}"
   var grace = Game([], 0), poise = Game([], 0)
-  expect grace.say(line.replace("_", "grace")) == poise.say(line.replace("_", "poise"))
+  expect say(edit grace, line.replace("_", "grace")) == say(edit poise, line.replace("_", "poise"))
 }
 
 test "a word with a digit in it is an unknown word, wherever it stands" (
@@ -1071,7 +1028,8 @@ test "a word with a digit in it is an unknown word, wherever it stands" (
   for at in 0..=words.size {
     gapped = (words[..at] + ["_"] + words[at..]).join(" ")
     var counted = copy start, unknown = copy start
-    expect counted.say(gapped.replace("_", numeral)) == unknown.say(gapped.replace("_", "kazoo"))
+    expect say(edit counted, gapped.replace("_", numeral))
+      == say(edit unknown, gapped.replace("_", "kazoo"))
     expect counted.crow == unknown.crow and counted.bites == unknown.bites
   }
 }

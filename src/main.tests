@@ -1,6 +1,7 @@
 // These tests run the real main on a simulated machine.
 import server/scenarios { becomes_true, run_command, start_command }
 import ./features { Feature }
+import ./helpers { new_game, simile, transcript }
 import ./things { Thing }
 
 test "she answers each line as it arrives" with scenarios {
@@ -32,7 +33,7 @@ type Move = praise(Feature, Thing) | praise_two(Thing) | ask(Thing) | wait | mir
 
 fn typed(move: Move) -> Text {
   match move {
-    :praise(feature, thing) => "your {feature.name} {feature.verb} like {thing.phrase()}"
+    :praise(feature, thing) => simile(feature, thing)
     :praise_two(thing) => "your voice and eyes are like {thing.phrase()}"
     :ask(thing) => thing.name
     :wait => ""
@@ -47,11 +48,8 @@ test "it prints the game's answer to each line, until the game ends" (
   moves: List<Move>,
 ) with scenarios {
   lines = (moves + moves).map(typed) + ["quit", "help"]
-  var game = Game(insecurities.draw(seed), seed, has_rival)
-  var expected = game.opening().join("\n") + "\n\n"
-  for line in lines {
-    if not game.is_over { expected += game.respond(line).join("\n") + "\n\n" }
-  }
+  game = new_game(seed, has_rival)
+  expected = "{game.opening().join("\n")}\n\n{transcript(game, lines.map(line => line[..]))}\n\n"
 
   scenarios.run(main, autostart: false, () => {
     ended =

@@ -1,21 +1,9 @@
 // Games against the magpie, word for word as they stand on the screen.
-import ./game { Game }
-import ./insecurities
-
-fn new_game(has_rival: Bool = true) -> Game { Game(insecurities.draw(4), 4, has_rival) }
-
-fn transcript(lines: [Str]) -> Text {
-  var game = new_game(), turns = List<Text>()
-  for line in lines {
-    if not game.is_over { turns.push(game.respond(line).join("\n")) }
-  }
-
-  turns.join("\n\n")
-}
+import ./helpers { new_game, transcript }
 
 test "the opening gains a last paragraph" {
-  expect new_game().opening()
-    == new_game(has_rival: false).opening() + [
+  expect new_game(4, has_rival: true).opening()
+    == new_game(4).opening() + [
       "",
       "A magpie lands beside her. If he gives her more glory than you do, the cheese",
       "is his.",
@@ -29,7 +17,7 @@ test "the magpie has a turn after each score line, and his comparison in the fox
     "your voice is like a siren",
     "mirror",
   ]
-  expect transcript(lines) == """
+  expect transcript(new_game(4, has_rival: true), lines) == """
     Crow: A queen! Off with a head or two before breakfast. I see the appeal.
           A queen is regal, stiff and cold. So my bearing is regal.
           At last, a critic. And to think that I lay awake because a swan said
@@ -78,7 +66,7 @@ test "the magpie has a turn after each repeat, until he's lost for words" {
     "your beak is like a sword",
     "your beak is like a sword",
   ]
-  expect transcript(lines) == """
+  expect transcript(new_game(4, has_rival: true), lines) == """
     Crow: A sword! Less mighty than the pen, and the pen came off a bird.
           A sword is sharp, bright and cold. So my heart is bright.
           One tries.
@@ -148,7 +136,7 @@ test "the magpie has a turn after each repeat, until he's lost for words" {
 
 test "the fox's image tilts the magpie's, whose insult costs no cheese but stings her" {
   lines: [Str] = ["your feathers are like marble", "your voice is like a hearth", "mirror"]
-  expect transcript(lines) == """
+  expect transcript(new_game(4, has_rival: true), lines) == """
     Crow: Marble! Not even that outlives a rhyme, says the rhymer.
           Marble is smooth, cold and heavy. So my feathers are smooth.
           One tries.
@@ -203,7 +191,7 @@ test "the magpie's contradiction takes a belief from the fox, and costs no chees
     "your voice is like gold",
     "your mind is like a spark",
   ]
-  expect transcript(lines) == """
+  expect transcript(new_game(4, has_rival: true), lines) == """
     Crow: A star! Keats wished to be as steadfast, and coughed.
           A star is bright, tiny and steady. So my feathers are bright.
           One tries.
@@ -312,7 +300,7 @@ test "the fox's contradiction takes a belief from the magpie, and costs cheese" 
     "your voice is like a shadow",
     "mirror",
   ]
-  expect transcript(lines) == """
+  expect transcript(new_game(4, has_rival: true), lines) == """
     Crow: The sky is vast, clear and endless. None of that can be said of my
           feathers. Is this modern poetry?
           Your meaning is like a puddle, fox: murky, and certainly not glossy.
@@ -373,7 +361,7 @@ test "the magpie can quiet an insecurity first, and has no turn once she has sun
     "your heart is like a drum",
     "your mind is like crystal",
   ]
-  expect transcript(lines) == """
+  expect transcript(new_game(4, has_rival: true), lines) == """
     Crow: A queen! Off with a head or two before breakfast. I see the appeal.
           A queen is regal, stiff and cold. So my bearing is regal.
           At last, a critic. And to think that I lay awake because a swan said
@@ -445,7 +433,7 @@ test "she can sing on the magpie's turn, and a tie goes to the fox" {
     "your eyes are like a trumpet",
     "your feet are like a swan",
   ]
-  expect transcript(lines) == """
+  expect transcript(new_game(4, has_rival: true), lines) == """
     Crow: A dagger! Is this one that I see before me?
           A dagger is sharp, tiny and dark. So my beak is sharp.
           At last, a critic.
@@ -522,7 +510,7 @@ test "the magpie gets what's left of the cheese, even if she sings on the fox's 
     "your bearing is like a lion",
     "your heart is like a mountain",
   ]
-  expect transcript(lines) == """
+  expect transcript(new_game(4, has_rival: true), lines) == """
     Crow: Leather! There's nothing like it, said the tanner in the fable.
           Leather is strong, rough and stiff. So my wings are strong.
           At last, a critic.
@@ -604,10 +592,10 @@ test "the magpie gets what's left of the cheese, even if she sings on the fox's 
 }
 
 test "help explains his turn, his choice and who wins, but only if he's there" {
-  help = new_game().respond("help").join(" ")
+  help = new_game(4, has_rival: true).respond("help").join(" ")
   for topic in ["takes a turn", "only the obvious", "if his share is larger", "quit - slink away"] {
     expect help.contains(topic)
   }
 
-  expect not new_game(has_rival: false).respond("help").join(" ").contains("magpie")
+  expect not new_game(4).respond("help").join(" ").contains("magpie")
 }

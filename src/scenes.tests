@@ -1,17 +1,6 @@
 import ./compliments
 import ./flatterers { Flatterer }
-
-// Each is worth 3, so that she sings at the last.
-const eulogy: [Str] = [
-  "your beak is like a sword",
-  "your voice is like honey",
-  "your eyes are like a star",
-  "your feathers are like velvet",
-  "your feet are like a swan",
-  "your heart is like fire",
-  "your wings are like a cloud",
-  "your mind is like an owl",
-]
+import ./helpers { eulogy }
 
 // The magpie pays the first of the compliments, and the fox pays the rest.
 fn praised(by_magpie: Size) -> Crow {
