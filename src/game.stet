@@ -30,11 +30,11 @@ fn command_in(line: Str) -> Command? {
 }
 
 pub type Game {
-  crow: Crow,
+  pub readonly crow: Crow,
   earlier_crow: Crow,  // As she was just before her last reading. An apology takes her back there.
   repertoire: Repertoire,
   has_rival: Bool,
-  bites: Int = 0,
+  pub readonly bites: Int = 0,
   pub readonly is_over: Bool = false,
 }
   // The game never goes on once her portrait is glorious enough.

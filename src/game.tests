@@ -1,7 +1,9 @@
 import random
 import sim
 import ./features { Feature }
-import ./helpers { any_word, eulogy, every_crow, game_after, new_game, say, show, simile, worded }
+import ./helpers {
+  any_word, embellished, eulogy, every_crow, game_after, new_game, play, say, show, simile, worded,
+}
 import ./qualities { Quality }
 import ./referee { Referee }
 
@@ -79,96 +81,6 @@ test "the cheese that falls is what she has left" {
   expect ending.contains("Down falls {remnant},") and ending.contains("Moral: {moral}")
 }
 
-fn Game.play(edit self, compliment: Compliment, edit referee: Referee) {
-  referee.judge(compliment, say(edit self, worded(compliment)))
-  referee.judge_mirror(say(edit self, "mirror"))
-  expect @bites == referee.bites
-}
-
-// The fox may name a quality, which the thing needn't have, and may add further things.
-fn embellished(feature: Feature, thing: Thing, edit rng: random.Rng) -> Compliment {
-  meant = match rng.below(3) {
-    0 => rng.choice(thing.qualities)
-    1 => rng.choice(Quality.all)
-    else => none
-  }
-
-  others = if rng.below(2) == 0 {
-    copy Thing.all[..]
-  } else {
-    Thing.all.filter(other => other.realm == thing.realm)
-  }
-
-  Compliment { feature, thing, meant, trimmings: rng.sample(others, rng.below(3)) }
-}
-
-test "what she prints keeps the rules" (seed: u64, flattery: List<(Feature, Thing)>) {
-  has_rival = each(false, true)
-  fears = insecurities.draw(seed)
-  var game = Game(fears, seed, has_rival), referee = Referee(fears, has_rival)
-  var rng = random.new(seed)
-  for (feature, thing) in flattery + flattery {
-    if game.is_over { break }
-    game.play(embellished(feature, thing, edit rng), edit referee)
-  }
-}
-
-// Here she's often contradicted, so her cure is given, struck out and given again.
-test "a fox who harps on her sore spot keeps the rules" {
-  insecurity = each(Insecurity.all)
-  var rng = random.new(each(0, 1)), things = Thing.all.map(thing => thing)
-  rng.shuffle(edit things)
-
-  has_rival = each(false, true)
-  var game = Game([insecurity], 0, has_rival), referee = Referee([insecurity], has_rival)
-  for thing in things {
-    if game.is_over { break }
-    game.play(embellished(insecurity.feature, thing, edit rng), edit referee)
-  }
-}
-
-// Whether the second line stung shows in the third, since a star can be bright or tiny.
-test "whatever follows an insult, she holds a grudge for just as long as she should" {
-  feature = each(Feature.all)
-  var insulted = Game([], 0), witness = Referee([])
-  insulted.play(Compliment { feature: :feet, thing: :gravel }, edit witness)
-  for thing in Thing.all {
-    for meant in thing.qualities {
-      var game = copy insulted, referee = copy witness
-      game.play(Compliment { feature, thing, meant }, edit referee)
-      game.play(Compliment { feature: :mind, thing: :star }, edit referee)
-    }
-  }
-}
-
-test "a long, careless game keeps the rules, and can still be won" {
-  has_rival = each(false, true)
-  var contradictions = 0
-  for seed in 0..10 {
-    var rng = random.new(seed)
-    fears = insecurities.draw(rng.next())
-    var game = Game(fears, rng.next(), has_rival), referee = Referee(fears, has_rival)
-    for _ in 0..200 {
-      feature = Feature.all[rng.below(Feature.all.size)]
-      thing = Thing.all[rng.below(Thing.all.size)]
-      game.play(embellished(feature, thing, edit rng), edit referee)
-      if game.is_over { break }
-    }
-
-    for turn in 0..200 {
-      if game.is_over { break }
-      feature = Feature.all[turn % Feature.all.size]
-      thing = best_thing(game.crow, feature)
-      game.play(Compliment { feature, thing }, edit referee)
-    }
-
-    expect game.is_over
-    contradictions += referee.contradictions
-  }
-
-  expect contradictions > 0
-}
-
 fn Game.play_apology(edit self, edit referee: Referee) {
   referee.judge_apology(say(edit self, "sorry"))
   referee.judge_mirror(say(edit self, "mirror"))
@@ -187,46 +99,25 @@ test "a fox who says sorry at any time keeps the rules" (seed: u64) {
     if game.is_over { break }
     if rng.below(8) == 0 { game.play_apology(edit referee) }
     (feature, thing) = (features[rng.below(features.size)], things[rng.below(things.size)])
-    game.play(embellished(feature, thing, edit rng), edit referee)
+    play(edit game, embellished(feature, thing, edit rng), edit referee)
   }
 }
 
 test "whatever a reading did to her portrait, an apology undoes it" {
   var prepared = Game([:hoarse], 0), witness = Referee([:hoarse])
   for thing in [Thing.gravel, :honey, :bell] {
-    prepared.play(Compliment { feature: :voice, thing }, edit witness)
+    play(edit prepared, Compliment { feature: :voice, thing }, edit witness)
   }
 
   mirror = show(edit prepared, "mirror")
   for thing in Thing.all {
     var game = copy prepared, referee = copy witness
-    game.play(Compliment { feature: :voice, thing }, edit referee)
+    play(edit game, Compliment { feature: :voice, thing }, edit referee)
     was_read = game.crow.heard.size > prepared.crow.heard.size
     game.play_apology(edit referee)
     if was_read { expect show(edit game, "mirror") == mirror }
-    game.play(Compliment { feature: :voice, thing }, edit referee)
-    game.play(Compliment { feature: :mind, thing }, edit referee)
-  }
-}
-
-fn best_thing(crow: Crow, feature: Feature) -> Thing {
-  Thing.all.max_by(thing => {
-    var imagined = copy crow
-    _ = imagined.hear(Compliment { feature, thing })
-    imagined.glory()
-  }) else panic("she knows some things")
-}
-
-test "every crow sings for one well chosen compliment on each feature" {
-  for fears in every_crow() {
-    var game = Game(fears, 0), referee = Referee(fears)
-    for feature in Feature.all {
-      if game.is_over { break }
-      thing = best_thing(game.crow, feature)
-      game.play(Compliment { feature, thing }, edit referee)
-    }
-
-    expect game.is_over and game.bites == 0
+    play(edit game, Compliment { feature: :voice, thing }, edit referee)
+    play(edit game, Compliment { feature: :mind, thing }, edit referee)
   }
 }
 
@@ -258,7 +149,7 @@ test "whatever her insecurities, the fox can beat the magpie outright, with the 
     var game = Game(fears, 0, has_rival: true), referee = Referee(fears, has_rival: true)
     for _ in 0..20 {
       if game.is_over { break }
-      game.play(best_against_rival(game), edit referee)
+      play(edit game, best_against_rival(game), edit referee)
     }
 
     expect game.is_over and referee.bites == 0 and referee.share(:fox) > referee.share(:magpie)

@@ -1,9 +1,12 @@
 // What the tests of several modules share: ways to start a game, word a line and read an answer.
+import random
 import sim
 import ./compliments { Compliment }
 import ./features { Feature }
 import ./game { Game }
 import ./insecurities { Insecurity }
+import ./qualities { Quality }
+import ./referee { Referee }
 import ./things { Thing }
 
 // The game that `--seed` starts.
@@ -76,3 +79,27 @@ pub const eulogy: [Str] = [
   "your wings are like a cloud",
   "your mind is like an owl",
 ]
+
+// The fox may name a quality, which the thing needn't have, and may add further things.
+pub fn embellished(feature: Feature, thing: Thing, edit rng: random.Rng) -> Compliment {
+  meant = match rng.below(3) {
+    0 => rng.choice(thing.qualities)
+    1 => rng.choice(Quality.all)
+    else => none
+  }
+
+  others = if rng.below(2) == 0 {
+    copy Thing.all[..]
+  } else {
+    Thing.all.filter(other => other.realm == thing.realm)
+  }
+
+  Compliment { feature, thing, meant, trimmings: rng.sample(others, rng.below(3)) }
+}
+
+// Pays the compliment, and has the referee judge her answer, the mirror and the cheese.
+pub fn play(edit game: Game, compliment: Compliment, edit referee: Referee) {
+  referee.judge(compliment, say(edit game, worded(compliment)))
+  referee.judge_mirror(say(edit game, "mirror"))
+  expect game.bites == referee.bites
+}
