@@ -1,5 +1,12 @@
-// Games in which the fox says sorry, word for word as they stand on the screen.
-import ./helpers { new_game, transcript }
+// Saying sorry: first some games word for word, and then drawn ones.
+import random
+import ./compliments { Compliment }
+import ./features { Feature }
+import ./game { Game, copy_cheese_and_retorts }
+import ./helpers { embellished, game_after, new_game, play, say, show, simile, transcript }
+import ./insecurities
+import ./referee { Referee }
+import ./things { Thing }
 
 test "an apology takes back an insult, which no longer stings" {
   lines: [Str] = [
@@ -448,4 +455,69 @@ test "help offers sorry just above quit, unless the magpie is there" {
     "quit - slink away",
   ]
   expect not transcript(new_game(4, has_rival: true), ["help"]).contains("sorry")
+}
+
+fn play_apology(edit game: Game, edit referee: Referee) {
+  referee.judge_apology(say(edit game, "sorry"))
+  referee.judge_mirror(say(edit game, "mirror"))
+  expect game.bites == referee.bites and not game.is_over
+}
+
+// With so few features and things, there are many repeats, contradictions and secondhand images.
+test "a fox who says sorry at any time keeps the rules" (seed: u64) {
+  has_rival = each(false, true)
+  fears = insecurities.draw(seed)
+  var game = Game(fears, seed, has_rival), referee = Referee(fears, has_rival)
+  var rng = random.new(seed)
+  features = [fears[0].feature, Feature.all[rng.below(Feature.all.size)]]
+  things = rng.sample(Thing.all, 12)
+  for _ in 0..24 {
+    if game.is_over { break }
+    if rng.below(8) == 0 { play_apology(edit game, edit referee) }
+    (feature, thing) = (features[rng.below(features.size)], things[rng.below(things.size)])
+    play(edit game, embellished(feature, thing, edit rng), edit referee)
+  }
+}
+
+test "whatever a reading did to her portrait, an apology undoes it" {
+  var prepared = Game([:hoarse], 0), witness = Referee([:hoarse])
+  for thing in [Thing.gravel, :honey, :bell] {
+    play(edit prepared, Compliment { feature: :voice, thing }, edit witness)
+  }
+
+  mirror = show(edit prepared, "mirror")
+  for thing in Thing.all {
+    var game = copy prepared, referee = copy witness
+    play(edit game, Compliment { feature: :voice, thing }, edit referee)
+    was_read = game.crow.heard.size > prepared.crow.heard.size
+    play_apology(edit game, edit referee)
+    if was_read { expect show(edit game, "mirror") == mirror }
+    play(edit game, Compliment { feature: :voice, thing }, edit referee)
+    play(edit game, Compliment { feature: :mind, thing }, edit referee)
+  }
+}
+
+// This covers her exclamations and confessions too, which the referee doesn't predict.
+test "after an apology she answers as if she had never heard it, but for cheese and retorts" (
+  seed: u64,
+  flattery: List<(Feature, Thing)>,
+  slip: (Feature, Thing),
+  later: List<(Feature, Thing)>,
+) {
+  var innocent = game_after(seed, flattery)
+  var forgiven = copy innocent
+  _ = say(edit forgiven, simile(slip.0, slip.1))
+  if forgiven.is_over or forgiven.crow.heard == innocent.crow.heard { return }
+
+  copy_cheese_and_retorts(forgiven, edit innocent)
+  _ = say(edit forgiven, "sorry")
+  expect show(edit forgiven, "mirror") == show(edit innocent, "mirror")
+  for (feature, thing) in later {
+    for next in [(slip.0, thing), (feature, slip.1), (feature, thing)] {
+      // The withdrawn comparison itself is a repeat.
+      if next == slip or innocent.is_over { continue }
+      line = simile(next.0, next.1)
+      expect show(edit forgiven, line) == show(edit innocent, line)
+    }
+  }
 }

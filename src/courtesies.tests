@@ -182,20 +182,3 @@ test "you're and thou art end a list of features, as you are does" {
     Crow: One part of me at a time, fox. I like to savor.
     """
 }
-
-test "she still comes round to the fox when he names himself" {
-  var game = new_game(4, has_rival: true)
-  expect show(edit game, "your beak is like a fox") == """
-    Crow: A fox! I wondered when we'd come round to you.
-          A fox is sharp, swift and fickle. So my beak is sharp.
-          At last, a critic.
-          Your nature is like spring, fox: sweet, of course, not fickle.
-    [beak: sharp | +3 | glory 3 of 24 | fox 3, magpie 0]
-
-    Magpie: Your voice is like a nightingale.
-    Crow: A nightingale! One ode, and she's been insufferable ever since.
-          A nightingale is sweet, drab and tiny. So my voice is sweet.
-          I must sit down. I am sitting down.
-    [voice: sweet | +3 | glory 6 of 24 | fox 3, magpie 3]
-    """
-}

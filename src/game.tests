@@ -1,11 +1,7 @@
-import random
 import sim
 import ./features { Feature }
-import ./helpers {
-  any_word, embellished, eulogy, every_crow, game_after, new_game, play, say, show, simile, worded,
-}
+import ./helpers { any_word, eulogy, game_after, new_game, say, show, simile, worded }
 import ./qualities { Quality }
-import ./referee { Referee }
 
 test "she sings her portrait once it's glorious enough, and no sooner" {
   var game = Game([], 0)
@@ -81,81 +77,6 @@ test "the cheese that falls is what she has left" {
   expect ending.contains("Down falls {remnant},") and ending.contains("Moral: {moral}")
 }
 
-fn Game.play_apology(edit self, edit referee: Referee) {
-  referee.judge_apology(say(edit self, "sorry"))
-  referee.judge_mirror(say(edit self, "mirror"))
-  expect @bites == referee.bites and not @is_over
-}
-
-// With so few features and things, there are many repeats, contradictions and secondhand images.
-test "a fox who says sorry at any time keeps the rules" (seed: u64) {
-  has_rival = each(false, true)
-  fears = insecurities.draw(seed)
-  var game = Game(fears, seed, has_rival), referee = Referee(fears, has_rival)
-  var rng = random.new(seed)
-  features = [fears[0].feature, Feature.all[rng.below(Feature.all.size)]]
-  things = rng.sample(Thing.all, 12)
-  for _ in 0..24 {
-    if game.is_over { break }
-    if rng.below(8) == 0 { game.play_apology(edit referee) }
-    (feature, thing) = (features[rng.below(features.size)], things[rng.below(things.size)])
-    play(edit game, embellished(feature, thing, edit rng), edit referee)
-  }
-}
-
-test "whatever a reading did to her portrait, an apology undoes it" {
-  var prepared = Game([:hoarse], 0), witness = Referee([:hoarse])
-  for thing in [Thing.gravel, :honey, :bell] {
-    play(edit prepared, Compliment { feature: :voice, thing }, edit witness)
-  }
-
-  mirror = show(edit prepared, "mirror")
-  for thing in Thing.all {
-    var game = copy prepared, referee = copy witness
-    play(edit game, Compliment { feature: :voice, thing }, edit referee)
-    was_read = game.crow.heard.size > prepared.crow.heard.size
-    game.play_apology(edit referee)
-    if was_read { expect show(edit game, "mirror") == mirror }
-    play(edit game, Compliment { feature: :voice, thing }, edit referee)
-    play(edit game, Compliment { feature: :mind, thing }, edit referee)
-  }
-}
-
-// Praise that costs no cheese and earns the most. Next he wants to be ahead once the magpie has
-// answered it, and then to bring her song nearer.
-fn best_against_rival(game: Game) -> Compliment {
-  feature = Feature.all.min_by(each => game.crow.heard.count(reading => reading.feature == each))
-    else panic("she has some features")
-  thing = Thing.all.max_by(each => {
-    var imagined = copy game.crow
-    is_costly = cheese.provokes_bite(imagined.hear(Compliment { feature, thing: each }))
-    if not imagined.will_sing() and magpie.choose(imagined.heard, each) is some(reply) {
-      _ = imagined.hear(reply, :magpie)
-    }
-
-    (
-      not is_costly,
-      imagined.share(:fox),
-      imagined.share(:fox) > imagined.share(:magpie),
-      imagined.glory(),
-    )
-  }) else panic("she knows some things")
-
-  Compliment { feature, thing }
-}
-
-test "whatever her insecurities, the fox can beat the magpie outright, with the cheese whole" {
-  for fears in every_crow() {
-    var game = Game(fears, 0, has_rival: true), referee = Referee(fears, has_rival: true)
-    for _ in 0..20 {
-      if game.is_over { break }
-      play(edit game, best_against_rival(game), edit referee)
-    }
-
-    expect game.is_over and referee.bites == 0 and referee.share(:fox) > referee.share(:magpie)
-  }
-}
-
 test "she says which quality she took when the fox has named one" {
   var game = Game([], 0)
   expect say(edit game, "your voice is as smooth as honey")
@@ -227,32 +148,6 @@ test "a metaphor is still read if it has an article, or if no comparison follows
           Your nature is like spring, fox: sweet, of course, not fickle.
     [heart: sweet | +2 | glory 3 of 24]
     """
-}
-
-// This covers her exclamations and confessions too, which the referee doesn't predict.
-test "after an apology she answers as if she had never heard it, but for cheese and retorts" (
-  seed: u64,
-  flattery: List<(Feature, Thing)>,
-  slip: (Feature, Thing),
-  later: List<(Feature, Thing)>,
-) {
-  var innocent = game_after(seed, flattery)
-  var forgiven = copy innocent
-  _ = say(edit forgiven, simile(slip.0, slip.1))
-  if forgiven.is_over or forgiven.crow.heard == innocent.crow.heard { return }
-
-  innocent.bites = forgiven.bites
-  innocent.repertoire = forgiven.repertoire
-  _ = say(edit forgiven, "sorry")
-  expect show(edit forgiven, "mirror") == show(edit innocent, "mirror")
-  for (feature, thing) in later {
-    for next in [(slip.0, thing), (feature, slip.1), (feature, thing)] {
-      // The withdrawn comparison itself is a repeat.
-      if next == slip or innocent.is_over { continue }
-      line = simile(next.0, next.1)
-      expect show(edit forgiven, line) == show(edit innocent, line)
-    }
-  }
 }
 
 // Ways to lead from a feature to what it's like, through a word that could be a thing itself.
@@ -923,4 +818,10 @@ test "a word with a digit in it is an unknown word, wherever it stands" (
       == say(edit unknown, gapped.replace("_", "kazoo"))
     expect counted.crow == unknown.crow and counted.bites == unknown.bites
   }
+}
+
+// This is for apologies.tests, which can't write a game's fields.
+pub fn copy_cheese_and_retorts(from: Game, edit to: Game) {
+  to.bites = from.bites
+  to.repertoire = from.repertoire
 }

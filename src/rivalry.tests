@@ -1,5 +1,12 @@
-// Games against the magpie, word for word as they stand on the screen.
-import ./helpers { new_game, transcript }
+// Whole games against the magpie. His choice of a compliment is tested in magpie.tests.
+import ./cheese
+import ./compliments { Compliment }
+import ./features { Feature }
+import ./game { Game }
+import ./helpers { every_crow, new_game, play, show, transcript }
+import ./magpie
+import ./referee { Referee }
+import ./things { Thing }
 
 test "the opening gains a last paragraph" {
   expect new_game(4, has_rival: true).opening()
@@ -598,4 +605,56 @@ test "help explains his turn, his choice and who wins, but only if he's there" {
   }
 
   expect not new_game(4).respond("help").join(" ").contains("magpie")
+}
+
+test "she still comes round to the fox when he names himself" {
+  var game = new_game(4, has_rival: true)
+  expect show(edit game, "your beak is like a fox") == """
+    Crow: A fox! I wondered when we'd come round to you.
+          A fox is sharp, swift and fickle. So my beak is sharp.
+          At last, a critic.
+          Your nature is like spring, fox: sweet, of course, not fickle.
+    [beak: sharp | +3 | glory 3 of 24 | fox 3, magpie 0]
+
+    Magpie: Your voice is like a nightingale.
+    Crow: A nightingale! One ode, and she's been insufferable ever since.
+          A nightingale is sweet, drab and tiny. So my voice is sweet.
+          I must sit down. I am sitting down.
+    [voice: sweet | +3 | glory 6 of 24 | fox 3, magpie 3]
+    """
+}
+
+// Praise that costs no cheese and earns the most. Next he wants to be ahead once the magpie has
+// answered it, and then to bring her song nearer.
+fn best_against_rival(game: Game) -> Compliment {
+  feature = Feature.all.min_by(each => game.crow.heard.count(reading => reading.feature == each))
+    else panic("she has some features")
+  thing = Thing.all.max_by(each => {
+    var imagined = copy game.crow
+    is_costly = cheese.provokes_bite(imagined.hear(Compliment { feature, thing: each }))
+    if not imagined.will_sing() and magpie.choose(imagined.heard, each) is some(reply) {
+      _ = imagined.hear(reply, :magpie)
+    }
+
+    (
+      not is_costly,
+      imagined.share(:fox),
+      imagined.share(:fox) > imagined.share(:magpie),
+      imagined.glory(),
+    )
+  }) else panic("she knows some things")
+
+  Compliment { feature, thing }
+}
+
+test "whatever her insecurities, the fox can beat the magpie outright, with the cheese whole" {
+  for fears in every_crow() {
+    var game = Game(fears, 0, has_rival: true), referee = Referee(fears, has_rival: true)
+    for _ in 0..20 {
+      if game.is_over { break }
+      play(edit game, best_against_rival(game), edit referee)
+    }
+
+    expect game.is_over and referee.bites == 0 and referee.share(:fox) > referee.share(:magpie)
+  }
 }
