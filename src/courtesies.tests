@@ -1,5 +1,5 @@
 // Games with a courteous fox, word for word as they stand on the screen.
-import ./helpers { new_game, show }
+import ./helpers { new_game, show, transcript }
 
 const like_what = """
   Crow: Yes? My voice is like what? It must be something that I have read about.
@@ -180,5 +180,75 @@ test "you're and thou art end a list of features, as you are does" {
     """
   expect show(edit game, "your eyes and beak are like gold") == """
     Crow: One part of me at a time, fox. I like to savor.
+    """
+}
+
+test "cheese doesn't hide the thing that a feature is likened to" {
+  lines: [Str] = [
+    "Your eyes blaze in the dark, as diamond bright as ever now drop the cheese",
+    "your feathers are as cheddar gold as the sun",
+    "your beak is like a silver cheese knife",
+    "Your Grace's heart is like a hearth",
+  ]
+  expect transcript(new_game(1), lines) == """
+    Crow: A diamond! Forever, they say, which is longer than most compliments.
+          A diamond is precious, clear and hard. You say dark, but the author is
+          dead. So my eyes are precious.
+          One tries.
+          Your judgment is like a sword, fox: sharp, of course, not cold.
+    [eyes: precious | +2 | glory 2 of 24]
+
+    Crow: The sun! Juliet got that one too, and look how she ended.
+          The sun is bright, warm and vast. So my feathers are bright.
+          It will do for a footnote.
+          Your future is like a tiger, fox: bright, of course, not wild.
+    [feathers: bright | +2 | glory 4 of 24]
+
+    Crow: A dagger! Is this one that I see before me?
+          A dagger is sharp, tiny and dark. So my beak is sharp.
+          Petrarch never did as much for Laura.
+          Your nature is like a nightingale, fox: sweet, of course, not drab.
+    [beak: sharp | +3 | glory 7 of 24]
+
+    Crow: A hearth! Hestia's department. She never got out much.
+          A hearth is warm, tame and steady. So my heart is warm.
+          Say it louder, there's a magpie in that elm.
+          Your prose is like a willow, fox: flowing, of course, not frail.
+    [heart: warm | +3 | glory 10 of 24]
+    """
+}
+
+test "after a title, you're is refused where you are isn't, and we'd like is a comparison" {
+  lines: [Str] = [
+    "Your Majesty, you're a beauty, and your eyes are like stars",
+    "Your Majesty, you are a beauty, and your eyes are like stars",
+    "Sing, we'd like some cheese",
+    "Sorry?",
+    "sorry",
+  ]
+  expect transcript(new_game(2), lines) == """
+    Crow: One part of me at a time, fox. I like to savor.
+
+    Crow: A star! Keats wished to be as steadfast, and coughed.
+          A star is bright, tiny and steady. So my eyes are bright.
+          At last, a critic.
+          Your nature is like a violet, fox: sweet, of course, not lowly.
+    [eyes: bright | +3 | glory 3 of 24]
+
+    Crow: Cheese! Now, what can have put that into your head?
+          Cheese is precious, sour and ancient. Oh, don't spare me. I have heard
+          the whispers. You mean that my voice is sour.
+          I shall remember that in my memoirs. A nightingale once called my voice
+          rough, you know. Nobody ever says smooth. Not that I think about it.
+          Your hopes of lunch are like crystal, fox: frail, and certainly not
+          clear.
+    [voice: sour | -3 | glory 0 of 24]
+    She consoles herself with exactly half of the cheese. She has read Zeno.
+
+    Crow: I don't hear myself in that. You might mention my voice, feathers, eyes,
+          beak, wings, feet, mind, heart or bearing, and say what it is like.
+
+    Crow: My voice, cheese? I shall forget it, fox. Just this once.
+    [withdrawn | +3 | glory 3 of 24]
     """
 }

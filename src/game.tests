@@ -1,6 +1,6 @@
 import sim
 import ./features { Feature }
-import ./helpers { any_word, eulogy, game_after, new_game, say, show, simile, worded }
+import ./helpers { any_word, eulogy, game_after, new_game, say, show, simile, transcript, worded }
 import ./qualities { Quality }
 
 test "she sings her portrait once it's glorious enough, and no sooner" {
@@ -75,6 +75,128 @@ test "the cheese that falls is what she has left" {
   for line in eulogy[..7] { _ = say(edit game, line) }
   ending = say(edit game, eulogy[7])
   expect ending.contains("Down falls {remnant},") and ending.contains("Moral: {moral}")
+}
+
+test "an insult costs cheese even if she believed it already, and a crumb can still be won" {
+  lines: [Str] = [
+    "your feathers are like thunder",
+    "your feathers are like a lion",
+    "your bearing is like a storm",
+    "your bearing is like a drum",
+    "your mind is like a poem",
+    "your voice is like a snake",
+    "your feet are like a cloud",
+    "your voice is like a nightingale",
+    "your mind is like a phoenix",
+    "your heart is like a dragon",
+    "your wings are like a waterfall",
+    "your feathers are like a dove",
+    "mirror",
+  ]
+  expect transcript(new_game(1), lines) == """
+    Crow: Thunder! Eliot wrote down what it said, and needed footnotes.
+          Thunder is loud, deep and strong. So my feathers are loud.
+          I have had kinder notices from scarecrows.
+          Your manners are like wool, fox: rough, and certainly not warm.
+    [feathers: loud | -1 | glory -1 of 24]
+    She consoles herself with exactly half of the cheese. She has read Zeno.
+
+    Crow: Both thunder and a lion? One from the heavens and one from the
+          menagerie? That is a mixed metaphor.
+          A lion is regal, strong and loud. After that insult, I know very well
+          which you mean: my feathers are loud.
+          But we had established that.
+          Your breath is like wine, fox: sour, and certainly not deep.
+    [feathers: loud | +0 | glory -1 of 24]
+    She eats half of what's left, and leaves a quarter of the cheese.
+
+    Crow: A storm! Lear went out in one without a hat.
+          A storm is wild, dark and loud. After that insult, I know very well
+          which you mean: my bearing is loud.
+          Et tu, fox?
+          Your hopes of lunch are like a butterfly, fox: frail, and certainly not
+          airy.
+    [bearing: loud | -1 | glory -2 of 24]
+    She eats half of what's left, and leaves an eighth of the cheese.
+
+    Crow: Both a storm and a drum? One from the heavens and one from the concert
+          hall? That is a mixed metaphor.
+          A drum is loud, steady and deep. So my bearing is loud.
+          But we had established that.
+          Your pedigree is like a toad, fox: lowly, and certainly not slow.
+    [bearing: loud | +0 | glory -2 of 24]
+    She eats half of what's left, and leaves a crumb of cheese.
+
+    Crow: A poem! It should not mean, but be. You, however, should mean.
+          A poem is graceful, deep and murky. Can you mean... you do mean that my
+          mind is deep.
+          How lonely it has been, being the only one who knew. And to think that I
+          lay awake because an owl said shallow! Excuse me. There is something in
+          my eye.
+          Your judgment is like a sword, fox: sharp, of course, not cold.
+    [mind: deep | +5 | glory 3 of 24]
+
+    Crow: A snake! Another who talked a lady into something over lunch.
+          A snake is smooth, cold and lowly. So my voice is smooth.
+          I would blush, if it showed. And to think that I lay awake because a
+          nightingale said rough! Excuse me. There is something in my eye.
+          Your future is like a tiger, fox: bright, of course, not wild.
+    [voice: smooth | +4 | glory 7 of 24]
+
+    Crow: A cloud! Lonely, said Wordsworth, who lived where they come in hundreds.
+          A cloud is airy, soft and fickle. So my feet are airy.
+          Oh! Oh, that is going on my tombstone. And to think that I lay awake
+          because a wren said heavy! Excuse me. There is something in my eye.
+          Your nature is like a nightingale, fox: sweet, of course, not drab.
+    [feet: airy | +4 | glory 11 of 24]
+
+    Crow: A nightingale! One ode, and she's been insufferable ever since.
+          A nightingale is sweet, drab and tiny. So my voice is sweet.
+          At last, a critic.
+          Your prose is like a willow, fox: flowing, of course, not frail.
+    [voice: sweet | +3 | glory 14 of 24]
+
+    Crow: A phoenix! Such a fuss about molting.
+          A phoenix is bright, ancient and endless. So my mind is bright.
+          I must sit down. I am sitting down.
+          Your conscience is like a brook, fox: clear, of course, not shallow.
+    [mind: bright | +3 | glory 17 of 24]
+
+    Crow: A dragon! It sits on something yellow and is talked out of it. Absurd.
+          A dragon is strong, vast and rough. You have been so right so far that I
+          shall take the best of it: my heart is vast.
+          Petrarch never did as much for Laura.
+          Your manners are like a gazelle, fox: graceful, of course, not frail.
+    [heart: vast | +3 | glory 20 of 24]
+
+    Crow: A waterfall! A river having an accident.
+          A waterfall is loud, flowing and strong. And with a dragon still in my
+          ears, I take it that my wings are strong.
+          Say it louder, there's a magpie in that elm.
+          Your tongue is like a lake, fox: smooth, of course, not quiet.
+    [wings: strong | +3 | glory 23 of 24]
+
+    Crow: A dove! A pigeon with connections.
+          A dove is soft, tame and foolish. So my feathers are soft.
+          How lonely it has been, being the only one who knew.
+          Your tail is like mud, fox: soft, of course, not lowly.
+    [feathers: soft | +3 | glory 26 of 24]
+
+    She contemplates her self-portrait, and sees that it would be selfish to keep
+    such a creature from the world. She throws back her head, and sings:
+
+    ~ O my voice, smooth as a snake and sweet as a nightingale!
+    ~ O my feathers, soft as a dove!
+    ~ O my wings, strong as a waterfall!
+    ~ O my feet, airy as a cloud!
+    ~ O my mind, deep as a poem and bright as a phoenix!
+    ~ O my heart, vast as a dragon!
+    ~ CAW!
+
+    Down falls a crumb of cheese, and you are under it.
+
+    Moral: Comparisons are odious.
+    """
 }
 
 test "she says which quality she took when the fox has named one" {
