@@ -5,7 +5,7 @@ import ./features { Feature }
 import ./qualities { Quality }
 import ./things { Thing }
 
-part phrasing, small_talk
+part hearing/lexicon, phrasing, small_talk
 
 pub data Compliment {
   feature: Feature,
@@ -36,36 +36,6 @@ const other_people: [Str] = ["i", "he", "she", "we", "they"]
 
 // These part two words even with no space after them, as a hyphen or an apostrophe doesn't.
 const pauses: [Str] = [",", ";", ":", ".", "!", "?", "—", "…"]
-
-const feature_words: Map<Text, Feature> = Map.of_pairs(
-  Feature.all.flat_map(
-    feature => spellings(feature.name, feature.synonyms).map(word => (word, feature))
-  )
-)
-
-const thing_words: Map<Text, Thing> = Map.of_pairs(
-  Thing.all.flat_map(thing => spellings(thing.name, thing.synonyms).map(word => (word, thing)))
-)
-
-const comparative_words: Map<Text, Quality> = Map.of_pairs(
-  Quality.all.filter_map(quality => quality.comparative().map(word => (word, quality)))
-)
-
-fn spellings(name: Str, synonyms: [Str]) -> List<Text> {
-  var words: List<Text> = [name, plural(name)]
-  for synonym in synonyms {
-    words.push(synonym)
-    words.push(plural(synonym))
-  }
-
-  words
-}
-
-fn plural(noun: Str) -> Text {
-  if ["s", "x", "ch", "sh"].any(ending => noun.ends_with(ending)) { return "{noun}es" }
-  if ["ay", "ey", "oy"].any(ending => noun.ends_with(ending)) { return "{noun}s" }
-  if noun.strip_suffix("y") is some(stem) { "{stem}ies" } else { "{noun}s" }
-}
 
 // Words are made of letters and the digits 0 to 9. Unicode counts this apostrophe as a letter.
 fn parts_words(c: Char) -> Bool { c == 'ʼ' or not (unicode.is_letter(c) or c.is_digit()) }
