@@ -5,7 +5,7 @@ import ./features { Feature }
 import ./qualities { Quality }
 import ./things { Thing }
 
-part hearing/lexicon, phrasing, small_talk
+part hearing/lexicon, hearing/words, phrasing, small_talk
 
 pub data Compliment {
   feature: Feature,
@@ -33,36 +33,6 @@ const negations: [Str] = [
 const other_owners: [Str] = ["my", "his", "her", "its", "our", "their"]
 
 const other_people: [Str] = ["i", "he", "she", "we", "they"]
-
-// These part two words even with no space after them, as a hyphen or an apostrophe doesn't.
-const pauses: [Str] = [",", ";", ":", ".", "!", "?", "—", "…"]
-
-// Words are made of letters and the digits 0 to 9. Unicode counts this apostrophe as a letter.
-fn parts_words(c: Char) -> Bool { c == 'ʼ' or not (unicode.is_letter(c) or c.is_digit()) }
-
-// Before a mark or the line's end, "your grace" is her title and not her bearing.
-fn hear_title(edit words: List<Text>) {
-  if words is [.., "your", "grace"] { words[words.size - 1] = "majesty" }
-}
-
-// Punctuation leaves an empty word behind, so that "ice, fire" isn't taken for one compound noun.
-fn split_words(line: Str) -> List<Text> {
-  var words = List<Text>(), spaced = unicode.lower(line)
-  for pause in pauses {
-    if spaced.contains(pause) { spaced = spaced.replace(pause, "{pause} ") }
-  }
-
-  for chunk in unicode.words(spaced) {
-    for at, word in unicode.split_where(chunk, parts_words) {
-      follows_mark = at > 0 or word == ""
-      if follows_mark { hear_title(edit words) }
-      words.push(word)
-    }
-  }
-
-  hear_title(edit words)
-  words
-}
 
 // A feature, and the position of the word that names it.
 data Subject { feature: Feature, at: Size }
@@ -122,7 +92,7 @@ fn implied_subject(words: [Text]) -> Subject? {
     }
 
     if is_hers and feature_words.get(word) is some(feature) { return Subject { feature, at } }
-    if word is "" | "you" | "thou" { is_hers = true }
+    if word == punctuation or word is "you" | "thou" { is_hers = true }
     if turns_to_another(words, at) { is_hers = false }
   }
 
@@ -145,8 +115,8 @@ fn is_joined_to_another(subject: Subject, words: [Text]) -> Bool {
 
     word = words[at]
     if links.has(word) or words[at..] is ["you", "re", ..] | ["thou", "art", ..] { break }
-    if word is "" | "and" | "or" { is_list = true }
     if word is "and" | "or" { is_joined = true }
+    if word == punctuation or is_joined { is_list = true }
     feature = feature_words.get(word) else continue
     if is_list and feature != subject.feature { has_another = true }
     if is_joined and has_another { return true }
@@ -197,7 +167,8 @@ fn opens_as_pair(words: [Text], named: [Thing?], at: Size) -> Bool {
   [before, "as", _, adjective, "as", ..] = words[at - 1..] else return false
   named[at + 1] is not none
     and Quality.from_name(before) is none
-    and adjective is not "" | "and" | "or" | "but" | "yet"
+    and adjective != punctuation
+    and adjective is not "and" | "or" | "but" | "yet"
     and named[at + 4..].any(thing => thing is not none)
 }
 
@@ -303,7 +274,7 @@ fn quality_named_by(words: [Text]) -> Quality? {
     [.., "more", adjective, "than"] if Quality.from_name(adjective) is some(quality) => quality
     [.., comparative, "than"] => comparative_words.get(comparative)
     [.., "as" | "like"] =>
-      Quality.from_name(try words[..words.size - 1].last_where(word => word != ""))
+      Quality.from_name(try words[..words.size - 1].last_where(word => word != punctuation))
     else => none
   }
 }

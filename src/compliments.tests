@@ -154,22 +154,6 @@ test "two features that rule 8 doesn't cover are taken for one" {
   expect gist("you sing like a lark and your eyes are stars") == (:eyes, :star)
 }
 
-// The claims about `parse` start from these words.
-test split_words {
-  "  Your\tVOICE\u{a0}is " => ["your", "voice", "is"]
-  "ice, fire"              => ["ice", "", "fire"]
-  "ice,fire"               => ["ice", "", "fire"]
-  "you’re jet-black"       => ["you", "re", "jet", "black"]
-  "isn't (rosé)"           => ["isn", "t", "", "rosé", ""]
-  "my 1st 90 stars✨"      => ["my", "1st", "90", "stars", ""]
-}
-
-test "a pause in a list needs no space after it" {
-  mark = each(",", ";", ":", ".", "!", "?", "—", "…") + each("", " ")
-  expect parse("your feathers{mark}wings and tail are like gravel") fails Muddle.several_features
-  expect imagery("your beak is like ice{mark}fire and silk") == [:ice, :fire, :silk]
-}
-
 expect imagery("your voice is like a silver-bell") == [:bell]
 expect parse("as smooth as honey is your voice").meant == :smooth
 
@@ -179,7 +163,7 @@ test "no word of her grammar is a thing or a feature" {
       + negations
       + other_owners
       + other_people
-      + ["your", "thy", "thine", "you", "and", "or", ""] {
+      + ["your", "thy", "thine", "you", "and", "or", "majesty", punctuation] {
     expect not thing_words.has(word) and not feature_words.has(word)
   }
 }
@@ -204,7 +188,7 @@ fn is_passed_over(words: [Text], at: Size) -> Bool {
 }
 
 fn outcome(words: [Text]) -> (Compliment?, Muddle?) {
-  line = words.map(word => if word == "" { "," } else { word }).join(" ")
+  line = words.map(word => if word == punctuation { "," } else { word }).join(" ")
   compliment = parse(line) catch Muddle(muddle) { return (none, muddle) }
   (compliment, none)
 }
@@ -267,4 +251,29 @@ test "in any jumble of words, a thing that she passes over is an unknown word" (
     phrases = List.filled_by(rng.below(10), _ => loose_phrases[rng.below(loose_phrases.size)])
     expect_small_talk_ignored(phrases.join(" "))
   }
+}
+
+pub const like_what = """
+  Crow: Yes? My voice is like what? It must be something that I have read about.
+        Say "things", and I shall be delighted to list them.
+  """
+
+// Lines that have a feature, with a "*" where small talk may go.
+pub fn lines_with_gaps(feature: Str, thing: Str) -> List<Text> {
+  [
+    "* please sing *",
+    "* show me your {feature} * if you would *",
+    "* your {feature} * is * {thing} *",
+    "* your {feature} * is like * {thing} *",
+    "* your {feature} * is not like * {thing} *",
+    "* your {feature} * rose as jet black as * {thing} * and fire *",
+    "* your {feature} * rose as jet black as * ever *",
+    "* your {feature} * is as * lovely as * ever *",
+    "* your {feature} * is {thing} * and finer than * mine *",
+    "* your {feature} * is {thing} * and I'd like the cheese *",
+    "* your {feature} * is a river * that burns like * {thing} *",
+    "* like * {thing} * is your {feature} *",
+    "* you have {thing}'s {feature} *",
+    "* you're * {thing} *",
+  ]
 }

@@ -1,10 +1,6 @@
 // Games with a courteous fox, word for word as they stand on the screen.
+import ./compliments { like_what }
 import ./helpers { new_game, show, transcript }
-
-const like_what = """
-  Crow: Yes? My voice is like what? It must be something that I have read about.
-        Say "things", and I shall be delighted to list them.
-  """
 
 test "small talk after a stray like or as isn't scored" {
   var game = new_game(2)
@@ -91,66 +87,6 @@ test "small talk doesn't change which as counts" {
           Your touch is like a cello, fox: heavy, and certainly not warm.
     [voice: loud | -2 | glory -1 of 24]
     She eats half of what's left, and leaves a quarter of the cheese.
-    """
-}
-
-test "Your Grace is a title, unless it's the feature compared" {
-  var game = new_game(4)
-  expect show(edit game, "Your Grace, you sing like a nightingale") == """
-    Crow: A nightingale! One ode, and she's been insufferable ever since.
-          A nightingale is sweet, drab and tiny. So my voice is sweet.
-          At last, a critic.
-          Your nature is like spring, fox: sweet, of course, not fickle.
-    [voice: sweet | +3 | glory 3 of 24]
-    """
-  expect show(edit game, "Good evening Your Grace") == """
-    Crow: The dusk! When Minerva's owl finally gets up. The dusk is quiet, dark
-          and fleeting. But is that my voice, feathers, eyes, beak, wings, feet,
-          mind, heart or bearing?
-    """
-  expect show(edit game, "your mind is like an owl, your grace!") == """
-    Crow: An owl! A reputation built entirely on staring.
-          An owl is wise, quiet and ancient. So my mind is wise.
-          I must sit down. I am sitting down.
-          Your prose is like a willow, fox: flowing, of course, not frail.
-    [mind: wise | +3 | glory 6 of 24]
-    """
-  expect show(edit game, "Your Grace, your voice is like honey") == """
-    Crow: Both a nightingale and honey? One from the menagerie and one from the
-          larder? That is a mixed metaphor.
-          Honey is sweet, slow and smooth. So my voice is sweet.
-          But we had established that.
-          Your repertoire is like a star, fox: tiny, and certainly not bright.
-    [voice: sweet | +0 | glory 6 of 24]
-    """
-  expect show(edit game, "Your grace is like a swan") == """
-    Crow: A swan! They sing only once, and you know what happens next.
-          A swan is graceful, regal and quiet. Can you mean... you do mean that my
-          bearing is regal.
-          Say it louder, there's a magpie in that elm. And to think that I lay
-          awake because a swan said lowly! Excuse me. There is something in my
-          eye.
-          Your manners are like a rainbow, fox: graceful, of course, not fleeting.
-    [bearing: regal | +5 | glory 11 of 24]
-    """
-}
-
-test "a number isn't punctuation, though an emoji is" {
-  var game = new_game(2)
-  expect show(edit game, "Sing, my number 1 queen") == like_what
-  expect show(edit game, "my 2 eyes are like mud") == """
-    Crow: Mud! Your betters were made of it, by their own account. Mud is murky,
-          lowly and soft. But is that my voice, feathers, eyes, beak, wings, feet,
-          mind, heart or bearing?
-    """
-  expect show(edit game, "Sing, my 1st queen") == like_what
-  expect show(edit game, "Sing 🎵 my queen") == like_what
-  expect show(edit game, "your 2 eyes are like 1000 stars✨") == """
-    Crow: A star! Keats wished to be as steadfast, and coughed.
-          A star is bright, tiny and steady. So my eyes are bright.
-          At last, a critic.
-          Your nature is like a violet, fox: sweet, of course, not lowly.
-    [eyes: bright | +3 | glory 3 of 24]
     """
 }
 

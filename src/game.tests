@@ -1,4 +1,5 @@
 import sim
+import ./compliments { lines_with_gaps }
 import ./features { Feature }
 import ./helpers { any_word, eulogy, game_after, new_game, say, show, simile, transcript, worded }
 import ./qualities { Quality }
@@ -616,26 +617,6 @@ fn any_small_talk(thing: Thing) -> (Text, Text) {
   ("{sim.one_of(["my", "O", "good"])} {address}", any_word(thing.name, thing.synonyms))
 }
 
-// Lines that have a feature, with a "*" where small talk may go.
-fn lines_with_gaps(feature: Str, thing: Str) -> List<Text> {
-  [
-    "* please sing *",
-    "* show me your {feature} * if you would *",
-    "* your {feature} * is * {thing} *",
-    "* your {feature} * is like * {thing} *",
-    "* your {feature} * is not like * {thing} *",
-    "* your {feature} * rose as jet black as * {thing} * and fire *",
-    "* your {feature} * rose as jet black as * ever *",
-    "* your {feature} * is as * lovely as * ever *",
-    "* your {feature} * is {thing} * and finer than * mine *",
-    "* your {feature} * is {thing} * and I'd like the cheese *",
-    "* your {feature} * is a river * that burns like * {thing} *",
-    "* like * {thing} * is your {feature} *",
-    "* you have {thing}'s {feature} *",
-    "* you're * {thing} *",
-  ]
-}
-
 test "a thing in small talk does just what an unknown word would" (
   seed: u64,
   earlier: List<(Feature, Thing)>,
@@ -881,64 +862,6 @@ test "each quality is named in just those ways, and only between the feature and
 
   for way in mentions(quality.name) {
     expect compliments.parse("your mind is {way} ice").meant is none
-  }
-}
-
-test "wherever it stands, Your Grace is heard as Your Majesty is" (
-  seed: u64,
-  earlier: List<(Feature, Thing)>,
-  feature: Feature,
-  thing: Thing,
-) {
-  start = game_after(seed, earlier.first_items(5))
-  title = sim.one_of(["Your Grace", "your grace", "YOUR  GRACE"])
-  lead = sim.one_of(["", ", ", ", good evening ", ", my queen "])
-  for line in lines_with_gaps(feature.name, thing.phrase()) {
-    mark = sim.one_of([",", "!", "...", " - ", "—", "-", "–", ")", "\"", "’s", " ,", "👑"])
-    addressed = line.trim_suffix("*")
-        .words()
-        .map(each => if each == "*" { sim.one_of(["{lead}_{mark}", ""]) } else { "{each}" })
-        .join(" ")
-      + sim.one_of(["", " _", " _ ", ", _."])
-
-    var grace = copy start, majesty = copy start
-    expect say(edit grace, addressed.replace("_", title))
-      == say(edit majesty, addressed.replace("_", "Your Majesty"))
-    expect grace.crow == majesty.crow and grace.bites == majesty.bites
-  }
-}
-
-test "any other grace is still her bearing" (thing: Thing) {
-  opening = each("your _ is", "Your _ shines", "thy _,", "your own _,", "what _,", "your _s,")
-  line = "{opening} like {thing.phrase()}"
-  var grace = Game([], 0), poise = Game([], 0)
-  expect say(edit grace, line.replace("_", "grace")) == say(edit poise, line.replace("_", "poise"))
-}
-
-test "a word with a digit in it is an unknown word, wherever it stands" (
-  seed: u64,
-  feature: Feature,
-  thing: Thing,
-  number: u16,
-) {
-  start = game_after(seed, [])
-  numeral = sim.one_of(["_", "_st", "no_", "_{thing.name}", "like_"]).replace("_", "{number}")
-  line = sim.one_of([
-    "sing, my dear queen",
-    "my poor {feature.name} is like {thing.phrase()}",
-    "your {feature.name} is clear like some cheese",
-    "your {feature.name} is as jet black as {thing.phrase()}",
-    "your voice eyes and song are like {thing.phrase()}",
-    "your grace is like {thing.phrase()}",
-  ])
-
-  words = line.words().map(word => "{word}")
-  for at in 0..=words.size {
-    gapped = (words[..at] + ["_"] + words[at..]).join(" ")
-    var counted = copy start, unknown = copy start
-    expect say(edit counted, gapped.replace("_", numeral))
-      == say(edit unknown, gapped.replace("_", "kazoo"))
-    expect counted.crow == unknown.crow and counted.bites == unknown.bites
   }
 }
 

@@ -8,7 +8,7 @@ fn opens_greeting(subject: Subject, words: [Text], start: Size) -> Bool {
 
   if words[start] is not "my" | "o" | "good" { return false }
   for at in start..words.size {
-    if words[at] == "" { break }
+    if words[at] == punctuation { break }
 
     // The subject may be a "you're", which isn't among the words for features.
     if at == subject.at or feature_words.has(words[at]) or links.has(words[at]) { return false }
@@ -27,7 +27,7 @@ fn things_heard(subject: Subject, words: [Text]) -> List<Thing?> {
     invariant are_heard(heard, words, subject, at)
     invariant at == 0 or is_greeting == is_in_greeting(words, subject, at - 1)
 
-    if words[..at] is [] | [.., ""] { is_greeting = opens_greeting(subject, words, at) }
+    if at == 0 or words[at - 1] == punctuation { is_greeting = opens_greeting(subject, words, at) }
     thing = thing_words.get(word)
     is_asked_for = thing == :cheese and words[..at] is not [.., "is" | "are"]
     heard.push(if is_greeting or is_asked_for { none } else { thing })
@@ -48,7 +48,7 @@ fn things_offered(subject: Subject, words: [Text], heard: [Thing?]) -> List<Thin
     invariant follows_like == is_after_like(words, at)
 
     offered.push(if follows_like { thing_words.get(word) } else { heard[at] })
-    if word == "" { follows_like = false }
+    if word == punctuation { follows_like = false }
     if word is "like" | "as" | "than" {
       follows_like = words[..at + 1] is not [.., "would", "like"] | [.., "i", "d", "like"]
     }
