@@ -5,7 +5,7 @@ import ./features { Feature }
 import ./qualities { Quality }
 import ./things { Thing }
 
-part hearing/lexicon, hearing/words, phrasing, small_talk
+part hearing/grammar, hearing/lexicon, hearing/words, phrasing, small_talk
 
 pub data Compliment {
   feature: Feature,
@@ -16,23 +16,6 @@ pub data Compliment {
 
 // Why a line isn't a compliment.
 pub type Muddle = nothing_known | no_thing(Feature) | no_feature(Thing) | several_features | negated
-
-// The words that stand between what's praised and what it's compared to.
-const links: [Str] = ["is", "are", "like", "as", "than"]
-
-const articles: [Str] = ["a", "an", "the"]
-
-// "t" is what's left of "isn't" and its kind.
-const negations: [Str] = [
-  "not", "no", "never", "nothing", "nowhere", "neither", "nor", "unlike", "cannot", "t",
-  "aint", "arent", "cant", "couldnt", "darent", "didnt", "dont", "doesnt", "hadnt", "hasnt",
-  "havent", "isnt", "mightnt", "mustnt", "neednt", "oughtnt", "shant", "shouldnt", "wasnt",
-  "werent", "wont", "wouldnt",
-]
-
-const other_owners: [Str] = ["my", "his", "her", "its", "our", "their"]
-
-const other_people: [Str] = ["i", "he", "she", "we", "they"]
 
 // A feature, and the position of the word that names it.
 data Subject { feature: Feature, at: Size }
@@ -87,7 +70,7 @@ fn implied_subject(words: [Text]) -> Subject? {
     }
 
     if links.has(word) { return none }
-    if words[at..] is ["you", "are" | "re" | "look", ..] | ["thou", "art", ..] {
+    if words[at..] is ["you", "are" | "look", ..] or stands_for_you_are(words, at) {
       return Subject { feature: :bearing, at }
     }
 
@@ -114,7 +97,7 @@ fn is_joined_to_another(subject: Subject, words: [Text]) -> Bool {
     }
 
     word = words[at]
-    if links.has(word) or words[at..] is ["you", "re", ..] | ["thou", "art", ..] { break }
+    if links.has(word) or stands_for_you_are(words, at) { break }
     if word is "and" | "or" { is_joined = true }
     if word == punctuation or is_joined { is_list = true }
     feature = feature_words.get(word) else continue
@@ -210,7 +193,7 @@ fn comparing_word(subject: Subject, words: [Text], heard: [Thing?], offered: [Th
       not is_opened_by_cheese(words, subject, later)
     }
 
-    if words[at] is not "like" | "as" | "than" { continue }
+    if not comparing_words.has(words[at]) { continue }
     prove is_within_reach(words, subject, at)
     prove opens_as_pair(words, offered, at) == is_opening_as(words, subject, at)
     if not opens_as_pair(words, offered, at) { return at }

@@ -157,17 +157,6 @@ test "two features that rule 8 doesn't cover are taken for one" {
 expect imagery("your voice is like a silver-bell") == [:bell]
 expect parse("as smooth as honey is your voice").meant == :smooth
 
-test "no word of her grammar is a thing or a feature" {
-  for word in links
-      + articles
-      + negations
-      + other_owners
-      + other_people
-      + ["your", "thy", "thine", "you", "and", "or", "majesty", punctuation] {
-    expect not thing_words.has(word) and not feature_words.has(word)
-  }
-}
-
 test "any text is a compliment or a muddle" (before: Text, after: Text) {
   _ = parse("{before} your voice {after}") catch Muddle(_) { return }
 }

@@ -49,7 +49,7 @@ fn things_offered(subject: Subject, words: [Text], heard: [Thing?]) -> List<Thin
 
     offered.push(if follows_like { thing_words.get(word) } else { heard[at] })
     if word == punctuation { follows_like = false }
-    if word is "like" | "as" | "than" {
+    if comparing_words.has(word) {
       follows_like = words[..at + 1] is not [.., "would", "like"] | [.., "i", "d", "like"]
     }
   }
