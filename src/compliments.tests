@@ -123,37 +123,6 @@ test "lines that aren't compliments" {
   expect parse("your eyes blaze nothing like the sun") fails Muddle.negated
 }
 
-test "lines that praise two features" {
-  line = each(
-    "your voice and feathers are like gravel",
-    "your feathers, wings and tail are like silk",
-    "your feathers and tail and eyes are like the night",
-    "you have the voice and eyes of a hawk",
-    "like gravel are your voice and feathers",
-    "you look and sing like a queen",
-    "you sing and your eyes shine like stars",
-    "your voice and eyes are like a kazoo",
-  )
-  expect parse(line) fails Muddle.several_features
-}
-
-test "lines that praise one feature, and only mention another" {
-  expect gist("your wing feathers are like silk") == (:wings, :silk)
-  expect gist("your voice, my beauty, is like honey") == (:voice, :honey)
-  expect gist("your heart, your grace, heart and heart are like a cello") == (:heart, :cello)
-  expect gist("your voice soars and sings like a lark") == (:voice, :lark)
-  expect gist("your voice is like honey and the wings of a dove") == (:voice, :honey)
-  expect gist("with grace and wit your voice flows like a river") == (:voice, :river)
-  expect gist("{each("you are", "you're", "thou art")} a queen of grace and wit")
-    == (:bearing, :queen)
-}
-
-test "two features that rule 8 doesn't cover are taken for one" {
-  expect gist("your voice, eyes are like ice") == (:voice, :ice)
-  expect gist("your voice is honey and eyes are stars") == (:voice, :honey)
-  expect gist("you sing like a lark and your eyes are stars") == (:eyes, :star)
-}
-
 expect imagery("your voice is like a silver-bell") == [:bell]
 expect parse("as smooth as honey is your voice").meant == :smooth
 

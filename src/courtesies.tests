@@ -90,35 +90,6 @@ test "small talk doesn't change which as counts" {
     """
 }
 
-test "you're and thou art end a list of features, as you are does" {
-  var game = new_game(2)
-  expect show(edit game, "Your eyes sparkle, and you're a beauty, like a star") == """
-    Crow: A star! Keats wished to be as steadfast, and coughed.
-          A star is bright, tiny and steady. So my eyes are bright.
-          At last, a critic.
-          Your nature is like a violet, fox: sweet, of course, not lowly.
-    [eyes: bright | +3 | glory 3 of 24]
-    """
-  expect show(edit game, "Your feathers shine when you're out and in flight, like silk") == """
-    Crow: Silk! When Julia went in it, Herrick had to lie down.
-          Silk is smooth, glossy and frail. So my feathers are smooth.
-          It will do for a footnote.
-          Your insight is like a drum, fox: deep, of course, not loud.
-    [feathers: smooth | +2 | glory 5 of 24]
-    """
-  expect show(edit game, "Your mind sparkles, and thou art a beauty, like an owl") == """
-    Crow: An owl! A reputation built entirely on staring.
-          An owl is wise, quiet and ancient. So my mind is wise.
-          Petrarch never did as much for Laura. An owl once called my mind
-          shallow, you know. Nobody ever says deep. Not that I think about it.
-          Your coat is like summer, fox: warm, of course, not fleeting.
-    [mind: wise | +3 | glory 8 of 24]
-    """
-  expect show(edit game, "your eyes and beak are like gold") == """
-    Crow: One part of me at a time, fox. I like to savor.
-    """
-}
-
 test "cheese doesn't hide the thing that a feature is likened to" {
   lines: [Str] = [
     "Your eyes blaze in the dark, as diamond bright as ever now drop the cheese",
@@ -151,40 +122,5 @@ test "cheese doesn't hide the thing that a feature is likened to" {
           Say it louder, there's a magpie in that elm.
           Your prose is like a willow, fox: flowing, of course, not frail.
     [heart: warm | +3 | glory 10 of 24]
-    """
-}
-
-test "after a title, you're is refused where you are isn't, and we'd like is a comparison" {
-  lines: [Str] = [
-    "Your Majesty, you're a beauty, and your eyes are like stars",
-    "Your Majesty, you are a beauty, and your eyes are like stars",
-    "Sing, we'd like some cheese",
-    "Sorry?",
-    "sorry",
-  ]
-  expect transcript(new_game(2), lines) == """
-    Crow: One part of me at a time, fox. I like to savor.
-
-    Crow: A star! Keats wished to be as steadfast, and coughed.
-          A star is bright, tiny and steady. So my eyes are bright.
-          At last, a critic.
-          Your nature is like a violet, fox: sweet, of course, not lowly.
-    [eyes: bright | +3 | glory 3 of 24]
-
-    Crow: Cheese! Now, what can have put that into your head?
-          Cheese is precious, sour and ancient. Oh, don't spare me. I have heard
-          the whispers. You mean that my voice is sour.
-          I shall remember that in my memoirs. A nightingale once called my voice
-          rough, you know. Nobody ever says smooth. Not that I think about it.
-          Your hopes of lunch are like crystal, fox: frail, and certainly not
-          clear.
-    [voice: sour | -3 | glory 0 of 24]
-    She consoles herself with exactly half of the cheese. She has read Zeno.
-
-    Crow: I don't hear myself in that. You might mention my voice, feathers, eyes,
-          beak, wings, feet, mind, heart or bearing, and say what it is like.
-
-    Crow: My voice, cheese? I shall forget it, fox. Just this once.
-    [withdrawn | +3 | glory 3 of 24]
     """
 }

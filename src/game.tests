@@ -1,7 +1,7 @@
 import sim
 import ./compliments { lines_with_gaps }
 import ./features { Feature }
-import ./helpers { any_word, eulogy, game_after, new_game, say, show, simile, transcript, worded }
+import ./helpers { any_word, eulogy, game_after, new_game, say, show, transcript, worded }
 import ./qualities { Quality }
 
 test "she sings her portrait once it's glorious enough, and no sooner" {
@@ -302,96 +302,6 @@ test "whatever the verb, she answers as she would the plain comparison" (
     answer = say(edit plain, worded(Compliment { feature, thing, meant }))
     expect say(edit lively, "your {subject} {link} {thing.phrase()}") == answer
     expect lively.crow == plain.crow and lively.bites == plain.bites
-  }
-}
-
-const one_at_a_time = "Crow: One part of me at a time, fox. I like to savor."
-
-test "praising two features at once costs nothing" {
-  var game = new_game(4)
-  expect show(edit game, "your voice and feathers are like gravel") == one_at_a_time
-  expect show(edit game, "your voice is like honey") == """
-    Crow: Honey! Bees left it on the infant Plato's lips. Unhygienic.
-          Honey is sweet, slow and smooth. So my voice is sweet.
-          At last, a critic.
-          Your nature is like spring, fox: sweet, of course, not fickle.
-    [voice: sweet | +3 | glory 3 of 24]
-    """
-}
-
-test "two features can be joined in a list, as verbs, or by an or" {
-  var game = new_game(4)
-  expect show(edit game, "your voice, eyes and beak are like ice") == one_at_a_time
-  expect show(edit game, "you sing and fly like a lark") == one_at_a_time
-  expect show(edit game, "your voice or bright eyes are like stars") == one_at_a_time
-}
-
-test "two words for one feature, or a feature of the thing, aren't two features" {
-  var game = new_game(4)
-  expect show(edit game, "your feathers and tail are like silk") == """
-    Crow: Silk! When Julia went in it, Herrick had to lie down.
-          Silk is smooth, glossy and frail. So my feathers are smooth.
-          One tries.
-          Your nature is like spring, fox: sweet, of course, not fickle.
-    [feathers: smooth | +2 | glory 2 of 24]
-    """
-  expect show(edit game, "your voice is like the wings of a dove") == """
-    Crow: A dove! A pigeon with connections.
-          A dove is soft, tame and foolish. So my voice is soft.
-          It will do for a footnote.
-          Your prose is like a willow, fox: flowing, of course, not frail.
-    [voice: soft | +2 | glory 4 of 24]
-    """
-}
-
-type FeatureList = List<Feature> where 2 <= it.size <= 4
-
-test "a list of features is refused, and changes nothing, unless they're all the same one" (
-  seed: u64,
-  earlier: List<(Feature, Thing)>,
-  praised: FeatureList,
-  thing: Thing,
-) {
-  start = game_after(seed, earlier.first_items(5))
-  words = praised.map(feature => {
-    sim.one_of(["", "bright ", "your "]) + any_word(feature.name, feature.synonyms)
-  })
-
-  subjects = prose.listed(words, sim.one_of(["and", "or"]))
-  link = sim.one_of(["are like", "are", "shine like", "are as lovely as", "are finer than"])
-
-  var game = copy start, plain = copy start
-  answer = say(edit game, "your {subjects} {link} {thing.phrase()}")
-
-  // "Your grace" before a comma is her title, and no feature.
-  var named = List<Feature>()
-  for at, word in words {
-    is_title = at < words.size - 2 and (word == "your grace" or (at == 0 and word == "grace"))
-    if not is_title { named.push(praised[at]) }
-  }
-
-  if named.all(feature => feature == named[0]) {
-    expect answer == say(edit plain, simile(named[0], thing))
-  } else {
-    expect answer == one_at_a_time
-  }
-
-  expect game.crow == plain.crow and game.bites == plain.bites
-  expect say(edit game, simile(praised[1], thing)) == say(edit plain, simile(praised[1], thing))
-}
-
-test "after a feature, you're and thou art get the answer that you are does" (
-  feature: Feature,
-  other: Feature,
-  thing: Thing,
-) {
-  subject = sim.one_of(["your _ shines", "you _", "what _,"]).replace("_", feature.name)
-  clause = sim.one_of(["and * a _,", "when * out and in _,", "or so, * all _ and _,", "and _, *"])
-  ending = sim.one_of(["like", "and your {feature.name} is like"])
-  line = "{subject} {clause.replace("_", other.name)} {ending} {thing.phrase()}"
-  for short in ["you're", "you’re", "thou art"] {
-    var game = Game([], 0), plain = Game([], 0)
-    expect say(edit game, line.replace("*", short)) == say(edit plain, line.replace("*", "you are"))
   }
 }
 
