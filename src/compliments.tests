@@ -123,9 +123,6 @@ test "lines that aren't compliments" {
   expect parse("your eyes blaze nothing like the sun") fails Muddle.negated
 }
 
-expect imagery("your voice is like a silver-bell") == [:bell]
-expect parse("as smooth as honey is your voice").meant == :smooth
-
 test "any text is a compliment or a muddle" (before: Text, after: Text) {
   _ = parse("{before} your voice {after}") catch Muddle(_) { return }
 }

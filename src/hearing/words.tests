@@ -136,3 +136,5 @@ test "any other grace is still her bearing" (thing: Thing) {
   var grace = Game([], 0), poise = Game([], 0)
   expect say(edit grace, line.replace("_", "grace")) == say(edit poise, line.replace("_", "poise"))
 }
+
+expect imagery("your voice is like a silver-bell") == [:bell]
