@@ -5,6 +5,8 @@ import ./features { Feature }
 import ./qualities { Quality }
 import ./things { Thing }
 
+part hearing/denials
+part hearing/further_things
 part hearing/grammar
 part hearing/lexicon
 part hearing/named_qualities
@@ -140,22 +142,6 @@ fn image_for(subject: Subject, words: [Text], heard: [Thing?]) -> Image? {
   later = images.first_where(image => image.at > subject.at)
   is_turned_around = later is none and not words[subject.at..].any(word => links.has(word))
   if is_turned_around { images.first() } else { later }
-}
-
-// She stops listening at the "my" of "like a river, my queen" or the "not" of "honey, not gravel".
-fn further_things(subject: Subject, image: Image, words: [Text], heard: [Thing?]) -> List<Thing> {
-  proved require are_heard(heard, words, subject, words.size), image.at < words.size
-  claim are_further(result, words, subject, image.at)
-
-  var end = image.at + 1
-  while end < words.size and words[end] != "my" and not negations.has(words[end]) { end += 1 }
-  images_in(heard).filter(other => image.at < other.at <= end).map(other => other.thing)
-}
-
-fn has_negation_before(words: [Text], end: Size) -> Bool {
-  claim result == is_negated(words, end)
-
-  words[..end].any(word => negations.has(word))
 }
 
 pub fn parse(line: Str) -> Compliment {

@@ -232,3 +232,26 @@ pub fn lines_with_gaps(feature: Str, thing: Str) -> List<Text> {
     "* you're * {thing} *",
   ]
 }
+
+// What stands before the "n't" of each English contraction.
+const contraction_stems = """
+  ai are ca could dare did do does had has have is might must need ought sha should was were
+  wo would
+  """
+
+fn denials() -> List<Text> {
+  spelled_out: List<Text> = [
+    "is not",
+    "is no more",
+    "is never",
+    "is nothing",
+    "is nowhere near",
+    "is neither",
+    "is kind, nor is it",
+    "is unlike anything",
+    "cannot be",
+  ]
+  spelled_out + contraction_stems.words()
+    .list()
+    .flat_map(stem => ["'", "’", "ʼ", "`", ""].map(apostrophe => "{stem}n{apostrophe}t"))
+}

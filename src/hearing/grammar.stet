@@ -8,14 +8,6 @@ const links: [Str] = ["is", "are"] + comparing_words
 
 const articles: [Str] = ["a", "an", "the"]
 
-// "t" is what's left of "isn't" and its kind.
-const negations: [Str] = [
-  "not", "no", "never", "nothing", "nowhere", "neither", "nor", "unlike", "cannot", "t",
-  "aint", "arent", "cant", "couldnt", "darent", "didnt", "dont", "doesnt", "hadnt", "hasnt",
-  "havent", "isnt", "mightnt", "mustnt", "neednt", "oughtnt", "shant", "shouldnt", "wasnt",
-  "werent", "wont", "wouldnt",
-]
-
 const other_owners: [Str] = ["my", "his", "her", "its", "our", "their"]
 
 const other_people: [Str] = ["i", "he", "she", "we", "they"]
