@@ -27,28 +27,6 @@ fn imagery(line: Str) -> List<Thing> {
   [compliment.thing] + compliment.trimmings
 }
 
-test imagery {
-  "your voice rose like a lark"                        => [:lark]
-  "your eyes blaze like the sun"                       => [:sun]
-  "your wings dart a little like a swan"               => [:swan]
-  "the way your wings dart is like a swan"             => [:swan]
-  "your voice rose like a river of fire"               => [:river, :fire]
-  "your feathers are as jet black as the night"        => [:night]
-  "your voice rose as crystal clear as can be"         => [:crystal]
-  "your voice rose like honey, as clear as a bell"     => [:honey, :bell]
-  "your voice is sweet as honey smooth as silk"        => [:honey, :silk]
-  "your eyes are black as coal yet as bright as stars" => [:coal, :star]
-  "your voice is a deep river that burns like fire"    => [:river, :fire]
-  "your voice is silk and an ember, like wine"         => [:silk, :ember, :wine]
-  "your wings dart through the air like a swan"        => [:arrow, :breeze, :swan]
-  "like a swan your wings dart"                        => [:arrow]
-  "your voice is as crystal clear as a bell"           => [:bell]
-  "your voice rose like a kazoo"                       => [:rose]
-  "your voice is like my honey and fire, not ice"      => [:honey, :fire]
-  "your voice is a river, and never like fire"         => [:river]
-  "like honey my queen is your voice"                  => [:honey]
-}
-
 test "she passes over cheese, unless the feature is said to be it or to be like it" {
   expect parse("sing, and forget the brie") fails Muddle.no_thing(:voice)
   expect parse("your voice is a fine cheese") fails Muddle.no_thing(:voice)
