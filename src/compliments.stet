@@ -11,11 +11,11 @@ part hearing/grammar
 part hearing/images
 part hearing/lexicon
 part hearing/named_qualities
+part hearing/small_talk
 part hearing/subjects
 part hearing/two_features
 part hearing/words
 part phrasing
-part small_talk
 
 pub data Compliment {
   feature: Feature,

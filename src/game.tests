@@ -1,7 +1,5 @@
-import sim
-import ./compliments { lines_with_gaps }
-import ./features { Feature }
-import ./helpers { any_word, eulogy, game_after, new_game, say, show, transcript }
+// Commands, the cheese and her song. Apologies, the magpie and scoring have files of their own.
+import ./helpers { eulogy, new_game, say, transcript }
 
 test "she sings her portrait once it's glorious enough, and no sooner" {
   var game = Game([], 0)
@@ -197,123 +195,6 @@ test "an insult costs cheese even if she believed it already, and a crumb can st
 
     Moral: Comparisons are odious.
     """
-}
-
-test "asking for the cheese isn't a comparison" {
-  var game = new_game(2)
-  expect show(edit game, "drop the cheese and sing") == """
-    Crow: Yes? My voice is like what? It must be something that I have read about.
-          Say "things", and I shall be delighted to list them.
-    """
-  expect show(edit game, "what is that cheese in your beak?") == """
-    Crow: Yes? My beak is like what? It must be something that I have read about.
-          Say "things", and I shall be delighted to list them.
-    """
-  expect show(edit game, "your heart is like cheese") == """
-    Crow: Cheese! Now, what can have put that into your head?
-          Cheese is precious, sour and ancient. So my heart is precious.
-          One tries.
-          Your nature is like a violet, fox: sweet, of course, not lowly.
-    [heart: precious | +2 | glory 2 of 24]
-    """
-}
-
-test "a greeting isn't a comparison" {
-  var game = new_game(4)
-  expect show(edit game, "sing for me, my queen") == """
-    Crow: Yes? My voice is like what? It must be something that I have read about.
-          Say "things", and I shall be delighted to list them.
-    """
-  expect show(edit game, "good morning, may I hear your voice") == """
-    Crow: Yes? My voice is like what? It must be something that I have read about.
-          Say "things", and I shall be delighted to list them.
-    """
-  expect show(edit game, "my queen, like honey is your voice") == """
-    Crow: Honey! Bees left it on the infant Plato's lips. Unhygienic.
-          Honey is sweet, slow and smooth. So my voice is sweet.
-          At last, a critic.
-          Your nature is like spring, fox: sweet, of course, not fickle.
-    [voice: sweet | +3 | glory 3 of 24]
-    """
-}
-
-test "a comparison needs no like, and a line with no feature has no small talk" {
-  var game = new_game(4)
-  expect show(edit game, "you have an angel's voice") == """
-    Crow: An angel! Every one is terrifying, says Rilke. Do go on.
-          An angel is graceful, sweet and airy. So my voice is graceful.
-          One tries.
-          Your nature is like spring, fox: sweet, of course, not fickle.
-    [voice: graceful | +2 | glory 2 of 24]
-    """
-  expect show(edit game, "your feathers are cheese") == """
-    Crow: Cheese! Now, what can have put that into your head?
-          Cheese is precious, sour and ancient. So my feathers are precious.
-          It will do for a footnote.
-          Your prose is like a willow, fox: flowing, of course, not frail.
-    [feathers: precious | +2 | glory 4 of 24]
-    """
-  expect show(edit game, "give me the cheese") == """
-    Crow: Cheese! Now, what can have put that into your head? Cheese is precious,
-          sour and ancient. But is that my voice, feathers, eyes, beak, wings,
-          feet, mind, heart or bearing?
-    """
-  expect show(edit game, "you are my queen") == """
-    Crow: A queen! Off with a head or two before breakfast. I see the appeal.
-          A queen is regal, stiff and cold. So my bearing is regal.
-          Petrarch never did as much for Laura. And to think that I lay awake
-          because a swan said lowly! Excuse me. There is something in my eye.
-          Your manners are like a rainbow, fox: graceful, of course, not fleeting.
-    [bearing: regal | +5 | glory 9 of 24]
-    """
-}
-
-// Small talk, with a "_" where its thing goes, and a word for that thing.
-fn any_small_talk(thing: Thing) -> (Text, Text) {
-  if Sim.below(2) == 0 {
-    request = sim.one_of([
-      "drop the _",
-      "_",
-      "what a _",
-      "spare some cream _",
-      "give me a _ crumb",
-      "I would like some _",
-      "as I'd like _",
-    ])
-    return (request, any_word("cheese", Thing.cheese.synonyms) + sim.one_of(["", "s"]))
-  }
-
-  address = sim.one_of(["_", "dear _", "_ to you", "lady of the _", "_ _", "_ and only _"])
-  ("{sim.one_of(["my", "O", "good"])} {address}", any_word(thing.name, thing.synonyms))
-}
-
-test "a thing in small talk does just what an unknown word would" (
-  seed: u64,
-  earlier: List<(Feature, Thing)>,
-  feature: Feature,
-  thing: Thing,
-  mentioned: Thing,
-) {
-  start = game_after(seed, earlier.first_items(5))
-  (talk, word) = any_small_talk(mentioned)
-  pause = sim.one_of([",", ";", "!", "...", " - ", "—"])
-  for line in lines_with_gaps(feature.name, sim.one_of([thing, :cheese]).phrase()) {
-    // A feature with no "your" has to come before any link, so a wish can't open such a line.
-    gaps = if talk.contains("like") and not line.contains("your") {
-      line.trim_prefix("*")
-    } else {
-      line
-    }
-
-    chatty = gaps.words()
-      .map(each => if each == "*" { sim.one_of(["{pause}{talk}{pause}", ""]) } else { "{each}" })
-      .join(" ")
-
-    var known = copy start, unknown = copy start
-    expect say(edit known, chatty.replace("_", word))
-      == say(edit unknown, chatty.replace("_", "kazoo"))
-    expect known.crow == unknown.crow and known.bites == unknown.bites
-  }
 }
 
 // This is for apologies.tests, which can't write a game's fields.
