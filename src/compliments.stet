@@ -73,14 +73,14 @@ pub fn parse(line: Str) -> Compliment {
 
   if praises_several(subject, owned, words) { fail Muddle.several_features }
 
-  heard = things_heard(subject, words)
-  image = image_for(subject, words, heard) else fail Muddle.no_thing(subject.feature)
+  sentence = Sentence(words, subject)
+  image = sentence.image() else fail Muddle.no_thing(subject.feature)
   if has_negation_before(words, max(subject.at, image.at)) { fail Muddle.negated }
 
   Compliment {
     feature: subject.feature,
     thing: image.thing,
     meant: quality_spelled_out(subject, image, words),
-    trimmings: further_things(subject, image, words, heard),
+    trimmings: sentence.further_things(image),
   }
 }

@@ -119,22 +119,18 @@ spec fn praises_two(words: [Text], subject: Subject) -> Bool {
 }
 
 // The thing at this position, for rule 7.
-spec fn offered_at(words: [Text], subject: Subject, at: Int) -> Thing? {
+spec fn comparable_at(words: [Text], subject: Subject, at: Int) -> Thing? {
   if at < 0 or at >= words.size or is_courtesy(words, subject, at) { return none }
   thing_words.get(words[at])
 }
 
-spec fn are_offered(offered: [Thing?], words: [Text], subject: Subject, count: Int) -> Bool {
-  offered.size == count and every at in 0..count { offered[at] == offered_at(words, subject, at) }
-}
-
-spec fn offers_thing(words: [Text], subject: Subject, from: Int) -> Bool {
-  any at in from..words.size { offered_at(words, subject, at) is not none }
+spec fn has_comparable(words: [Text], subject: Subject, from: Int) -> Bool {
+  any at in from..words.size { comparable_at(words, subject, at) is not none }
 }
 
 // A word for a thing, unless another follows at once, as in "a silver bell".
 spec fn is_image(words: [Text], subject: Subject, at: Int) -> Bool {
-  offered_at(words, subject, at) is not none and offered_at(words, subject, at + 1) is none
+  comparable_at(words, subject, at) is not none and comparable_at(words, subject, at + 1) is none
 }
 
 // The first "as" of "as crystal clear as a bell".
@@ -143,17 +139,17 @@ spec fn is_opening_as(words: [Text], subject: Subject, at: Int) -> Bool {
     and at + 3 < words.size
     and Quality.from_name(words[at - 1]) is none
     and words[at] == "as"
-    and offered_at(words, subject, at + 1) is not none
+    and comparable_at(words, subject, at + 1) is not none
     and words[at + 2] is not "" | "and" | "or" | "but" | "yet"
     and words[at + 3] == "as"
-    and offers_thing(words, subject, at + 4)
+    and has_comparable(words, subject, at + 4)
 }
 
 // Whether only cheese makes it one: that straight after it, or that after the second "as".
 spec fn is_opened_by_cheese(words: [Text], subject: Subject, at: Int) -> Bool {
   is_opening_as(words, subject, at)
-    and (heard_at(words, subject, at + 1) is none
-      or every later in at + 4..words.size { heard_at(words, subject, later) is none })
+    and (noticed_at(words, subject, at + 1) is none
+      or every later in at + 4..words.size { noticed_at(words, subject, later) is none })
 }
 
 spec fn is_comparing(words: [Text], subject: Subject, at: Int) -> Bool {
@@ -164,7 +160,7 @@ spec fn is_comparing(words: [Text], subject: Subject, at: Int) -> Bool {
 spec fn is_within_reach(words: [Text], subject: Subject, link: Int) -> Bool {
   every at in subject.at..link {
     if at < words.size and words[at] is "a" | "an" | "the" {
-      every later in at + 1..link { heard_at(words, subject, later) is none }
+      every later in at + 1..link { noticed_at(words, subject, later) is none }
     }
   }
 }
@@ -187,10 +183,17 @@ spec fn is_counted(words: [Text], subject: Subject, link: Int) -> Bool {
     and every at in subject.at + 1..link { not is_comparing(words, subject, at) }
 }
 
+// Where the thing of this link may begin. That's past any cheese after an "as" that's a last
+// resort.
+spec fn things_start(words: [Text], subject: Subject, link: Int) -> Int {
+  skips_cheese =
+    is_opening_as(words, subject, link) and noticed_at(words, subject, link + 1) is none
+  if skips_cheese { link + 2 } else { link + 1 }
+}
+
 // Whether the line says that the subject is like the thing at `image`, by the word at `link`.
 spec fn likens(words: [Text], subject: Subject, link: Int, image: Int) -> Bool {
-  skips_cheese = is_opening_as(words, subject, link) and heard_at(words, subject, link + 1) is none
-  start = if skips_cheese { link + 2 } else { link + 1 }
+  start = things_start(words, subject, link)
   is_counted(words, subject, link)
     and start <= image
     and is_image(words, subject, image)
@@ -250,14 +253,22 @@ spec fn is_courtesy(words: [Text], subject: Subject, at: Int) -> Bool {
 }
 
 // The thing at this position, unless it's small talk.
-spec fn heard_at(words: [Text], subject: Subject, at: Int) -> Thing? {
+spec fn noticed_at(words: [Text], subject: Subject, at: Int) -> Thing? {
   if at < 0 or at >= words.size or is_in_greeting(words, subject, at) { return none }
   thing = thing_words.get(words[at])
   if thing == :cheese and (at == 0 or words[at - 1] is not "is" | "are") { none } else { thing }
 }
 
-spec fn are_heard(heard: [Thing?], words: [Text], subject: Subject, count: Int) -> Bool {
-  heard.size == count and every at in 0..count { heard[at] == heard_at(words, subject, at) }
+spec fn are_mentions(mentions: [Mention], words: [Text], subject: Subject, count: Int) -> Bool {
+  mentions.size == count and every at in 0..count {
+    noticed = noticed_at(words, subject, at)
+    comparable = comparable_at(words, subject, at)
+    match mentions[at] {
+      :nothing => noticed is none and comparable is none
+      :thing(thing) => noticed == thing and comparable == thing
+      :cheese_after_like => noticed is none and comparable == :cheese
+    }
+  }
 }
 
 spec fn is_negation(word: Str) -> Bool {
@@ -298,7 +309,7 @@ spec fn keeps_to_likeness(found: Image?, words: [Text], subject: Subject) -> Boo
 }
 
 spec fn may_read(words: [Text], subject: Subject, image: Int, thing: Thing) -> Bool {
-  heard_at(words, subject, image) == thing
+  noticed_at(words, subject, image) == thing
     or (is_likeness(words, subject, image) and thing_words.get(words[image]) == thing)
 }
 
@@ -310,8 +321,8 @@ spec fn has_sign_off(words: [Text], from: Int, to: Int) -> Bool {
 
 // The thing at this position, if it can mix the metaphor of the one at `image`.
 spec fn further_at(words: [Text], subject: Subject, image: Int, at: Int) -> Thing? {
-  if at <= image or heard_at(words, subject, at + 1) is not none { return none }
-  if has_sign_off(words, image + 1, at) { none } else { heard_at(words, subject, at) }
+  if at <= image or noticed_at(words, subject, at + 1) is not none { return none }
+  if has_sign_off(words, image + 1, at) { none } else { noticed_at(words, subject, at) }
 }
 
 spec fn are_further(things: [Thing], words: [Text], subject: Subject, image: Int) -> Bool {

@@ -1,5 +1,55 @@
-// The things that she passes over: the cheese that the fox asks for, and the queen of "my queen".
+// Tells the things in a line from its small talk, which she passes over by rule 9: the cheese that
+// the fox asks for, and the queen of "my queen".
 part of compliments
+
+// What one word is to her. Cheese after a "like" is in between, since it's small talk unless rule 7
+// needs it. It's the thing of "like some cheese", but "like a river of cheese" isn't mixed.
+type Mention =
+  | nothing            // It's no word for a thing, or it's small talk.
+  | thing(Thing)       // She notices it wherever she looks for a thing.
+  | cheese_after_like  // Only rule 7 takes it for a thing.
+
+fn Mention.noticed(self) -> Thing? {
+  if self is :thing(thing) { thing } else { none }
+}
+
+// The thing that rule 7 finds here.
+fn Mention.comparable(self) -> Thing? {
+  if self is :cheese_after_like { :cheese } else { @noticed() }
+}
+
+// A line that has a feature, with a mention for each of its words.
+type Sentence { words: [Text], subject: Subject, mentions: List<Mention> }
+  claim are_mentions(@mentions, @words, @subject, @words.size)
+
+fn Sentence.new(words: [Text], subject: Subject) -> Sentence {
+  claim result.words == words and result.subject == subject
+
+  var mentions = List<Mention>(), is_greeting = false, follows_like = false
+  for at, word in words {
+    invariant are_mentions(mentions, words, subject, at)
+    invariant at == 0 or is_greeting == is_in_greeting(words, subject, at - 1)
+    invariant follows_like == is_after_like(words, at)
+
+    if at == 0 or words[at - 1] == punctuation { is_greeting = opens_greeting(subject, words, at) }
+    mentions.push(if is_greeting { :nothing } else { mention_at(words, at, follows_like) })
+
+    // The "like" doesn't reach the cheese of "as ever, drop the cheese" or "I'd like some cheese".
+    if word == punctuation { follows_like = false }
+    if comparing_words.has(word) {
+      follows_like = words[..at + 1] is not [.., "would", "like"] | [.., "i", "d", "like"]
+    }
+  }
+
+  Sentence { words, subject, mentions }
+}
+
+// What a word outside a greeting is to her.
+fn mention_at(words: [Text], at: Size, follows_like: Bool) -> Mention {
+  thing = thing_words.get(words[at]) else return :nothing
+  if thing is not :cheese or words[..at] is [.., "is" | "are"] { return :thing(thing) }
+  if follows_like { :cheese_after_like } else { :nothing }
+}
 
 // Whether the words from `start` to the next punctuation are like "good morning to you".
 fn opens_greeting(subject: Subject, words: [Text], start: Size) -> Bool {
@@ -15,44 +65,4 @@ fn opens_greeting(subject: Subject, words: [Text], start: Size) -> Bool {
   }
 
   true
-}
-
-// The thing that each word names. A thing in a greeting names none, just as an unknown word
-// doesn't, and nor does cheese that isn't straight after "is" or "are".
-fn things_heard(subject: Subject, words: [Text]) -> List<Thing?> {
-  claim are_heard(result, words, subject, words.size)
-
-  var heard = List<Thing?>(), is_greeting = false
-  for at, word in words {
-    invariant are_heard(heard, words, subject, at)
-    invariant at == 0 or is_greeting == is_in_greeting(words, subject, at - 1)
-
-    if at == 0 or words[at - 1] == punctuation { is_greeting = opens_greeting(subject, words, at) }
-    thing = thing_words.get(word)
-    is_asked_for = thing == :cheese and words[..at] is not [.., "is" | "are"]
-    heard.push(if is_greeting or is_asked_for { none } else { thing })
-  }
-
-  heard
-}
-
-// The things that rule 7 can find: those that she heard, and the cheese of "like some cheese". It
-// can't find that of "I'd like some cheese", or of "as ever, drop the cheese".
-fn things_offered(subject: Subject, words: [Text], heard: [Thing?]) -> List<Thing?> {
-  proved require are_heard(heard, words, subject, words.size)
-  claim are_offered(result, words, subject, words.size)
-
-  var offered = List<Thing?>(), follows_like = false
-  for at, word in words {
-    invariant are_offered(offered, words, subject, at)
-    invariant follows_like == is_after_like(words, at)
-
-    offered.push(if follows_like { thing_words.get(word) } else { heard[at] })
-    if word == punctuation { follows_like = false }
-    if comparing_words.has(word) {
-      follows_like = words[..at + 1] is not [.., "would", "like"] | [.., "i", "d", "like"]
-    }
-  }
-
-  offered
 }

@@ -306,16 +306,14 @@ test "a thing in small talk does just what an unknown word would" (
 
 // Whether the word at `at` is small talk, by rule 9. Claims pin down the functions that it uses.
 fn is_passed_over(words: [Text], at: Size) -> Bool {
-  subject = Subject { feature: :eyes, at: 1 }
-  heard = things_heard(subject, words)
-  if heard[at] is not none or not thing_words.has(words[at]) { return false }
-  image = likeness(subject, words, heard) else return true
-  link = comparing_word(subject, words, heard, things_offered(subject, words, heard))
-    else panic("rule 7 gave a thing")
+  sentence = Sentence(words, Subject { feature: :eyes, at: 1 })
+  if sentence.mentions[at] is :thing(_) or not thing_words.has(words[at]) { return false }
+  image = sentence.likeness() else return true
+  link = sentence.comparing_link() else panic("rule 7 gave a thing")
   if at > image.at { return true }
 
   is_in_row = words[at..image.at].all(word => thing_words.has(word))
-  is_in_pair = at < link and words[at - 1] == "as"
+  is_in_pair = at < link.at and words[at - 1] == "as"
   not is_in_row and not is_in_pair
 }
 
