@@ -15,7 +15,11 @@ part hearing/small_talk
 part hearing/subjects
 part hearing/two_features
 part hearing/words
-part phrasing
+part phrasing/images
+part phrasing/likeness
+part phrasing/small_talk
+part phrasing/terms
+part phrasing/two_features
 
 pub data Compliment {
   feature: Feature,
