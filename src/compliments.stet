@@ -24,8 +24,8 @@ part phrasing/two_features
 pub data Compliment {
   feature: Feature,
   thing: Thing,
-  meant: Quality? = none,       // The fox may spell it out, as in "as smooth as honey".
-  trimmings: List<Thing> = [],  // Any further things, such as the fire in "a river of fire".
+  meant: Quality? = none,            // The fox may spell it out, as in "as smooth as honey".
+  further_things: List<Thing> = [],  // Such as the fire in "a river of fire".
 }
 
 // Why a line isn't a compliment.
@@ -63,7 +63,7 @@ pub fn parse(line: Str) -> Compliment {
   claim if succeeds {
     any subject: Subject {
       is_subject(typed, subject) and any image in 0..typed.size {
-        is_read_from(result, typed, subject, image) and not is_courtesy(typed, subject, image)
+        is_read_from(result, typed, subject, image) and not is_small_talk(typed, subject, image)
       }
     }
   }
@@ -85,6 +85,6 @@ pub fn parse(line: Str) -> Compliment {
     feature: subject.feature,
     thing: image.thing,
     meant: quality_spelled_out(subject, image, words),
-    trimmings: sentence.further_things(image),
+    further_things: sentence.further_things(image),
   }
 }

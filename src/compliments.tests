@@ -24,7 +24,7 @@ test gist {
 // The thing that she reads, and then those that can only mix the metaphor.
 fn imagery(line: Str) -> List<Thing> {
   compliment = parse(line)
-  [compliment.thing] + compliment.trimmings
+  [compliment.thing] + compliment.further_things
 }
 
 test "lines that aren't compliments" {

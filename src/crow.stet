@@ -153,7 +153,7 @@ fn Crow.nerve_touched(self, reading: Reading) -> Nerve? {
 // since the feature was last praised.
 fn Crow.flaw_in(self, compliment: Compliment) -> Flaw? {
   realm = compliment.thing.realm
-  if compliment.trimmings.first_where(other => other.realm != realm) is some(other) {
+  if compliment.further_things.first_where(other => other.realm != realm) is some(other) {
     return :mixed_metaphor(other)
   }
 
@@ -217,7 +217,7 @@ spec fn Crow.dreads_opposite(self, reading: Reading) -> Bool {
 spec fn Crow.finds_mixed(self, compliment: Compliment) -> Bool {
   realm = compliment.thing.realm
   previous = @heard.last_where(reading => reading.feature == compliment.feature)
-  compliment.trimmings.any(other => other.realm != realm)
+  compliment.further_things.any(other => other.realm != realm)
     or (previous is some(reading) and reading.thing.realm != realm)
 }
 
@@ -323,7 +323,7 @@ pub fn Crow.hear(edit self, compliment: Compliment, speaker: Flatterer = :fox) -
   // What she cites against a compliment is something that was said to her.
   claim if result is :received(reception) {
     match reception.flaw {
-      some(:mixed_metaphor(other)) => compliment.trimmings.has(other)
+      some(:mixed_metaphor(other)) => compliment.further_things.has(other)
         or (old @heard).last_where(earlier => earlier.feature == compliment.feature)?.thing == other
       some(:secondhand(feature)) => (old @heard).any(
         earlier => earlier.feature == feature and earlier.thing == compliment.thing

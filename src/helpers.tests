@@ -56,7 +56,7 @@ pub fn transcript(take game: Game, lines: [Str]) -> Text {
 pub fn worded(compliment: Compliment) -> Text {
   feature = compliment.feature
   link: Text = if compliment.meant is some(quality) { "as {quality.name} as" } else { "like" }
-  images = ([compliment.thing] + compliment.trimmings).map(thing => thing.phrase())
+  images = ([compliment.thing] + compliment.further_things).map(thing => thing.phrase())
   "your {feature.name} {feature.verb} {link} {images.join(" and ")}"
 }
 
@@ -94,7 +94,7 @@ pub fn embellished(feature: Feature, thing: Thing, edit rng: random.Rng) -> Comp
     Thing.all.filter(other => other.realm == thing.realm)
   }
 
-  Compliment { feature, thing, meant, trimmings: rng.sample(others, rng.below(3)) }
+  Compliment { feature, thing, meant, further_things: rng.sample(others, rng.below(3)) }
 }
 
 // Pays the compliment, and has the referee judge her answer, the mirror and the cheese.

@@ -61,7 +61,7 @@ pub fn choose(heard: [Reading], offered: Thing) -> Compliment? {
   claim if result is some(choice) {
     is_option(heard, offered, choice.feature, choice.thing)
       and choice.meant is none
-      and choice.trimmings.is_empty()
+      and choice.further_things.is_empty()
   }
 
   // He's only lost for words if he has no option, and he never passes over a better one.

@@ -127,7 +127,7 @@ fn quality_named(compliment: Compliment, answer: Str) -> Quality {
 // Returns whether the style was bad.
 fn Referee.judge_style(self, compliment: Compliment, answer: Str) -> Bool {
   // Cheese that's only a further thing is small talk.
-  var images = [compliment.thing] + compliment.trimmings.filter(thing => thing is not :cheese)
+  var images = [compliment.thing] + compliment.further_things.filter(thing => thing is not :cheese)
   if @turns.last_where(turn => turn.feature == compliment.feature) is some(last) {
     images.push(last.thing)
   }

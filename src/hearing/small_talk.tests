@@ -304,8 +304,9 @@ test "a thing in small talk does just what an unknown word would" (
   }
 }
 
-// Whether the word at `at` is small talk, by rule 9. Claims pin down the functions that it uses.
-fn is_passed_over(words: [Text], at: Size) -> Bool {
+// Whether the word at `at` is small talk, counting cheese after a "like" that rule 7 doesn't need.
+// Claims pin down the functions that it uses.
+fn turns_out_small_talk(words: [Text], at: Size) -> Bool {
   sentence = Sentence(words, Subject { feature: :eyes, at: 1 })
   if sentence.mentions[at] is :thing(_) or not thing_words.has(words[at]) { return false }
   image = sentence.likeness() else return true
@@ -327,7 +328,7 @@ fn outcome(words: [Text]) -> (Compliment?, Muddle?) {
 fn expect_small_talk_ignored(predicate: Str) {
   words = split_words("your eyes {predicate}")
   for at in 0..words.size {
-    if not is_passed_over(words, at) { continue }
+    if not turns_out_small_talk(words, at) { continue }
     var plain = copy words
     plain[at] = "kazoo"
     expect (predicate, at, outcome(words)) == (predicate, at, outcome(plain))

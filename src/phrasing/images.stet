@@ -46,5 +46,5 @@ spec fn are_further(things: [Thing], words: [Text], subject: Subject, image: Int
 // Whether this is what she should hear, if the thing that she reads is the one at `image`.
 spec fn is_read_from(compliment: Compliment, words: [Text], subject: Subject, image: Int) -> Bool {
   may_read(words, subject, image, compliment.thing)
-    and are_further(compliment.trimmings, words, subject, image)
+    and are_further(compliment.further_things, words, subject, image)
 }

@@ -35,7 +35,7 @@ spec fn is_comparing(words: [Text], subject: Subject, at: Int) -> Bool {
   0 <= at < words.size and is_like(words[at]) and not is_opening_as(words, subject, at)
 }
 
-// Any words may stand before rule 7's link, except an article and then a thing that she hears.
+// Any words may stand before rule 7's link, except an article and then a thing that she notices.
 spec fn is_within_reach(words: [Text], subject: Subject, link: Int) -> Bool {
   every at in subject.at..link {
     if at < words.size and words[at] is "a" | "an" | "the" {

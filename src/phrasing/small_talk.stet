@@ -40,26 +40,31 @@ spec fn is_after_like(words: [Text], at: Int) -> Bool {
   }
 }
 
-// Whether a word for a thing here would only greet her, or ask for the cheese.
-spec fn is_courtesy(words: [Text], subject: Subject, at: Int) -> Bool {
-  if at < 0 or at >= words.size { return false }
-  is_in_greeting(words, subject, at)
-    or (thing_words.get(words[at]) == :cheese
-      and (at == 0 or words[at - 1] is not "is" | "are")
-      and not is_after_like(words, at))
+// A word for cheese that isn't straight after "is" or "are".
+spec fn is_stray_cheese(words: [Text], at: Int) -> Bool {
+  0 <= at < words.size
+    and thing_words.get(words[at]) == :cheese
+    and (at == 0 or words[at - 1] is not "is" | "are")
 }
 
-// The thing at this position, for rule 7.
+// Whether a word for a thing here is sure to be small talk. Stray cheese after a "like" isn't,
+// since rule 7 may need it.
+spec fn is_small_talk(words: [Text], subject: Subject, at: Int) -> Bool {
+  if at < 0 or at >= words.size { return false }
+  is_in_greeting(words, subject, at)
+    or (is_stray_cheese(words, at) and not is_after_like(words, at))
+}
+
+// The thing that rule 7 can find at this position, which may be stray cheese after a "like".
 spec fn comparable_at(words: [Text], subject: Subject, at: Int) -> Thing? {
-  if at < 0 or at >= words.size or is_courtesy(words, subject, at) { return none }
+  if at < 0 or at >= words.size or is_small_talk(words, subject, at) { return none }
   thing_words.get(words[at])
 }
 
-// The thing at this position, unless it's small talk.
+// The thing that she finds here when she isn't applying rule 7. It differs from `comparable_at`
+// only in that it's never stray cheese, even after a "like".
 spec fn noticed_at(words: [Text], subject: Subject, at: Int) -> Thing? {
-  if at < 0 or at >= words.size or is_in_greeting(words, subject, at) { return none }
-  thing = thing_words.get(words[at])
-  if thing == :cheese and (at == 0 or words[at - 1] is not "is" | "are") { none } else { thing }
+  if is_stray_cheese(words, at) { none } else { comparable_at(words, subject, at) }
 }
 
 spec fn are_mentions(mentions: [Mention], words: [Text], subject: Subject, count: Int) -> Bool {
