@@ -1,4 +1,5 @@
 // The conversation: a line from the fox goes in, and lines for the screen come out.
+import ./audiences { audience_for }
 import ./cheese
 import ./compliments { Compliment }
 import ./crow { Crow, Verdict, glory_to_sing, is_reading_of, is_scored }
@@ -96,7 +97,12 @@ fn Game.flatter(edit self, compliment: Compliment, speaker: Flatterer) -> List<T
   var answer: List<Text> = match verdict {
     :repeated => [speech.on_repeat(compliment)]
     :misfit => [speech.on_misfit(compliment)]
-    :received(reception) => speech.on_reception(compliment, reception, @crow.heard.size, @has_rival)
+    :received(reception) => speech.on_reception(
+      compliment,
+      reception,
+      @crow.heard.size,
+      audience_for(speaker, @has_rival),
+    )
   }
 
   if speaker is :fox {
@@ -133,7 +139,10 @@ fn Game.let_magpie_speak(edit self, offered: Thing) -> List<Text> {
 }
 
 fn Game.converse(edit self, line: Str) -> List<Text> {
-  compliment = compliments.parse(line) catch muddle { return spoken([speech.on_muddle(muddle)]) }
+  compliment = compliments.parse(line) catch muddle {
+    return spoken([speech.on_muddle(muddle, audience_for(:fox, @has_rival))])
+  }
+
   var lines = @flatter(compliment, :fox)
   spec between = self
   if @has_rival and not @is_over { lines += @let_magpie_speak(compliment.thing) }

@@ -1,21 +1,22 @@
-// What the crow says. The rules are elsewhere, and this only puts their results into words.
-import ./asides { aside, aside_about_the_fox }
+// What the crow says. The rules are elsewhere, and this only puts their results into words. Any
+// word that differs for the magpie comes from the Audience.
+import ./asides { aside }
+import ./audiences { Audience }
 import ./compliments { Compliment, Muddle }
 import ./crow { Flaw, Nerve, Reception, Stroke }
 import ./features { Feature }
-import ./flatterers { Flatterer }
 import ./prose { capitalized, listed }
 import ./readings { Reading }
 import ./retorts { Retort }
 import ./things { Thing }
 
-fn raptures(has_rival: Bool) -> List<Text> {
+fn raptures(audience: Audience) -> List<Text> {
   [
     "Oh! Oh, that is going on my tombstone.",
     "At last, a critic.",
     "I must sit down. I am sitting down.",
     "Petrarch never did as much for Laura.",
-    "Say it louder, there's a {if has_rival { "jackdaw" } else { "magpie" }} in that elm.",
+    "Say it louder, there's a {audience.bystander} in that elm.",
     "How lonely it has been, being the only one who knew.",
     "I would blush, if it showed.",
   ]
@@ -29,17 +30,13 @@ const approvals: List<Text> = [
   "You may continue.",
 ]
 
-const affronts: List<Text> = [
-  "Well. I did ask.",
-  "I have had kinder notices from scarecrows.",
-  "I shall remember that in my memoirs.",
-  "Et tu, fox?",
-]
-
-// Her asides and exclamations are written for the fox. Where one addresses him, a comma comes
-// first.
-fn addressed(words: Str, listener: Flatterer) -> Text {
-  words.replace(", fox", ", {listener.name}")
+fn affronts(audience: Audience) -> List<Text> {
+  [
+    "Well. I did ask.",
+    "I have had kinder notices from scarecrows.",
+    "I shall remember that in my memoirs.",
+    "Et tu, {audience.address}?",
+  ]
 }
 
 // "A river is flowing, cold and endless."
@@ -48,15 +45,14 @@ fn definition(thing: Thing) -> Text {
   "{capitalized(thing.phrase())} {verb} {listed(thing.qualities.map(quality => "{quality.name}"))}."
 }
 
-fn musing(thing: Thing, listener: Flatterer) -> Text {
-  remark = if thing is :fox and listener is :magpie { aside_about_the_fox } else { aside(thing) }
-  "{capitalized(thing.phrase())}! {addressed(remark, listener)}"
+fn musing(thing: Thing, audience: Audience) -> Text {
+  "{capitalized(thing.phrase())}! {aside(thing, audience)}"
 }
 
 // "my voice is"
 fn my(feature: Feature) -> Text { "my {feature.name} {feature.verb}" }
 
-pub fn on_muddle(muddle: Muddle) -> Text {
+pub fn on_muddle(muddle: Muddle, audience: Audience) -> Text {
   features = listed(Feature.all.map(feature => "{feature.name}"), "or")
   match muddle {
     :nothing_known =>
@@ -64,7 +60,7 @@ pub fn on_muddle(muddle: Muddle) -> Text {
     :no_thing(feature) =>
       "Yes? {capitalized(my(feature))} like what? It must be something that I have read about. "
         + "Say \"things\", and I shall be delighted to list them."
-    :no_feature(thing) => "{musing(thing, :fox)} {definition(thing)} But is that my {features}?"
+    :no_feature(thing) => "{musing(thing, audience)} {definition(thing)} But is that my {features}?"
     :several_features => "One part of me at a time, fox. I like to savor."
     :negated => "Shakespeare may say what a lady is not like. You will say what she is like."
   }
@@ -109,25 +105,24 @@ fn conclusion(reading: Reading) -> Text {
 }
 
 // She goes through her exclamations by turns.
-fn reaction(reception: Reception, turn: Size, has_rival: Bool) -> Text {
-  speaker = reception.speaker
+fn reaction(reception: Reception, turn: Size, audience: Audience) -> Text {
   match reception.effect {
     :painted(gain) => {
       exclamations = if gain >= 3 {
-        raptures(has_rival)
+        raptures(audience)
       } else if gain >= 0 {
         approvals
       } else {
-        affronts
+        affronts(audience)
       }
 
-      addressed(exclamations[turn % exclamations.size], speaker)
+      exclamations[turn % exclamations.size]
     }
     :already_known => "But we had established that."
     :contradicted(Stroke { reading: earlier, owner, .. }) => {
-      who: Text = if owner == speaker { "you" } else { "the {owner.name}" }
+      who: Text = if owner == reception.speaker { "you" } else { "the {owner.name}" }
       "But {who} likened my {earlier.feature.name} to {earlier.thing.phrase()}, and that meant "
-        + "{earlier.quality.name}. A contradiction, {speaker.name}! I shall believe neither."
+        + "{earlier.quality.name}. A contradiction, {audience.address}! I shall believe neither."
     }
   }
 }
@@ -158,7 +153,7 @@ pub fn on_reception(
   compliment: Compliment,
   reception: Reception,
   turn: Size,
-  has_rival: Bool,
+  audience: Audience,
 ) -> List<Text> {
   claim any paragraph in result { states(paragraph, reception.reading) }
 
@@ -168,7 +163,7 @@ pub fn on_reception(
   opener = if reception.flaw is some(flaw) {
     criticism(flaw, reading.thing)
   } else {
-    musing(reading.thing, reception.speaker)
+    musing(reading.thing, audience)
   }
 
   var reasoning = definition(reading.thing)
@@ -176,7 +171,7 @@ pub fn on_reception(
     reasoning += " You say {meant.name}, but the author is dead."
   }
 
-  var feelings = reaction(reception, turn, has_rival)
+  var feelings = reaction(reception, turn, audience)
   if reception.nerve is some(nerve) { feelings += " {confession(nerve)}" }
 
   [opener, "{reasoning} {conclusion(reading)}", feelings]

@@ -1,8 +1,10 @@
+import ./audiences { audience_for }
 import ./crow { Crow }
+import ./flatterers { Flatterer }
 
 fn answer(edit crow: Crow, speaker: Flatterer, compliment: Compliment, turn: Size = 0) -> Text {
   :received(reception) = crow.hear(compliment, speaker) else return ""
-  on_reception(compliment, reception, turn, has_rival: true).join(" ")
+  on_reception(compliment, reception, turn, audience_for(speaker, has_rival: true)).join(" ")
 }
 
 test "she never calls the magpie a fox, and otherwise answers him as she would the fox" {
@@ -42,8 +44,11 @@ test "she says whose compliment is contradicted" {
   )
 }
 
-expect raptures(false).has("Say it louder, there's a magpie in that elm.")
-expect raptures(true).has("Say it louder, there's a jackdaw in that elm.")
+expect raptures(audience_for(:fox, has_rival: false))
+  .has("Say it louder, there's a magpie in that elm.")
+
+expect raptures(audience_for(each(Flatterer.all), has_rival: true))
+  .has("Say it louder, there's a jackdaw in that elm.")
 
 // An aside is written for the fox, so its "you" may mean a fox. Those of these things suit any
 // flatterer, except the wolf's, which NOTES.md says that the magpie gets too.
