@@ -76,6 +76,47 @@ fn score_line(summary: Str, glory_before: Int, crow: Crow, has_rival: Bool) -> T
   "[{summary} | {signed(glory - glory_before)} | glory {glory} of {glory_to_sing}{shares}]"
 }
 
+// Makes every change that a compliment brings, except for using up a retort.
+fn Game.settle(edit self, compliment: Compliment, speaker: Flatterer) -> Verdict {
+  proved require @has_rival or speaker is :fox
+
+  before = @crow
+  verdict = @crow.hear(compliment, speaker)
+  if verdict is :received(_) { @earlier_crow = before }
+  if cheese.provokes_bite(verdict) { @bites += 1 }
+  if @crow.will_sing() { @is_over = true }
+  verdict
+}
+
+// What she says to a compliment, with a paragraph for each thought. Only the fox gets a retort.
+fn Game.reply(
+  edit self,
+  compliment: Compliment,
+  speaker: Flatterer,
+  verdict: Verdict,
+) -> List<Text> {
+  audience = audience_for(speaker, @has_rival)
+  var paragraphs: List<Text> = match verdict {
+    :repeated => [speech.on_repeat(compliment)]
+    :misfit => [speech.on_misfit(compliment)]
+    :received(reception) => speech.on_reception(compliment, reception, @crow.heard.size, audience)
+  }
+
+  if speaker is :fox {
+    paragraphs.push(speech.on_fox(@repertoire.answer(verdict, compliment.thing)))
+  }
+
+  paragraphs
+}
+
+// What the narrator adds after the score line: her bite of the cheese, and her song.
+fn Game.aftermath(self, verdict: Verdict) -> List<Text> {
+  var lines = List<Text>()
+  if cheese.provokes_bite(verdict) { lines += narrated([scenes.bite(@bites)]) }
+  if @crow.will_sing() { lines += narrated(scenes.song(@crow, @bites)) }
+  lines
+}
+
 fn Game.flatter(edit self, compliment: Compliment, speaker: Flatterer) -> List<Text> {
   proved require @has_rival or speaker is :fox
   claim if speaker is :fox { is_foxs_turn(old self, self, compliment) }
@@ -89,39 +130,11 @@ fn Game.flatter(edit self, compliment: Compliment, speaker: Flatterer) -> List<T
 
   claim if @crow.glory() >= 24 { ends_fable(result, @crow) }
 
-  before = @crow
-  glory_before = before.glory()
-  verdict = @crow.hear(compliment, speaker)
-  if verdict is :received(_) { @earlier_crow = before }
-
-  var answer: List<Text> = match verdict {
-    :repeated => [speech.on_repeat(compliment)]
-    :misfit => [speech.on_misfit(compliment)]
-    :received(reception) => speech.on_reception(
-      compliment,
-      reception,
-      @crow.heard.size,
-      audience_for(speaker, @has_rival),
-    )
-  }
-
-  if speaker is :fox {
-    answer.push(speech.on_fox(@repertoire.answer(verdict, compliment.thing)))
-  }
-
-  var lines = spoken(answer)
+  glory_before = @crow.glory()
+  verdict = @settle(compliment, speaker)
+  var lines = spoken(@reply(compliment, speaker, verdict))
   lines.push(score_line(summary_of(verdict), glory_before, @crow, @has_rival))
-  if cheese.provokes_bite(verdict) {
-    @bites += 1
-    lines += narrated([scenes.bite(@bites)])
-  }
-
-  if @crow.will_sing() {
-    lines += narrated(scenes.song(@crow, @bites))
-    @is_over = true
-  }
-
-  lines
+  lines + @aftermath(verdict)
 }
 
 fn Game.let_magpie_speak(edit self, offered: Thing) -> List<Text> {
