@@ -101,6 +101,10 @@ proof fn owners_divide(strokes: [Stroke]) {
 
 pub fn Crow.will_sing(self) -> Bool { @glory() >= glory_to_sing }
 
+// What the claims mean by glorious enough. This has the 24 of the rules, and not `glory_to_sing`,
+// so that a slip in that constant fails a proof instead of changing what's proved.
+pub spec fn Crow.is_glorious(self) -> Bool { @portrait.sum(stroke => stroke.glory) >= 24 }
+
 fn Crow.mood(self) -> Mood {
   // An insult that she found out of spite doesn't sting, or one slip would spoil all that follows.
   if @heard.last() is some(last) and last.worth() < 0 and not last.is_spiteful { return :stung }
@@ -109,7 +113,8 @@ fn Crow.mood(self) -> Mood {
   if pleasing == compliments_to_bask { :basking } else { :composed }
 }
 
-// A withdrawn reading counts for nothing, except that its comparison is still a repeat.
+// Notes the reading as withdrawn, so that its comparison is still a repeat. This makes her forget
+// nothing, so call it on a crow from before that reading.
 pub fn Crow.with_withdrawn(self, reading: Reading) -> Crow { Crow { ..self, withdrawn: reading } }
 
 fn repeats(compliment: Compliment, earlier: Reading) -> Bool {

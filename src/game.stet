@@ -39,14 +39,14 @@ pub type Game {
   pub readonly is_over: Bool = false,
 }
   // The game never goes on once her portrait is glorious enough.
-  claim @is_over or @crow.glory() < 24
+  claim @is_over or not @crow.is_glorious()
   // Without a rival, all that she believes is the fox's.
   claim @has_rival or every stroke in @crow.portrait { stroke.owner is :fox }
   claim @has_rival or every stroke in @earlier_crow.portrait { stroke.owner is :fox }
   // With a rival, nothing is ever withdrawn.
   claim if @has_rival { @crow.withdrawn is none }
   // An apology never leaves her glorious enough to sing, even if it takes back an insult.
-  claim @is_over or @earlier_crow.glory() < 24
+  claim @is_over or not @earlier_crow.is_glorious()
   // It takes back her last reading, and no other.
   claim if @crow.withdrawn is none and @crow.heard.last() is some(reading) {
     @crow.heard == @earlier_crow.heard + [reading]
@@ -128,7 +128,7 @@ fn Game.flatter(edit self, compliment: Compliment, speaker: Flatterer) -> List<T
     begins_with_speech(result, reading) and has_speech(result, reading)
   }
 
-  claim if @crow.glory() >= 24 { ends_fable(result, @crow) }
+  claim if @crow.is_glorious() { ends_fable(result, @crow) }
 
   glory_before = @crow.glory()
   verdict = @settle(compliment, speaker)
@@ -144,7 +144,7 @@ fn Game.let_magpie_speak(edit self, offered: Thing) -> List<Text> {
     has_speech(result, reading)
   }
 
-  claim if @crow.glory() >= 24 { ends_fable(result, @crow) }
+  claim if @crow.is_glorious() { ends_fable(result, @crow) }
 
   compliment = magpie.choose(@crow.heard, offered) else return ["", "The magpie is lost for words."]
   lines: List<Text> = ["", "Magpie: {magpie.words_for(compliment)}"]
@@ -173,7 +173,7 @@ fn Game.apologize(edit self) -> List<Text> {
   reading = @crow.heard.last() else return spoken([speech.on_needless_apology])
 
   glory_before = @crow.glory()
-  @crow = @earlier_crow.with_withdrawn(reading)
+  @crow = @earlier_crow.with_withdrawn(reading)  // Going back is what makes her forget.
   spoken([speech.on_apology(reading)]) + [score_line("withdrawn", glory_before, @crow, @has_rival)]
 }
 
@@ -191,7 +191,7 @@ spec fn is_played(before: Game, after: Game, speaker: Flatterer, compliment: Com
     and is_reading_of(reading, compliment)
     and is_scored(before.crow, after.crow, speaker, compliment, reading)
     and after.bites == before.bites + (if is_upset and speaker is :fox { 1 } else { 0 })
-    and after.is_over == (before.is_over or after.crow.glory() >= 24)
+    and after.is_over == (before.is_over or after.crow.is_glorious())
     and after.has_rival == before.has_rival
     and after.crow.withdrawn == before.crow.withdrawn
     and identical(after.earlier_crow, before.crow)
@@ -303,11 +303,11 @@ pub fn Game.respond(edit self, line: Str) -> List<Text> {
   }
 
   // She sings on the very turn that her portrait becomes glorious enough.
-  claim if not old @is_over { (scenes.song called) == (@crow.glory() >= 24) }
+  claim if not old @is_over { (scenes.song called) == @crow.is_glorious() }
 
   // She sings once, and the answer ends with the cheese going to whoever has won it.
   claim scenes.song.calls.size <= 1
-  claim if not old @is_over and @crow.glory() >= 24 { ends_fable(result, @crow) }
+  claim if not old @is_over and @crow.is_glorious() { ends_fable(result, @crow) }
 
   command = command_in(line) else return @converse(line)
   match command {

@@ -143,7 +143,7 @@ pub spec fn ends_fairly(paragraphs: [Text], crow: Crow) -> Bool {
 
 pub fn song(crow: Crow, bites: Int) -> List<Text> {
   // She sings only when her self-portrait is glorious enough.
-  proved require crow.portrait.sum(stroke => Int(stroke.glory)) >= 24
+  proved require crow.is_glorious()
   claim ends_fairly(result, crow)
 
   var paragraphs: List<Text> = [
