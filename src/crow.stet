@@ -269,78 +269,65 @@ pub spec fn is_scored(
     and after.share(speaker) == before.share(speaker) + stroke.glory
 }
 
+// Whether the effect that she reacts to is the one that the reading had on her portrait.
+spec fn is_true_effect(before: Crow, after: Crow, reading: Reading, effect: Effect) -> Bool {
+  // She misses no contradiction of what she still believes, and calls a quality established exactly
+  // when she believed it already.
+  (effect is :contradicted(_)) == before.believes_opposite(reading)
+    and (effect is :already_known) == before.believes(reading.feature, reading.quality)
+    and match effect {
+      :painted(gained) => after.glory() == before.glory() + gained
+      :already_known => true
+
+      // She complains only of an earlier compliment that gave this feature the opposite quality.
+      :contradicted(earlier) => before.heard.has(earlier.reading)
+        and before.portrait.has(earlier)
+        and are_opposed(earlier.reading, reading)
+    }
+}
+
+// Whether she noticed every fault of style and invented none. What she cites against a compliment
+// has to be something that was said to her.
+spec fn is_true_flaw(before: Crow, compliment: Compliment, flaw: Flaw?) -> Bool {
+  is_mixed = before.finds_mixed(compliment)
+  is_secondhand = before.finds_secondhand(compliment)
+  previous = before.heard.last_where(earlier => earlier.feature == compliment.feature)
+  match flaw {
+    some(:mixed_metaphor(other)) => is_mixed
+      and other.realm != compliment.thing.realm
+      and (compliment.further_things.has(other) or previous?.thing == other)
+    some(:secondhand(feature)) => is_secondhand
+      and not is_mixed
+      and before.heard.any(
+        earlier => earlier.feature == feature and earlier.thing == compliment.thing
+      )
+    none => not is_mixed and not is_secondhand
+  }
+}
+
 pub fn Crow.hear(edit self, compliment: Compliment, speaker: Flatterer = :fox) -> Verdict {
-  // She reads the compliment that was paid, by a quality that its thing has.
-  claim if result is :received(reception) {
-    is_reading_of(reception.reading, compliment)
-      and compliment.thing.qualities.has(reception.reading.quality)
-      and reception.speaker == speaker
-  }
-
-  // She remembers each reading, and nothing else. Without a reading, nothing changes.
-  claim if result is :received(reception) {
-    @heard == old @heard + [reception.reading]
-  } else {
-    identical(self, old self)
-  }
-
-  // A repeated comparison earns nothing, and a new one is never taken for a repeat.
+  // A repeated comparison is always known for one, and a new one is never taken for a repeat.
   claim (result is :repeated) == (old self).has_read(compliment)
-  claim if result is :repeated { @glory() == (old self).glory() }
 
   // She reads every new comparison, unless none of its qualities can be said of the feature.
   claim if result is :misfit {
     compliment.thing.qualities.all(quality => quality.worth(compliment.feature) == 0)
   }
 
-  // She complains only of an earlier compliment that gave this feature the opposite quality.
-  claim if result is :received(reception) and reception.effect is :contradicted(earlier) {
-    (old @heard).has(earlier.reading)
-      and (old @portrait).has(earlier)
-      and are_opposed(earlier.reading, reception.reading)
-  }
+  // Without a reading nothing changes, so a repeat earns nothing.
+  claim if result is not :received(_) { identical(self, old self) }
 
-  // She misses no contradiction of what she still believes.
+  // She reads the compliment that was paid, by a quality that its thing has. She remembers that
+  // reading and nothing else, scores it as it deserves, and gives a true account of it.
   claim if result is :received(reception) {
-    (reception.effect is :contradicted(_)) == (old self).believes_opposite(reception.reading)
-  }
-
-  // A reading scores what it's worth, and the gain that she reacts to is the real one.
-  claim if result is :received(reception) {
-    is_scored(old self, self, speaker, compliment, reception.reading)
-  }
-
-  claim if result is :received(reception) and reception.effect is :painted(gained) {
-    @glory() == (old self).glory() + gained
-  }
-
-  // She notices every fault of style, and invents none.
-  claim if result is :received(reception) {
-    match reception.flaw {
-      some(:mixed_metaphor(other)) =>
-        (old self).finds_mixed(compliment) and other.realm != compliment.thing.realm
-      some(:secondhand(_)) =>
-        (old self).finds_secondhand(compliment) and not (old self).finds_mixed(compliment)
-      none => not (old self).finds_secondhand(compliment) and not (old self).finds_mixed(compliment)
-    }
-  }
-
-  // What she cites against a compliment is something that was said to her.
-  claim if result is :received(reception) {
-    match reception.flaw {
-      some(:mixed_metaphor(other)) => compliment.further_things.has(other)
-        or (old @heard).last_where(earlier => earlier.feature == compliment.feature)?.thing == other
-      some(:secondhand(feature)) => (old @heard).any(
-        earlier => earlier.feature == feature and earlier.thing == compliment.thing
-      )
-      none => true
-    }
-  }
-
-  // She calls a quality established exactly when she believed it already.
-  claim if result is :received(reception) {
-    (reception.effect is :already_known)
-      == (old self).believes(compliment.feature, reception.reading.quality)
+    reading = reception.reading
+    reception.speaker == speaker
+      and is_reading_of(reading, compliment)
+      and compliment.thing.qualities.has(reading.quality)
+      and @heard == old @heard + [reading]
+      and is_scored(old self, self, speaker, compliment, reading)
+      and is_true_effect(old self, self, reading, reception.effect)
+      and is_true_flaw(old self, compliment, reception.flaw)
   }
 
   claim @insecurities == old @insecurities and @withdrawn == old @withdrawn
