@@ -342,6 +342,13 @@ pub fn Crow.hear(edit self, compliment: Compliment, speaker: Flatterer = :fox) -
   reading = readings.interpret(compliment, leanings) else return :misfit
   nerve = @nerve_touched(reading)
   flaw = @flaw_in(compliment)
+
+  // These two steps keep the proof quick.
+  prove is_true_flaw(self, compliment, flaw)
+  prove if not @believes(reading.feature, reading.quality) and not @believes_opposite(reading) {
+    gain(reading, nerve, flaw) == @glory_due(compliment, reading)
+  }
+
   effect = @absorb(reading, gain(reading, nerve, flaw), speaker)
   :received(Reception { speaker, reading, effect, nerve, flaw })
 }

@@ -152,6 +152,10 @@ fn Game.let_magpie_speak(edit self, offered: Thing) -> List<Text> {
 }
 
 fn Game.converse(edit self, line: Str) -> List<Text> {
+  claim every at, reading in @crow.heard {
+    if at >= (old @crow).heard.size { has_speech(result, reading) }
+  }
+
   compliment = compliments.parse(line) catch muddle {
     return spoken([speech.on_muddle(muddle, audience_for(:fox, @has_rival))])
   }
