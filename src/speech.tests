@@ -51,7 +51,7 @@ expect raptures(audience_for(each(Flatterer.all), has_rival: true))
   .has("Say it louder, there's a jackdaw in that elm.")
 
 // An aside is written for the fox, so its "you" may mean a fox. Those of these things suit any
-// flatterer, except the wolf's, which NOTES.md says that the magpie gets too.
+// flatterer, except the wolf's, which the owner chose to keep for the magpie too.
 const things_with_a_you: [Thing] = [
   :brook,
   :moon,
