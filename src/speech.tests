@@ -50,7 +50,7 @@ expect raptures(audience_for(:fox, has_rival: false))
 expect raptures(audience_for(each(Flatterer.all), has_rival: true))
   .has("Say it louder, there's a jackdaw in that elm.")
 
-// An aside is written for the fox, so its "you" may mean a fox. Those of these things suit any
+// A plain "you" in an aside may have been meant for a fox. Those of these things suit any
 // flatterer, except the wolf's, which the owner chose to keep for the magpie too.
 const things_with_a_you: [Thing] = [
   :brook,

@@ -1,31 +1,23 @@
 // Finds the thing that the feature is compared to.
 part of compliments
 
-// A thing, and the position of the word that names it.
+// A thing, and the position of the word that names it. Of several in a row, as in "a silver bell",
+// only the last is an image.
 data Image { thing: Thing, at: Size }
 
-// Takes the thing that each word names, if any. In "a silver bell", only the bell is an image.
-fn images_in(named: [Thing?]) -> List<Image> {
-  claim are_images(result, named)
-
-  var images = List<Image>()
-  for at in 0..named.size {
-    thing = named[at] else continue
-    if at + 1 < named.size and named[at + 1] is not none { continue }
-    images.push(Image { thing, at })
-  }
-
-  images
-}
-
-// The first image from `start` on.
+// The first image from `start` on, given the thing that each word names, if any.
 fn first_image(named: [Thing?], start: Size) -> Image? {
   claim every at in start..(result?.at else named.size) { not ends_row(named, at) }
   claim if result is some(image) {
     start <= image.at and ends_row(named, image.at) and named[image.at] == image.thing
   }
 
-  images_in(named).first_where(image => image.at >= start)
+  for at in start..named.size {
+    thing = named[at] else continue
+    if at + 1 == named.size or named[at + 1] is none { return Image { thing, at } }
+  }
+
+  none
 }
 
 // The images that owe nothing to rule 7, in order.
@@ -42,7 +34,17 @@ fn Sentence.noticed_images(self) -> List<Image> {
     }
   }
 
-  images_in(@mentions.map(mention => mention.noticed()))
+  claim every later in 0..result.size {
+    every earlier in 0..later { result[earlier].at < result[later].at }
+  }
+
+  var images = List<Image>()
+  for at, mention in @mentions {
+    :thing(thing) = mention else continue
+    if @mentions.get(at + 1) is not some(:thing(_)) { images.push(Image { thing, at }) }
+  }
+
+  images
 }
 
 // Whether an "as" is the first of a pair, as in "as jet black as night", and so compares nothing.

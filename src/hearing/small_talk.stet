@@ -9,13 +9,13 @@ type Mention =
   | thing(Thing)       // She notices it wherever she looks for a thing.
   | cheese_after_like  // Only rule 7 takes it for a thing.
 
-fn Mention.noticed(self) -> Thing? {
-  if self is :thing(thing) { thing } else { none }
-}
-
 // The thing that rule 7 finds here.
 fn Mention.comparable(self) -> Thing? {
-  if self is :cheese_after_like { :cheese } else { @noticed() }
+  match self {
+    :nothing => none
+    :thing(thing) => thing
+    :cheese_after_like => :cheese
+  }
 }
 
 // A line that has a feature, with a mention for each of its words.
@@ -44,8 +44,8 @@ fn Sentence.new(words: [Text], subject: Subject) -> Sentence {
   Sentence { words, subject, mentions }
 }
 
-// What a word outside a greeting is to her.
-fn mention_at(words: [Text], at: Size, follows_like: Bool) -> Mention {
+// What a word outside a greeting is to her. It's asked of every word, and is slower as a call.
+inline fn mention_at(words: [Text], at: Size, follows_like: Bool) -> Mention {
   thing = thing_words.get(words[at]) else return :nothing
   if thing is not :cheese or words[..at] is [.., "is" | "are"] { return :thing(thing) }
   if follows_like { :cheese_after_like } else { :nothing }

@@ -6,17 +6,6 @@ spec fn ends_row(named: [Thing?], at: Int) -> Bool {
   0 <= at < named.size and named[at] is not none and (at + 1 == named.size or named[at + 1] is none)
 }
 
-// Whether these are all the images in a line, in order.
-spec fn are_images(images: [Image], named: [Thing?]) -> Bool {
-  every image in images { ends_row(named, image.at) and named[image.at] == image.thing }
-    and every at in 0..named.size {
-      if ends_row(named, at) { images.any(image => image.at == at) }
-    }
-    and every later in 0..images.size {
-      every earlier in 0..later { images[earlier].at < images[later].at }
-    }
-}
-
 spec fn may_read(words: [Text], subject: Subject, image: Int, thing: Thing) -> Bool {
   noticed_at(words, subject, image) == thing
     or (is_likeness(words, subject, image) and thing_words.get(words[image]) == thing)
